@@ -1,0 +1,88 @@
+// The block's glide from the start, through each pose, to the finish. The way from one stop to the
+// next is a leg, on which the block slides and turns at a steady rate. Time is counted in moments.
+import ./block { cell_cm, columns, rows }
+import ./contact { Frame, Length, Step, Vector, units_per_cm }
+import ./corridor { Plan }
+import ./route { Pose }
+
+pub const moments_per_leg = 20
+
+// A pose that may lie between whole centimeters and degrees.
+pub data Placement { x: F64, y: F64, angle: F64 }
+
+pub fn Placement.new(pose: Pose) -> Placement {
+  Placement { x: F64(pose.x), y: F64(pose.y), angle: F64(pose.angle) }
+}
+
+pub fn Placement.nearest_pose(self) -> Pose { Pose(nearest(@x), nearest(@y), nearest(@angle)) }
+
+pub fn nearest(number: F64) -> Int {
+  number.round().to_int() else panic("the number isn't finite")
+}
+
+fn between(from: Pose, to: Pose, share: F64) -> Placement {
+  Placement {
+    x: F64(from.x) + F64(to.x - from.x) * share,
+    y: F64(from.y) + F64(to.y - from.y) * share,
+    angle: F64(from.angle) + F64(to.angle - from.angle) * share,
+  }
+}
+
+fn in_units(x: F64, y: F64) -> Vector {
+  scale = F64(units_per_cm)
+  Vector { x: Length(nearest(x * scale)), y: Length(nearest(y * scale)) }
+}
+
+fn Placement.frame(self) -> Frame {
+  turn = @angle.to_radians()
+  middle = in_units(@x, @y)
+  along = in_units(turn.cos() * F64(cell_cm), turn.sin() * F64(cell_cm))
+  across = Vector { x: -along.y, y: along.x }
+  origin = Vector {
+    x: middle.x - columns / 2 * along.x - rows / 2 * across.x,
+    y: middle.y - columns / 2 * along.y - rows / 2 * across.y,
+  }
+
+  Frame { origin, along, across }
+}
+
+pub data Trip { stops: List<Pose> } where stops.size >= 2
+
+pub fn Trip.new(plan: Plan) -> Trip {
+  Trip { stops: [plan.corridor.start] + plan.route.poses + [plan.corridor.finish] }
+}
+
+pub fn Trip.moment_count(self) -> Int { (@stops.size - 1) * moments_per_leg }
+
+// When the block reaches the route's pose with this index.
+pub fn time_of_pose(index: Int) -> F64 { F64((index + 1) * moments_per_leg) }
+
+// Where the block is after `time` moments.
+pub fn Trip.placement_at(self, time: F64) -> Placement {
+  legs = time / F64(moments_per_leg)
+  leg = legs.floor().to_int_clamped(0, @stops.size - 2)
+  between(@stops[leg], @stops[leg + 1], legs - F64(leg))
+}
+
+// The trip as straight steps, and the moment that each belongs to.
+pub data Motion { steps: List<Step> = [], moments: List<Int> = [] }
+
+// No step turns by more than a degree, which keeps every point of the block within a fifth of a
+// millimeter of its true curve.
+pub fn Trip.motion(self) -> Motion {
+  var motion = Motion {}
+  var from = Placement(@stops[0]).frame()
+  for moment in 0..@moment_count() {
+    leg = moment / moments_per_leg
+    turn = (@stops[leg + 1].angle - @stops[leg].angle).abs()
+    parts = max(1, turn.ceil_div(moments_per_leg))
+    for part in 1..=parts {
+      to = @placement_at(F64(moment) + F64(part) / F64(parts)).frame()
+      motion.steps.push(Step { from, to })
+      motion.moments.push(moment)
+      from = to
+    }
+  }
+
+  motion
+}
