@@ -1,0 +1,84 @@
+import ./block { columns }
+import ./contact { Wall, units_per_cm }
+import ./corridor { Corridor }
+import ./route { Pose, Route, Shift }
+
+expect costliest_moment([0, 7, 3, 9, 9, 2]) == 3
+expect costliest_moment([0, 0]) == 0
+
+fn round_the_corner(poses: List<Pose>) -> Sofa {
+  Sofa(Plan { corridor: :corner, route: Route { poses } })
+}
+
+test "turning on the spot leaves the cells that lie wholly in both halls at every angle" {
+  // A cell that's further than 50 cm from the middle hits an outer wall, unless it points at the
+  // inner corner halfway through. That corner is 70.7 cm away.
+  sofa = round_the_corner([Pose(480, 100, 0), Pose(480, 100, 90)])
+  for cell, fate in sofa.fates {
+    x = (cell % columns - 85) * 2
+    y = (cell / columns - 25) * 2
+    furthest = max(x * x, (x + 2) * (x + 2)) + max(y * y, (y + 2) * (y + 2))
+    if furthest < 2500 { expect fate == :kept }
+    if furthest > 2520 and y < 0 { expect fate is :shaved(_) }
+  }
+}
+
+test "a trip through the wall leaves nothing" {
+  sofa = round_the_corner([Pose(100, 400, 0)])
+  expect sofa.score == 0 and sofa.offcut_count() == 0 and sofa.losses().sum() == 8500
+}
+
+test "when the corner cuts the block in two, only one half counts" {
+  sofa = round_the_corner([Pose(330, 100, 0), Pose(390, 190, 45), Pose(480, 250, 90)])
+  expect sofa.score >= sofa.offcut_count() > 100
+  expect sofa.fates.count(fate => fate is :kept) == sofa.score
+}
+
+// How far a point is inside the walls, in centimeters. In a hallway it's negative.
+fn depth_in(walls: [Wall], x: F64, y: F64) -> F64 {
+  scale = F64(units_per_cm)
+  var deepest = -1000.0
+  for wall in walls {
+    outside_x = max(F64(wall.left) / scale - x, x - F64(wall.right) / scale)
+    outside_y = max(F64(wall.top) / scale - y, y - F64(wall.bottom) / scale)
+    deepest = max(deepest, -max(outside_x, outside_y))
+  }
+
+  deepest
+}
+
+// A slow model in floats: how deep a cell's middle is in the walls, at one time.
+fn depth_at(trip: Trip, walls: [Wall], cell: Int, time: F64) -> F64 {
+  at = trip.placement_at(time)
+  (sin, cos) = (at.angle.to_radians().sin(), at.angle.to_radians().cos())
+  (x, y) = (F64(cell % columns * 2 - 169), F64(cell / columns * 2 - 49))
+  depth_in(walls, at.x + x * cos - y * sin, at.y + x * sin + y * cos)
+}
+
+type Wobble = Int where -25 <= it <= 25
+
+test "cells are lost at the walls and nowhere else" (
+  corridor: Corridor,
+  wobbles: List<(Wobble, Wobble, Wobble)>,
+  offset: u8,
+) {
+  var plan = corridor.first_plan()
+  for i, (right, down, clockwise) in wobbles {
+    index = i % plan.route.poses.size
+    pose = plan.route.poses[index].shifted(Shift { right, down, clockwise })
+    plan.route = plan.route.replacing(index, pose)
+  }
+
+  (sofa, trip, walls) = (Sofa(plan), Trip(plan), corridor.walls())
+  expect sofa.score + sofa.offcut_count() + sofa.losses().sum() == cell_count
+
+  // A cell's middle is 1 cm from its sides, and 1.42 cm from its corners.
+  for cell in Int(offset)..cell_count by 257 {
+    lost_at = if sofa.fates[cell] is :shaved(moment) { moment } else { trip.moment_count() }
+    for tick in 0..=lost_at * 7 { expect depth_at(trip, walls, cell, F64(tick) / 7.0) < -0.69 }
+    if lost_at < trip.moment_count() {
+      times = List.filled_by(201, tick => F64(lost_at) + F64(tick) / 200.0)
+      expect times.any(time => depth_at(trip, walls, cell, time) > -1.5)
+    }
+  }
+}
