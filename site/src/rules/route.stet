@@ -30,6 +30,12 @@ pub fn Pose.shifted(self, shift: Shift) -> Pose {
   Pose(@x + shift.right, @y + shift.down, @angle + shift.clockwise)
 }
 
+pub fn Pose.has_room_for(self, shift: Shift) -> Bool {
+  0 <= @x + shift.right <= floor_width
+    and 0 <= @y + shift.down <= floor_height
+    and -max_angle <= @angle + shift.clockwise <= max_angle
+}
+
 // The poses in the order that they're visited. The corridor supplies the start and the finish.
 pub data Route { poses: List<Pose> } where 1 <= poses.size <= max_poses
 pub Route is Json

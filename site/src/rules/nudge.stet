@@ -1,0 +1,58 @@
+// Suggests a small change to one pose, by trying them all.
+import ./corridor { Plan }
+import ./route { Shift }
+import ./sofa { Sofa }
+
+const sizes = [1, 3, 8]
+
+pub fn nudged(plan: Plan, index: Int, shift: Shift) -> Plan {
+  Plan { ..plan, route: plan.route.replacing(index, plan.route.poses[index].shifted(shift)) }
+}
+
+pub fn score(plan: Plan) -> Int { Sofa(plan).score }
+
+// A shift of the pose at `index`, which turns one plan into another and gains some cells.
+pub type Nudge {
+  pub readonly from: Plan,
+  pub readonly index: Int,
+  pub readonly shift: Shift,
+  pub readonly to: Plan,
+  pub readonly gain: Int,
+}
+  claim @to == nudged(@from, @index, @shift)
+  claim @gain == score(@to) - score(@from)
+  // Taking the advice never leaves a player worse off, or where they were.
+  claim score(@to) > score(@from)
+
+// Each way to slide and turn a pose by one of the sizes, with the smallest and simplest first.
+fn all_shifts() -> List<Shift> {
+  var found = List<Shift>()
+  for size in sizes {
+    for right in [0, -size, size] {
+      for down in [0, -size, size] {
+        for clockwise in [0, -size, size] { found.push(Shift { right, down, clockwise }) }
+      }
+    }
+  }
+
+  found.retain(shift => shift != Shift {})
+  found.sorted_by(shift => shift.right.abs() + shift.down.abs() + shift.clockwise.abs())
+}
+
+pub const shifts: List<Shift> = all_shifts()
+
+// The nudge that gains the most, or none if none of them gains anything.
+pub fn best_nudge(plan: Plan) -> Nudge? {
+  before = score(plan)
+  var best: Nudge? = none
+  for shift in shifts {
+    for index, pose in plan.route.poses {
+      if not pose.has_room_for(shift) { continue }
+      trial = nudged(plan, index, shift)
+      gain = score(trial) - before
+      if gain > (best?.gain else 0) { best = Nudge { from: plan, index, shift, to: trial, gain } }
+    }
+  }
+
+  best
+}
