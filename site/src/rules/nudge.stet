@@ -1,15 +1,13 @@
 // Suggests a small change to one pose, by trying them all.
 import ./corridor { Plan }
 import ./route { Shift }
-import ./sofa { Sofa }
+import ./sofa { score }
 
 const sizes = [1, 3, 8]
 
 pub fn nudged(plan: Plan, index: Int, shift: Shift) -> Plan {
   Plan { ..plan, route: plan.route.replacing(index, plan.route.poses[index].shifted(shift)) }
 }
-
-pub fn score(plan: Plan) -> Int { Sofa(plan).score }
 
 // A shift of the pose at `index`, which turns one plan into another and gains some cells.
 pub type Nudge {

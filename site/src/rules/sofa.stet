@@ -1,4 +1,5 @@
-// What a plan makes of the block.
+// What a plan makes of the block. The page runs the exported functions as Wasm, since their 64-bit
+// arithmetic is slow in JavaScript.
 import ./block { cell_count }
 import ./carving { carve }
 import ./corridor { Plan }
@@ -8,10 +9,10 @@ import ./trip { Trip }
 // An offcut is foam that gets through, but isn't joined to the sofa.
 pub type Fate = kept | offcut | shaved(moment: Int)
 
-pub type Sofa { pub readonly plan: Plan, pub readonly fates: List<Fate>, pub readonly score: Int }
+pub data Sofa { plan: Plan, fates: List<Fate>, score: Int }
 
-// A Sofa can only be made here, from a plan and a whole block, so no earlier cut can carry over.
-pub fn Sofa.new(plan: Plan) -> Sofa {
+// This takes nothing but the plan, and begins with a whole block, so no earlier cut can carry over.
+export fn carve_sofa(plan: Plan) -> Sofa {
   motion = Trip(plan).motion()
   cuts = carve(plan.corridor.walls(), motion.steps)
   piece = largest_piece(cuts.map(cut => cut is none))
@@ -22,6 +23,8 @@ pub fn Sofa.new(plan: Plan) -> Sofa {
 
   Sofa { plan, fates, score: piece.count(is_in => is_in) }
 }
+
+export fn score(plan: Plan) -> Int { carve_sofa(plan).score }
 
 pub fn Sofa.offcut_count(self) -> Int { @fates.count(fate => fate is :offcut) }
 

@@ -7,7 +7,7 @@ expect costliest_moment([0, 7, 3, 9, 9, 2]) == 3
 expect costliest_moment([0, 0]) == 0
 
 fn round_the_corner(poses: List<Pose>) -> Sofa {
-  Sofa(Plan { corridor: :corner, route: Route { poses } })
+  carve_sofa(Plan { corridor: :corner, route: Route { poses } })
 }
 
 test "turning on the spot leaves the cells that lie wholly in both halls at every angle" {
@@ -69,7 +69,7 @@ test "cells are lost at the walls and nowhere else" (
     plan.route = plan.route.replacing(index, pose)
   }
 
-  (sofa, trip, walls) = (Sofa(plan), Trip(plan), corridor.walls())
+  (sofa, trip, walls) = (carve_sofa(plan), Trip(plan), corridor.walls())
   expect sofa.score + sofa.offcut_count() + sofa.losses().sum() == cell_count
 
   // A cell's middle is 1 cm from its sides, and 1.42 cm from its corners.
