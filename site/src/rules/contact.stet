@@ -1,5 +1,6 @@
 // Decides whether a moving cell meets a wall. It's all in whole numbers, so a block that fits
 // exactly loses nothing to rounding.
+part contact_proof
 
 pub const units_per_cm = 16_384
 
