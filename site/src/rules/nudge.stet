@@ -41,6 +41,8 @@ pub const shifts: List<Shift> = all_shifts()
 
 // The nudge that gains the most, or none if none of them gains anything.
 pub fn best_nudge(plan: Plan) -> Nudge? {
+  claim if result is some(nudge) { nudge.from == plan }
+
   before = score(plan)
   var best: Nudge? = none
   for shift in shifts {

@@ -2,44 +2,151 @@
 // only share a corner would fall apart.
 import ./block { Cell, cell_count, columns }
 
-// Whether each cell is in the largest piece. Of two equal pieces, it takes the one that begins
-// first.
-pub fn largest_piece(foam: [Bool]) -> List<Bool> {
-  require foam.size == cell_count
-
-  // A piece is named after its first cell.
-  var piece_of = List<Cell?>.filled(cell_count, none)
-  var largest: Cell = 0, largest_size = 0
-  for cell in 0..cell_count {
-    if not foam[cell] or piece_of[cell] is not none { continue }
-    size = flood(foam, edit piece_of, cell)
-    if size > largest_size { (largest, largest_size) = (cell, size) }
-  }
-
-  piece_of.map(piece => piece == largest)
+pub spec fn share_a_side(a: Int, b: Int) -> Bool {
+  (a / columns - b / columns).abs() + (a % columns - b % columns).abs() == 1
 }
 
-// Marks all the foam that's connected to `first`, and returns how many cells that is.
-fn flood(foam: [Bool], edit piece_of: List<Cell?>, first: Cell) -> Int {
-  var found: List<Cell> = [first]
-  piece_of[first] = first
-  var visited = 0
-  while visited < found.size {
-    for next in neighbors(found[visited]) {
-      if foam[next] and piece_of[next] is none {
-        piece_of[next] = first
-        found.push(next)
-      }
+// Whether the cells of `group` can be lifted away from the rest without tearing any foam.
+pub spec fn lifts_off(foam: [Bool], group: [Bool]) -> Bool {
+  foam.size == cell_count and group.size == cell_count and every a in 0..cell_count {
+    every b in 0..cell_count {
+      if foam[a] and foam[b] and share_a_side(a, b) { group[a] == group[b] }
     }
+  }
+}
 
-    visited += 1
+// Two cells are in one piece if there's no lifting one of them away without the other.
+pub spec fn are_joined(foam: [Bool], a: Int, b: Int) -> Bool {
+  foam.size == cell_count
+    and 0 <= a < cell_count
+    and 0 <= b < cell_count
+    and foam[a]
+    and foam[b]
+    and every group: List<Bool> {
+      if lifts_off(foam, group) { group[a] == group[b] }
+    }
+}
+
+pub spec fn is_piece_at(foam: [Bool], first: Int, piece: [Bool]) -> Bool {
+  piece.size == cell_count
+    and every cell in 0..cell_count { piece[cell] == are_joined(foam, first, cell) }
+}
+
+pub spec fn piece_size(foam: [Bool], first: Int) -> Int {
+  range_list(0, cell_count).count(cell => are_joined(foam, first, cell))
+}
+
+// Whether each cell is in the piece, and how many are.
+pub data Piece { cells: List<Bool>, size: Int }
+
+// Of two equal pieces, this takes the one that begins first. With no foam, the piece is empty.
+pub fn largest_piece(foam: [Bool]) -> Piece {
+  require foam.size == cell_count
+  claim any first in 0..cell_count {
+    is_piece_at(foam, first, result.cells) and result.size == piece_size(foam, first)
   }
 
-  found.size
+  claim every cell in 0..cell_count { piece_size(foam, cell) <= result.size }
+
+  var largest = piece_at(foam, 0)
+  spec var largest_first = 0
+  var is_counted = largest.cells
+  for first in 0..cell_count {
+    invariant 0 <= largest_first < cell_count and is_piece_at(foam, largest_first, largest.cells)
+    invariant largest.size == piece_size(foam, largest_first) and is_counted.size == cell_count
+    invariant every cell in 0..cell_count {
+      if cell < first or is_counted[cell] { piece_size(foam, cell) <= largest.size }
+    }
+
+    if not foam[first] or is_counted[first] { continue }
+    piece = piece_at(foam, first)
+    prove every cell in 0..cell_count {
+      if piece.cells[cell] { piece_size(foam, cell) == piece.size }
+    } by {
+      same_piece(foam, first, cell)
+    }
+
+    is_counted = List.filled_by(cell_count, cell => is_counted[cell] or piece.cells[cell])
+    if piece.size > largest.size {
+      largest = piece
+      spec largest_first = first
+    }
+  }
+
+  largest
+}
+
+proof fn same_piece(foam: [Bool], a: Int, b: Int) {
+  require are_joined(foam, a, b)
+  claim piece_size(foam, a) == piece_size(foam, b)
+
+  count_same(
+    range_list(0, cell_count),
+    cell => are_joined(foam, a, cell),
+    cell => are_joined(foam, b, cell),
+  )
+}
+
+// A flood fill from `first`.
+fn piece_at(foam: [Bool], first: Cell) -> Piece {
+  require foam.size == cell_count
+  claim is_piece_at(foam, first, result.cells) and result.size == piece_size(foam, first)
+
+  var cells = List.filled(cell_count, false)
+  if not foam[first] { return Piece { cells, size: 0 } }
+  cells[first] = true
+  var waiting: List<Cell> = [first]
+  while waiting.pop() is some(cell) {
+    invariant cells.size == cell_count and cells[first] and every a in waiting { cells[a] }
+    invariant every a in 0..cell_count {
+      if cells[a] { are_joined(foam, first, a) }
+    }
+
+    invariant every a in 0..cell_count {
+      if cells[a] { waiting.has(a) or is_surrounded(foam, cells, a) }
+    }
+
+    for done, next in neighbors(cell) {
+      invariant cells.size == cell_count
+        and cells[first]
+        and cells[cell]
+        and every a in waiting { cells[a] }
+      invariant every a in 0..cell_count {
+        if cells[a] { are_joined(foam, first, a) }
+      }
+
+      invariant every a in 0..cell_count {
+        if cells[a] and a != cell { waiting.has(a) or is_surrounded(foam, cells, a) }
+      }
+
+      invariant every b in neighbors(cell)[..done] {
+        if foam[b] { cells[b] }
+      }
+
+      if foam[next] and not cells[next] {
+        cells[next] = true
+        waiting.push(next)
+      }
+    }
+  }
+
+  prove lifts_off(foam, cells)
+  Piece { cells, size: cells.count(is_in => is_in) }
+}
+
+spec fn is_surrounded(foam: [Bool], cells: [Bool], a: Int) -> Bool {
+  foam.size == cell_count and cells.size == cell_count and every b in 0..cell_count {
+    if foam[b] and share_a_side(a, b) { cells[b] }
+  }
 }
 
 // At an edge of the block, the cell itself stands in for the missing neighbor.
 fn neighbors(cell: Cell) -> [Cell; 4] {
+  claim every other in result { other == cell or share_a_side(cell, other) }
+  claim every other in 0..cell_count {
+    if share_a_side(cell, other) { result.has(other) }
+  }
+
   [
     if cell % columns > 0 { cell - 1 } else { cell },
     if cell % columns < columns - 1 { cell + 1 } else { cell },

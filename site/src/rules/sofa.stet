@@ -1,9 +1,9 @@
 // What a plan makes of the block. The page runs the exported functions as Wasm, since their 64-bit
 // arithmetic is slow in JavaScript.
 import ./block { cell_count }
-import ./carving { carve }
+import ./carving { carve, is_hit }
 import ./corridor { Plan }
-import ./pieces { largest_piece }
+import ./pieces { is_piece_at, largest_piece, piece_size }
 import ./trip { Trip }
 
 // An offcut is foam that gets through, but isn't joined to the sofa.
@@ -13,15 +13,34 @@ pub data Sofa { plan: Plan, fates: List<Fate>, score: Int }
 
 // This takes nothing but the plan, and begins with a whole block, so no earlier cut can carry over.
 export fn carve_sofa(plan: Plan) -> Sofa {
+  spec foam = result.fates.map(fate => fate is not :shaved(_))
+  spec kept = result.fates.map(fate => fate is :kept)
+  claim result.plan == plan and result.fates.size == cell_count
+
+  // A cell is shaved off if it meets a wall on this trip, and only then.
+  claim every cell in 0..cell_count {
+    foam[cell]
+      == every step in Trip(plan).motion().steps { not is_hit(plan.corridor.walls(), step, cell) }
+  }
+
+  // The sofa is one whole piece of what's left, the score is its size, and no piece is larger.
+  claim any first in 0..cell_count {
+    is_piece_at(foam, first, kept) and result.score == piece_size(foam, first)
+  }
+
+  claim every cell in 0..cell_count { piece_size(foam, cell) <= result.score }
+
   motion = Trip(plan).motion()
   cuts = carve(plan.corridor.walls(), motion.steps)
   piece = largest_piece(cuts.map(cut => cut is none))
   fates = List<Fate>.filled_by(cell_count, cell => match cuts[cell] {
     some(step) => :shaved(motion.moments[step])
-    none => if piece[cell] { :kept } else { :offcut }
+    none => if piece.cells[cell] { :kept } else { :offcut }
   })
 
-  Sofa { plan, fates, score: piece.count(is_in => is_in) }
+  prove fates.map(fate => fate is not :shaved(_)) == cuts.map(cut => cut is none)
+  prove fates.map(fate => fate is :kept) == piece.cells
+  Sofa { plan, fates, score: piece.size }
 }
 
 export fn score(plan: Plan) -> Int { carve_sofa(plan).score }
@@ -30,6 +49,8 @@ pub fn Sofa.offcut_count(self) -> Int { @fates.count(fate => fate is :offcut) }
 
 // How many cells are shaved off in each moment.
 pub fn Sofa.losses(self) -> List<Int> {
+  claim every moment, loss in result { loss == @fates.count(fate => fate == :shaved(moment)) }
+
   var losses = List.filled(Trip(@plan).moment_count(), 0)
   for fate in @fates {
     if fate is :shaved(moment) { losses[moment] += 1 }
@@ -41,6 +62,9 @@ pub fn Sofa.losses(self) -> List<Int> {
 // The earliest of the moments that lose the most.
 pub fn costliest_moment(losses: [Int]) -> Int {
   require not losses.is_empty()
+  claim 0 <= result < losses.size
+  claim every loss in losses { loss <= losses[result] }
+  claim every loss in losses[..result] { loss < losses[result] }
 
   var costliest = 0
   for moment, loss in losses {
