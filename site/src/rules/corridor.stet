@@ -46,15 +46,15 @@ pub fn Corridor.walls(self) -> List<Wall> {
 // The route that a player begins with. It gets a sofa through, and leaves plenty to improve.
 pub fn Corridor.first_route(self) -> Route {
   poses: List<Pose> = match self {
-    :corner => [Pose(400, 100, 0), Pose(450, 130, 45), Pose(480, 180, 90)]
-    :squeeze => [Pose(400, 100, 0), Pose(450, 130, 45), Pose(480, 180, 90)]
+    :corner => [Pose(430, 100, 0), Pose(470, 110, 45), Pose(480, 150, 90)]
+    :squeeze => [Pose(420, 100, 0), Pose(470, 110, 45), Pose(480, 160, 90)]
     :dogleg => [Pose(260, 100, 0), Pose(320, 160, 80), Pose(320, 320, 80), Pose(380, 380, 0)]
     :landing => [
-      Pose(400, 170, 0),
-      Pose(460, 190, 45),
+      Pose(430, 170, 0),
+      Pose(470, 180, 45),
       Pose(480, 240, 90),
-      Pose(460, 290, 135),
-      Pose(400, 310, 180),
+      Pose(470, 300, 135),
+      Pose(430, 310, 180),
     ]
   }
 

@@ -1,6 +1,8 @@
 import ./corridor { Corridor }
+import ./route { Route }
 
-const corner = Trip(Corridor.corner.first_plan())
+const three_poses = Route { poses: [Pose(400, 100, 0), Pose(450, 130, 45), Pose(480, 180, 90)] }
+const corner = Trip(Plan { corridor: :corner, route: three_poses })
 
 test "the block glides from the start, through each pose, to the finish" {
   expect corner.moment_count() == 80

@@ -1,0 +1,27 @@
+main {
+  display: grid;
+  gap: 0.75rem;
+  max-width: 84rem;
+  margin-inline: auto;
+  padding: 0.75rem 1.25rem 1.5rem;
+}
+
+header { display: flex; flex-wrap: wrap; align-items: center; gap: 0.5rem 1.25rem }
+hgroup { flex: 1 1 20rem }
+h1 { margin: 0; font-size: 1.7rem; line-height: 1.15 }
+hgroup p { margin: 0 }
+
+.workshop {
+  display: grid;
+  grid-template-columns: minmax(0, 7fr) minmax(0, 5fr);
+  gap: 1rem;
+  align-items: start;
+  padding: 0;
+}
+
+.column { display: grid; grid-template-columns: minmax(0, 1fr); gap: 0.75rem }
+
+@media (max-width: 56rem) {
+  main { padding-inline: 0.6rem }
+  .workshop { grid-template-columns: minmax(0, 1fr); gap: 0.75rem }
+}

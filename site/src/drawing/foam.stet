@@ -1,0 +1,84 @@
+// Draws the block from above, as it is at one time in its trip.
+import browser
+import ../rules/block { cell_cm, columns, rows }
+import ../rules/sofa { Fate }
+import ../rules/trip { Placement }
+
+const length = columns * cell_cm
+const width = rows * cell_cm
+
+pub const foam_color: Literal = "#f7c948"
+pub const costliest_color: Literal = "#e8432b"
+pub const offcut_color: Literal = "#9a958c"
+
+// Moves the pen to the block's first corner, with x running along the block.
+fn enter_block(pen: CanvasRenderingContext2D, at: Placement) {
+  pen.translate(at.x, at.y)
+  pen.rotate(at.angle.to_radians())
+  pen.translate(-length / 2, -width / 2)
+}
+
+// Each cell that's still there is colored by what will become of it.
+pub fn draw_foam(
+  pen: CanvasRenderingContext2D,
+  at: Placement,
+  fates: [Fate],
+  time: F64,
+  costliest: Int,
+  sofa_color: Str,
+) {
+  pen.save()
+  enter_block(pen, at)
+  pen.shadow_color = "rgb(60 35 0 / 0.45)"
+  pen.shadow_blur = 14
+  fill_cells(pen, fates, foam_color, fate => is_there(fate, time))
+  pen.shadow_color = "transparent"
+  fill_cells(
+    pen,
+    fates,
+    costliest_color,
+    fate => fate == :shaved(costliest) and is_there(fate, time),
+  )
+  fill_cells(pen, fates, offcut_color, fate => fate is :offcut)
+  fill_cells(pen, fates, sofa_color, fate => fate is :kept)
+  pen.restore()
+}
+
+fn is_there(fate: Fate, time: F64) -> Bool {
+  if fate is :shaved(moment) { time < F64(moment + 1) } else { true }
+}
+
+// The cells go in one path, a run at a time, so that no seams show between them.
+fn fill_cells(
+  pen: CanvasRenderingContext2D,
+  fates: [Fate],
+  color: Str,
+  is_wanted: fn(Fate) -> Bool,
+) {
+  pen.begin_path()
+  for row in 0..rows {
+    var start = 0
+    for column in 0..=columns {
+      if column < columns and is_wanted(fates[row * columns + column]) { continue }
+      if column > start {
+        pen.rect(start * cell_cm, row * cell_cm, (column - start) * cell_cm, cell_cm)
+      }
+
+      start = column + 1
+    }
+  }
+
+  pen.fill_style = color
+  pen.fill()
+}
+
+// The outline that the block had before it was cut.
+pub fn draw_outline(pen: CanvasRenderingContext2D, at: Placement, color: Str) {
+  pen.save()
+  enter_block(pen, at)
+  pen.set_line_dash([5.0, 4.0])
+  pen.line_width = 1
+  pen.stroke_style = color
+  pen.stroke_rect(0, 0, length, width)
+  pen.restore()
+}
