@@ -9,3 +9,6 @@
 }
 
 html, body { background: light-dark(#f6f0e4, #171a20) }
+
+.panel { border: 1px solid var(--border); border-radius: 0.75rem; background: var(--card) }
+:where(.panel) { padding: 0.75rem 1rem }

@@ -4,6 +4,7 @@ import widgets/tabs
 import ./rules/corridor { Corridor }
 import ./state/workshop
 import ./views/stage { Stage }
+import ./views/timeline { Timeline }
 
 const config = site.Config { wasm: ["site/src/rules/sofa"] }
 
@@ -25,7 +26,7 @@ view Page() {
       </tabs.Tabs>
     </header>
     <tabs.Panel id="corridors" class="workshop">
-      <div class="column"><Stage/></div>
+      <div class="column"><Stage/><Timeline/></div>
       <div class="column"><p class="score">"{workshop.sofa.score.with_commas()}"</p></div>
     </tabs.Panel>
   </main>

@@ -2,7 +2,7 @@
 import browser
 import ../rules/block { cell_cm, columns, rows }
 import ../rules/sofa { Fate }
-import ../rules/trip { Placement }
+import ../rules/trip { Placement, Trip }
 
 const length = columns * cell_cm
 const width = rows * cell_cm
@@ -81,4 +81,26 @@ pub fn draw_outline(pen: CanvasRenderingContext2D, at: Placement, color: Str) {
   pen.stroke_style = color
   pen.stroke_rect(0, 0, length, width)
   pen.restore()
+}
+
+const crumb_lifetime = 12.0
+
+// Some of the cells that were just shaved off fly out from where they met the wall. Their flight
+// depends only on the time, so it runs backward too.
+pub fn draw_crumbs(pen: CanvasRenderingContext2D, trip: Trip, fates: [Fate], time: F64) {
+  pen.fill_style = foam_color
+  for cell in 0..fates.size by 7 {
+    :shaved(moment) = fates[cell] else continue
+    age = (time - F64(moment + 1)) / crumb_lifetime
+    if not (0.0 <= age < 1.0) { continue }
+    heading = F64(cell * cell % 628) / 100.0
+    distance = F64(4 + cell % 19) * age.sqrt()
+    x = F64(cell % columns * cell_cm) + distance * heading.cos()
+    y = F64(cell / columns * cell_cm) + distance * heading.sin()
+    pen.save()
+    enter_block(pen, trip.placement_at(F64(moment + 1)))
+    pen.global_alpha = 1.0 - age
+    pen.fill_rect(x, y, cell_cm, cell_cm)
+    pen.restore()
+  }
 }

@@ -1,0 +1,74 @@
+// A chart of the foam that each moment costs, which is also the way to move through the trip.
+import icons { Icon }
+import ../rules/trip { nearest }
+import ../state/playhead
+import ../state/workshop
+import ./words
+
+pub view Timeline() {
+  live moment = nearest(playhead.time.floor())
+
+  <section class="panel timeline" aria-label="The trip">
+    <button class="play" on.click={playhead.play_or_pause()}>
+      if playhead.is_playing {
+        <Icon name={icons.pause}/> "Pause"
+      } else {
+        <Icon name={icons.play}/> "Play"
+      }
+    </button>
+    <div class="track">
+      <small class="muted">"Foam lost at each moment"</small>
+      <LossChart/>
+      <div class="needle" style.left="{playhead.time * 100.0 / F64(workshop.losses.size)}%"></div>
+      <input
+        type="range"
+        aria-label="Moment of the trip"
+        aria-valuetext={words.whereabouts(workshop.trip, @moment)}
+        min="0"
+        max={workshop.losses.size}
+        value={@moment}
+        on.input={playhead.seek(F64(value))}
+      />
+    </div>
+    <Stops/>
+  </section>
+}
+
+view LossChart() {
+  live tallest = max(1, workshop.losses[workshop.costliest])
+
+  <svg
+    viewBox="0 0 {workshop.losses.size} {@tallest}"
+    preserveAspectRatio="none"
+    aria-hidden="true"
+  >
+    for moment, loss in workshop.losses key moment {
+      <rect
+        class.costliest={moment == workshop.costliest}
+        x={moment}
+        y={@tallest - loss}
+        width="0.82"
+        height={loss}
+      />
+    }
+  </svg>
+}
+
+view Stops() {
+  <div class="stops">
+    <div><small class="muted">"Start"</small></div>
+    for index in 0..workshop.plan.route.poses.size {
+      <div>
+        <button
+          class="plain"
+          aria-label="Pose {index + 1}"
+          aria-pressed={index == playhead.pose_index}
+          on.click={playhead.go_to_pose(index)}
+        >
+          {index + 1}
+        </button>
+      </div>
+    }
+    <div><small class="muted">"Finish"</small></div>
+  </div>
+}

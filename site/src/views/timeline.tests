@@ -1,0 +1,43 @@
+import test_tabs { css, open_tab, wait }
+import ../helpers { color_at, teal, yellow }
+
+with test_tabs
+
+const slider = "Moment of the trip"
+
+test "the trip plays from the start, pauses, goes on and stops at the finish" {
+  tab = open_tab("/")
+  tab.set_frame_rate(5)
+  tab.click("Play")
+  expect tab.value(slider) == "0"
+  wait(1s)
+  tab.click("Pause")
+  paused = tab.value(slider)
+  expect paused != "0"
+  wait(1s)
+  tab.click("Play")
+  expect tab.value(slider) == paused
+  wait(6s)
+  expect tab.value(slider) == "80"
+  tab.click("Play")
+  expect tab.value(slider) == "0"
+}
+
+test "choosing a pose stops the trip there" {
+  tab = open_tab("/")
+  tab.click("Play")
+  tab.click("Pose 3")
+  wait(100ms)
+  expect tab.value(slider) == "60" and tab.is_visible("Play")
+  expect tab.texts(css(".stops [aria-pressed=true]")) == ["3"]
+}
+
+test "the block is whole at the start, and only the sofa reaches the finish" {
+  tab = open_tab("/")
+  tab.type(slider, "0")
+  expect color_at(tab, 210.0, 100.0) == teal
+  expect color_at(tab, 130.0, 56.0) == yellow and color_at(tab, 290.0, 56.0) == yellow
+  tab.type(slider, "80")
+  expect color_at(tab, 480.0, 295.0) == teal
+  expect color_at(tab, 524.0, 215.0) != yellow and color_at(tab, 524.0, 375.0) != yellow
+}
