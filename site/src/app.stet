@@ -2,7 +2,10 @@
 import site
 import widgets/tabs
 import ./rules/corridor { Corridor }
+import ./state/editing
 import ./state/workshop
+import ./views/pose_editor { PoseEditor }
+import ./views/scoreboard { Scoreboard }
 import ./views/stage { Stage }
 import ./views/timeline { Timeline }
 
@@ -20,14 +23,14 @@ view Page() {
         aria-label="Corridors"
         items={Corridor.all}
         selected={workshop.corridor}
-        on.select={workshop.enter(value)}
+        on.select={editing.enter(value)}
       >
         view label(corridor) { {corridor.title} }
       </tabs.Tabs>
     </header>
     <tabs.Panel id="corridors" class="workshop">
       <div class="column"><Stage/><Timeline/></div>
-      <div class="column"><p class="score">"{workshop.sofa.score.with_commas()}"</p></div>
+      <div class="column"><Scoreboard/><PoseEditor/></div>
     </tabs.Panel>
   </main>
 }

@@ -14,3 +14,30 @@ pub fn color_at(tab: BrowserTab, x: F64, y: F64) -> Text {
   color = tab.color_at(stage(), x * scale, y * scale)
   "#{color.r.hex(2)}{color.g.hex(2)}{color.b.hex(2)}"
 }
+
+pub fn score(tab: BrowserTab) -> Int {
+  digits = tab.texts(css(".score"))[0].cut(' ').0.replace(",", "")
+  digits.to_int() else panic("the score isn't a number")
+}
+
+// The chosen pose, as its fields show it.
+pub fn pose(tab: BrowserTab) -> Text {
+  ["Across", "Down", "Turn"].map(field => tab.value(field)).join(" ")
+}
+
+pub fn enter(tab: BrowserTab, field: Str, text: Str) {
+  tab.type(field, text)
+  tab.press("enter")
+}
+
+// Slides through The Dogleg without turning, which is easy to work out by hand. The front 60
+// columns go in the first leg and the back 60 in the second, leaving a square of 50 by 50.
+pub fn slide_a_square(tab: BrowserTab) {
+  tab.click("The Dogleg")
+  tab.click("Pose 2")
+  tab.click("Remove")
+  tab.click("Remove")
+  enter(tab, "Across", "320")
+  tab.click("Pose 1")
+  enter(tab, "Across", "320")
+}

@@ -48,7 +48,7 @@ pub fn Corridor.first_route(self) -> Route {
   poses: List<Pose> = match self {
     :corner => [Pose(430, 100, 0), Pose(470, 110, 45), Pose(480, 150, 90)]
     :squeeze => [Pose(420, 100, 0), Pose(470, 110, 45), Pose(480, 160, 90)]
-    :dogleg => [Pose(260, 100, 0), Pose(320, 160, 80), Pose(320, 320, 80), Pose(380, 380, 0)]
+    :dogleg => [Pose(290, 100, 0), Pose(320, 130, 70), Pose(320, 350, 70), Pose(350, 380, 0)]
     :landing => [
       Pose(430, 170, 0),
       Pose(470, 180, 45),

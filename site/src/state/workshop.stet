@@ -1,11 +1,16 @@
 // The plan that's being worked on, and the sofa that it makes.
-import ../rules/corridor { Corridor }
+import extra/undo { History }
+import ../rules/corridor { Corridor, Plan }
+import ../rules/route { Route }
 import ../rules/sofa { carve_sofa, costliest_moment }
 import ../rules/trip { Trip }
 
 pub var corridor = Corridor.corner
+var routes = Corridor.all.map(it => it.first_route())
+var histories = Corridor.all.map(_ => History<Route>.new())
 
-pub live plan = @corridor.first_plan()
+live route = @routes[Int(@corridor)]
+pub live plan = Plan { corridor: @corridor, route: @route }
 pub live trip = Trip(@plan)
 
 // No foam is ever stored. All that the page shows of it follows from the plan.
@@ -13,4 +18,26 @@ pub live sofa = carve_sofa(@plan)
 pub live losses = @sofa.losses()
 pub live costliest = costliest_moment(@losses)
 
+pub live can_undo = @histories[Int(@corridor)].can_undo()
+pub live can_redo = @histories[Int(@corridor)].can_redo()
+
 pub fn enter(chosen: Corridor) { @corridor = chosen }
+
+// Makes one step that can be undone.
+pub fn change(changed: Route) {
+  if changed == @route { return }
+  @histories[Int(@corridor)].record(@route)
+  keep(changed)
+}
+
+pub fn step_back() {
+  var restored = copy @route
+  if @histories[Int(@corridor)].undo(edit restored) { keep(restored) }
+}
+
+pub fn step_forward() {
+  var restored = copy @route
+  if @histories[Int(@corridor)].redo(edit restored) { keep(restored) }
+}
+
+fn keep(kept: Route) { @routes[Int(@corridor)] = kept }

@@ -1,5 +1,5 @@
 import test_tabs { css, open_tab, wait }
-import ../helpers { color_at, teal, yellow }
+import ../helpers { color_at, slide_a_square, teal, yellow }
 
 with test_tabs
 
@@ -40,4 +40,17 @@ test "the block is whole at the start, and only the sofa reaches the finish" {
   tab.type(slider, "80")
   expect color_at(tab, 480.0, 295.0) == teal
   expect color_at(tab, 524.0, 215.0) != yellow and color_at(tab, 524.0, 375.0) != yellow
+}
+
+test "each bar is as tall as its moment's loss" {
+  tab = open_tab("/")
+  slide_a_square(tab)
+
+  // The front meets the wall after 15 cm, at 6.75 cm a moment. Then the back goes down 7 rows a
+  // moment.
+  for (moment, loss) in [(1, "0"), (2, "150"), (20, "420"), (26, "420"), (27, "60"), (28, "0")] {
+    expect tab.attribute(css(".track rect:nth-child({moment + 1})"), "height") == loss
+  }
+
+  expect tab.attribute(css("rect.costliest"), "x") == "20"
 }

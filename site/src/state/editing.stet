@@ -1,0 +1,41 @@
+// The player's edits. Each one also moves the playhead to where its effect can be seen.
+import ../rules/corridor { Corridor }
+import ../rules/route { Pose }
+import ../rules/trip { moments_per_leg }
+import ./playhead
+import ./workshop
+
+pub live pose = workshop.plan.route.poses[playhead.pose_index]
+
+pub fn enter(corridor: Corridor) {
+  workshop.enter(corridor)
+  playhead.go_to_pose(workshop.plan.route.poses.size / 2)
+}
+
+pub fn set_pose(changed: Pose) {
+  playhead.go_to_pose(playhead.pose_index)
+  workshop.change(workshop.plan.route.replacing(playhead.pose_index, changed))
+}
+
+// The new pose goes where the block is, or halfway to the next stop if it's at one already.
+pub fn add_pose() {
+  route = workshop.plan.route
+  if not route.can_add() { return }
+  leg_time = F64(moments_per_leg)
+  leg = (playhead.time / leg_time).floor().to_int_clamped(0, route.poses.size)
+  is_at_stop = playhead.time.floor_mod(leg_time) == 0.0
+  time = if is_at_stop { (F64(leg) + 0.5) * leg_time } else { playhead.time }
+  workshop.change(route.adding(leg, workshop.trip.placement_at(time).nearest_pose()))
+  playhead.go_to_pose(leg)
+}
+
+pub fn remove_pose() {
+  if not workshop.plan.route.can_remove() { return }
+  workshop.change(workshop.plan.route.removing(playhead.pose_index))
+  playhead.go_to_pose(playhead.pose_index)
+}
+
+pub fn start_over() {
+  workshop.change(workshop.corridor.first_route())
+  playhead.go_to_pose(playhead.pose_index)
+}

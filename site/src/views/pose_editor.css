@@ -1,0 +1,10 @@
+.editor { display: grid; gap: 0.35rem; padding-block: 0.5rem }
+.row { --gap: 0.1rem; margin-inline-end: -0.5rem }
+.history { margin-inline-start: -0.5rem }
+h2 { margin: 0; font-size: 1.1rem }
+
+.fields { display: grid; grid-template-columns: repeat(3, minmax(0, 1fr)); gap: 0.6rem }
+.stepper { display: grid; grid-template-columns: 1fr 1.5fr 1fr; gap: 2px }
+.stepper small { grid-column: span 3 }
+.stepper button, .stepper input { width: 100%; min-width: 0; padding-inline: 0 }
+.stepper input { text-align: center; font-variant-numeric: tabular-nums }

@@ -1,0 +1,94 @@
+// The chosen pose in numbers, and the buttons that change the route.
+import icons { Icon }
+import ../rules/route { Pose }
+import ../state/editing
+import ../state/playhead
+import ../state/workshop
+
+pub view PoseEditor() {
+  pose = editing.pose
+  route = workshop.plan.route
+
+  <section class="panel editor">
+    <div class="row">
+      <h2>"Pose {playhead.pose_index + 1} of {route.poses.size}"</h2>
+      <button class="ghost small end" disabled={not route.can_add()} on.click={editing.add_pose()}>
+        <Icon name={icons.circle_plus}/> "Add pose"
+      </button>
+      <button
+        class="ghost small"
+        disabled={not route.can_remove()}
+        on.click={editing.remove_pose()}
+      >
+        <Icon name={icons.trash}/> "Remove"
+      </button>
+    </div>
+    <div class="fields" key={(workshop.corridor, playhead.pose_index)}>
+      <Stepper
+        label="Across"
+        unit="cm"
+        number={pose.x}
+        on.set={editing.set_pose(Pose(value, pose.y, pose.angle))}
+      />
+      <Stepper
+        label="Down"
+        unit="cm"
+        number={pose.y}
+        on.set={editing.set_pose(Pose(pose.x, value, pose.angle))}
+      />
+      <Stepper
+        label="Turn"
+        unit="degrees"
+        number={pose.angle}
+        on.set={editing.set_pose(Pose(pose.x, pose.y, value))}
+      />
+    </div>
+    <div class="row history">
+      <button class="ghost small" disabled={not workshop.can_undo} on.click={workshop.step_back()}>
+        <Icon name={icons.undo_2}/> "Undo"
+      </button>
+      <button
+        class="ghost small"
+        disabled={not workshop.can_redo}
+        on.click={workshop.step_forward()}
+      >
+        <Icon name={icons.redo_2}/> "Redo"
+      </button>
+      <button
+        class="ghost small end"
+        disabled={route == workshop.corridor.first_route()}
+        on.click={editing.start_over()}
+      >
+        "Start over"
+      </button>
+    </div>
+  </section>
+}
+
+view Stepper(label: Str, unit: Str, number: Int, on.set: Int) {
+  // What's being typed. Once that's entered, the field shows the pose's own number again.
+  var typed: Text? = none
+
+  fn enter(text: Str) {
+    @typed = none
+    if text.trim().to_float()?.round().to_int() is some(entered) { on.set(entered) }
+  }
+
+  <div class="stepper">
+    <small class="muted">"{label} ({unit})"</small>
+    <button class="icon" aria-label="{label}: one less" on.click={on.set(number - 1)}>
+      <Icon name={icons.minus}/>
+    </button>
+    <input
+      aria-label={label}
+      autocomplete="off"
+      value={@typed else "{number}"}
+      on.input={@typed = value}
+      on.change={enter(value)}
+      on.blur={@typed = none}
+    />
+    <button class="icon" aria-label="{label}: one more" on.click={on.set(number + 1)}>
+      <Icon name={icons.plus}/>
+    </button>
+  </div>
+}

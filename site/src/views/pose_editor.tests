@@ -1,0 +1,71 @@
+import test_tabs { css, open_tab }
+import ../helpers { enter, pose, score, slide_a_square }
+
+with test_tabs
+
+test "a worse pose loses foam, and a better one brings it back" {
+  tab = open_tab("/")
+  slide_a_square(tab)
+  expect tab.texts(css(".figures > *")) == ["2,500 cells", "1.000 m²", "6,000 shaved off"]
+  tab.click("Down: one less")
+  expect pose(tab) == "320 99 0" and score(tab) == 2450
+  tab.click("Down: one more")
+  expect score(tab) == 2500
+}
+
+test "a field shows the pose's own number after a mistake" {
+  tab = open_tab("/")
+  for (typed, shown) in [
+    ("", "470"), ("sofa", "470"), ("1e99", "470"), ("9000", "640"), ("700", "640"), (" 44.6", "45"),
+  ] {
+    enter(tab, "Across", typed)
+    expect pose(tab) == "{shown} 110 45"
+  }
+}
+
+test "a number that's left in a field goes to the pose that it was typed for" {
+  tab = open_tab("/")
+  tab.type("Turn", "50")
+  tab.click("Pose 1")
+  expect pose(tab) == "430 100 0"
+  tab.click("Pose 2")
+  expect pose(tab) == "470 110 50"
+}
+
+test "a pose is added where the block is, or else halfway to the next stop" {
+  (moment, heading, added) = each(
+    ("0", "Pose 1 of 4", "320 100 0"),
+    ("24", "Pose 2 of 4", "438 102 9"),
+    ("40", "Pose 3 of 4", "475 130 68"),
+    ("80", "Pose 4 of 4", "480 223 90"),
+  )
+  tab = open_tab("/")
+  tab.type("Moment of the trip", moment)
+  tab.click("Add pose")
+  expect tab.is_visible(heading) and pose(tab) == added
+}
+
+test "a route keeps between one and nine poses" {
+  tab = open_tab("/")
+  for _ in 0..6 { tab.click("Add pose") }
+  expect tab.is_disabled("Add pose") and tab.is_visible("Pose 8 of 9")
+  for _ in 0..8 { tab.click("Remove") }
+  expect tab.is_disabled("Remove") and tab.is_visible("Pose 1 of 1")
+  tab.click("Start over")
+  expect tab.is_visible("Pose 1 of 3") and tab.is_disabled("Start over")
+  tab.click("Undo")
+  expect tab.is_visible("Pose 1 of 1")
+}
+
+test "each corridor has its own route, and its own steps to undo" {
+  tab = open_tab("/")
+  tab.click("Turn: one more")
+  tab.click("The Squeeze")
+  expect tab.is_disabled("Undo") and pose(tab) == "470 110 45"
+  tab.click("The Corner")
+  expect pose(tab) == "470 110 46" and tab.is_disabled("Redo")
+  tab.click("Undo")
+  expect pose(tab) == "470 110 45" and tab.is_disabled("Undo")
+  tab.click("Redo")
+  expect pose(tab) == "470 110 46"
+}
