@@ -6,7 +6,12 @@ pub const blueprint = "#1b2f4b"
 
 pub fn stage() -> Text { css("#stage") }
 
-fn pixels_per_cm(tab: BrowserTab) -> F64 { tab.bounding_box(stage()).width / 640.0 }
+pub fn pixels_per_cm(tab: BrowserTab) -> F64 { tab.bounding_box(stage()).width / 640.0 }
+
+pub fn point_at(tab: BrowserTab, x: F64, y: F64) {
+  scale = pixels_per_cm(tab)
+  tab.point_at(stage(), x * scale, y * scale)
+}
 
 // The color at a point of the floor plan, which is given in centimeters.
 pub fn color_at(tab: BrowserTab, x: F64, y: F64) -> Text {

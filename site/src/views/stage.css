@@ -1,5 +1,20 @@
 .stage { position: relative; overflow: hidden; border-radius: 0.75rem; background: #1b2f4b }
-canvas { display: block; width: 100%; height: auto }
+canvas { display: block; width: 100%; height: auto; outline: none; touch-action: none }
+.can-grab { cursor: grab }
+.grabbing { cursor: grabbing }
+
+.hint {
+  position: absolute;
+  top: 40%;
+  left: 6%;
+  width: 50%;
+  margin: 0;
+  color: #dbe6f5;
+  font: clamp(0.8rem, 2.4vw, 1.3rem) / 1.4 var(--font-heading);
+  pointer-events: none;
+}
+
+.hint strong { color: #f7c948 }
 
 /* Every corridor leaves this corner of the plan empty. */
 ul {

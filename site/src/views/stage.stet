@@ -2,6 +2,9 @@
 import browser
 import ../drawing/floor_plan
 import ../drawing/foam
+import ../drawing/handles
+import ../rules/corridor { Corridor }
+import ../rules/grip { Grip, Point, grip_at }
 import ../rules/route { floor_height, floor_width }
 import ../state/playhead
 import ../state/workshop
@@ -9,6 +12,20 @@ import ../state/workshop
 // The canvas has more pixels than it's shown with, so that it's sharp on a dense screen.
 const canvas_width = 1600
 const canvas_height = canvas_width * floor_height / floor_width
+
+// On a phone the plan is small, so the handles are drawn larger on it.
+fn fitting_radius() -> F64 {
+  if Window.size().0 < 544 { 16.0 } else { 10.0 }
+}
+
+var handle_radius = fitting_radius()
+
+task fit_handles {
+  loop {
+    await Window.wait_for(["resize"])
+    @handle_radius = fitting_radius()
+  }
+}
 
 fn paint(pen: CanvasRenderingContext2D) {
   scale = F64(canvas_width) / F64(floor_width)
@@ -20,6 +37,53 @@ fn paint(pen: CanvasRenderingContext2D) {
   floor_plan.draw_walls(pen, workshop.corridor.walls())
   foam.draw_crumbs(pen, workshop.trip, workshop.sofa.fates, time)
   foam.draw_outline(pen, at, "#c99a2e")
+
+  poses = workshop.plan.route.poses
+  handles.draw_path(pen, workshop.trip.stops)
+  handles.draw_markers(pen, poses, playhead.pose_index, @handle_radius)
+  if playhead.is_at_pose {
+    handles.draw_knobs(pen, poses[playhead.pose_index], @handle_radius)
+  }
+}
+
+// The pointer that began the latest drag. Any other finger is ignored until that's over.
+var dragging_pointer = 0
+var can_grab = false
+
+fn is_dragging(event: PointerEvent) -> Bool {
+  workshop.held is not none and event.id == @dragging_pointer
+}
+
+fn point_of(event: PointerEvent) -> Point {
+  scale = F64(floor_width) / event.width
+  Point { x: event.x * scale, y: event.y * scale }
+}
+
+fn grip_under(event: PointerEvent) -> Grip? {
+  reach = @handle_radius * if event.touch { 2.2 } else { 1.3 }
+  block = workshop.trip.placement_at(playhead.time)
+  grip_at(point_of(event), reach, workshop.plan, playhead.pose_index, block)
+}
+
+fn press(event: PointerEvent) {
+  if event.button != 0 or workshop.held is not none { return }
+
+  // This enters any number that's half typed, while it's still for the right pose.
+  document.element("canvas#stage").focus(prevent_scroll: true)
+  await next_draw()
+
+  taken = grip_under(event) else return
+  @dragging_pointer = event.id
+  playhead.go_to_pose(taken.index)
+  workshop.start_drag(taken)
+}
+
+fn follow(event: PointerEvent) {
+  if is_dragging(event) {
+    workshop.drag_to(point_of(event))
+  } else {
+    @can_grab = grip_under(event) is not none
+  }
 }
 
 pub view Stage() {
@@ -37,7 +101,20 @@ pub view Stage() {
       height={canvas_height}
       role="img"
       aria-label="The corridor and the foam block, from above"
+      tabindex="-1"
+      class.can-grab={@can_grab}
+      class.grabbing={workshop.held is not none}
+      on.pointerdown={await press(event)}
+      on.pointermove={follow(event)}
+      on.pointerup={if is_dragging(event) { workshop.finish_drag() }}
+      on.pointercancel={if is_dragging(event) { workshop.cancel_drag() }}
     ></canvas>
+    if workshop.plan == Corridor.corner.first_plan() {
+      <p class="hint">
+        <strong>"Drag a numbered pose,"</strong>
+        " or turn it by a white knob. Every change carves a fresh block, so a better pose brings the foam back."
+      </p>
+    }
     <Legend/>
   </div>
 }

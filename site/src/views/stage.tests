@@ -1,13 +1,74 @@
 import test_tabs { open_tab }
-import ../helpers { blueprint, color_at, teal }
+import ../helpers { blueprint, color_at, pixels_per_cm, point_at, pose, score, stage, teal }
 
 with test_tabs
 
 test "the stage shows the block in the chosen corridor" {
   tab = open_tab("/")
-  expect color_at(tab, 470.0, 110.0) == teal
+  expect color_at(tab, 490.0, 100.0) == teal
   expect color_at(tab, 100.0, 320.0) == blueprint and color_at(tab, 100.0, 80.0) != blueprint
   tab.click("The Landing")
-  expect color_at(tab, 480.0, 240.0) == teal
+  expect color_at(tab, 505.0, 240.0) == teal
   expect color_at(tab, 100.0, 320.0) != blueprint and color_at(tab, 100.0, 80.0) == blueprint
+}
+
+test "a drag carves as it goes, and is one step to undo" {
+  tab = open_tab("/")
+  before = score(tab)
+  point_at(tab, 430.0, 100.0)
+  tab.pointer_down()
+  point_at(tab, 425.0, 130.0)
+  expect score(tab) < before
+  point_at(tab, 410.0, 101.0)
+  tab.pointer_up()
+  point_at(tab, 300.0, 300.0)
+  expect tab.is_visible("Pose 1 of 3") and pose(tab) == "410 100 0"
+  tab.click("Undo")
+  expect score(tab) == before and tab.is_disabled("Undo")
+}
+
+test "a knob turns the pose" {
+  tab = open_tab("/")
+  point_at(tab, 551.3, 191.3)
+  tab.pointer_down()
+  point_at(tab, 570.0, 283.2)
+  tab.pointer_up()
+  expect pose(tab) == "470 110 60"
+}
+
+test "a click chooses a pose, and a drag on nothing does nothing" {
+  tab = open_tab("/")
+  point_at(tab, 480.0, 150.0)
+  tab.pointer_down()
+  tab.pointer_up()
+  point_at(tab, 200.0, 400.0)
+  tab.pointer_down()
+  point_at(tab, 250.0, 350.0)
+  tab.pointer_up()
+  expect tab.is_visible("Pose 3 of 3") and tab.is_disabled("Undo")
+}
+
+test "a second finger is ignored, and an interrupted drag is put back" {
+  tab = open_tab("/")
+  cm = pixels_per_cm(tab)
+  tab.finger_down(stage(), 470.0 * cm, 110.0 * cm)
+  tab.finger_move(stage(), 450.0 * cm, 130.0 * cm)
+  tab.finger_down(stage(), 430.0 * cm, 100.0 * cm, finger: 2)
+  tab.finger_move(stage(), 300.0 * cm, 100.0 * cm, finger: 2)
+  tab.finger_up(finger: 2)
+  expect pose(tab) == "450 130 45"
+  tab.cancel_touch()
+  expect pose(tab) == "470 110 45" and tab.is_disabled("Undo")
+}
+
+test "a number that's left in a field isn't given to the pose that's grabbed next" {
+  tab = open_tab("/")
+  tab.type("Turn", "50")
+  point_at(tab, 430.0, 100.0)
+  tab.pointer_down()
+  point_at(tab, 410.0, 100.0)
+  tab.pointer_up()
+  expect pose(tab) == "410 100 0"
+  tab.click("Pose 2")
+  expect pose(tab) == "470 110 50"
 }

@@ -35,10 +35,10 @@ test "choosing a pose stops the trip there" {
 test "the block is whole at the start, and only the sofa reaches the finish" {
   tab = open_tab("/")
   tab.type(slider, "0")
-  expect color_at(tab, 210.0, 100.0) == teal
+  expect color_at(tab, 210.0, 80.0) == teal
   expect color_at(tab, 130.0, 56.0) == yellow and color_at(tab, 290.0, 56.0) == yellow
   tab.type(slider, "80")
-  expect color_at(tab, 480.0, 295.0) == teal
+  expect color_at(tab, 500.0, 295.0) == teal
   expect color_at(tab, 524.0, 215.0) != yellow and color_at(tab, 524.0, 375.0) != yellow
 }
 

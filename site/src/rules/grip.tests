@@ -1,0 +1,35 @@
+import ./route { Route }
+
+const on_the_spot = Plan {
+  corridor: :corner,
+  route: Route { poses: [Pose(300, 200, 0), Pose(300, 200, 90)] },
+}
+
+fn grab(x: F64, y: F64, chosen: Int) -> Grip? {
+  grip_at(Point { x, y }, 12.0, on_the_spot, chosen, Placement(on_the_spot.route.poses[chosen]))
+}
+
+test "of two markers in one place, the chosen one is taken" {
+  expect grab(303.0, 203.0, 0)?.index == 0 and grab(303.0, 203.0, 1)?.index == 1
+}
+
+test "the block is held where it's shown" {
+  expect grab(450.0, 240.0, 0)?.hold == :slide and grab(450.0, 240.0, 1) is none
+  expect grab(340.0, 350.0, 1)?.hold == :slide and grab(340.0, 350.0, 0) is none
+}
+
+test "a knob can be wound past half a turn" {
+  var grip = grab(415.0, 200.0, 0) else panic("there's a knob here")
+  for (x, y, angle) in [(302.0, 300.0, 90), (200.0, 300.0, 135), (200.0, 100.0, 225)] {
+    grip.drag_to(Point { x, y })
+    expect grip.plan.route.poses == [Pose(300, 200, angle), Pose(300, 200, 90)]
+  }
+}
+
+test "a slide sticks to the middle of a hallway" {
+  var grip = grab(300.0, 200.0, 0) else panic("there's a marker here")
+  grip.drag_to(Point { x: 478.0, y: 102.0 })
+  expect grip.plan.route.poses[0] == Pose(480, 100, 0)
+  grip.drag_to(Point { x: 477.0, y: 103.0 })
+  expect grip.plan.route.poses[0] == Pose(477, 103, 0)
+}
