@@ -4,6 +4,7 @@ import widgets/tabs
 import ./rules/corridor { Corridor }
 import ./state/editing
 import ./state/workshop
+import ./views/notes { Notes }
 import ./views/pose_editor { PoseEditor }
 import ./views/scoreboard { Scoreboard }
 import ./views/stage { Stage }
@@ -30,7 +31,7 @@ view Page() {
     </header>
     <tabs.Panel id="corridors" class="workshop">
       <div class="column"><Stage/><Timeline/></div>
-      <div class="column"><Scoreboard/><PoseEditor/></div>
+      <div class="column"><Scoreboard/><Notes/><PoseEditor/></div>
     </tabs.Panel>
   </main>
 }

@@ -32,6 +32,7 @@ ul {
 
 li { display: flex; align-items: center; gap: 0.45rem; margin: 0 }
 i { width: 0.75rem; height: 0.75rem; border-radius: 3px }
+.dashed { border: 1.5px dashed }
 
 @media (max-width: 34rem) {
   ul { position: static; display: flex; flex-wrap: wrap; padding: 0.4rem 0.7rem; font-size: 0.72rem }

@@ -6,6 +6,8 @@ import ../drawing/handles
 import ../rules/corridor { Corridor }
 import ../rules/grip { Grip, Point, grip_at }
 import ../rules/route { floor_height, floor_width }
+import ../rules/trip { Placement }
+import ../state/advice
 import ../state/playhead
 import ../state/workshop
 
@@ -27,6 +29,15 @@ task fit_handles {
   }
 }
 
+const nudge_color: Literal = "#4fe39a"
+
+// Where the nudge would put the block, if it's for the pose that's on show.
+live nudged_pose = match advice.offer {
+  some(offer) if playhead.is_at_pose and offer.index == playhead.pose_index =>
+    some(offer.to.route.poses[offer.index])
+  else => none
+}
+
 fn paint(pen: CanvasRenderingContext2D) {
   scale = F64(canvas_width) / F64(floor_width)
   pen.set_transform(scale, 0, 0, scale, 0, 0)
@@ -37,6 +48,7 @@ fn paint(pen: CanvasRenderingContext2D) {
   floor_plan.draw_walls(pen, workshop.corridor.walls())
   foam.draw_crumbs(pen, workshop.trip, workshop.sofa.fates, time)
   foam.draw_outline(pen, at, "#c99a2e")
+  if @nudged_pose is some(pose) { foam.draw_outline(pen, Placement(pose), nudge_color) }
 
   poses = workshop.plan.route.poses
   handles.draw_path(pen, workshop.trip.stops)
@@ -88,7 +100,7 @@ fn follow(event: PointerEvent) {
 
 pub view Stage() {
   task repaint {
-    restart on workshop.plan, playhead.time
+    restart on workshop.plan, playhead.time, @nudged_pose
 
     await next_draw()
     paint(document.element("canvas#stage").get_context("2d") else return)
@@ -126,6 +138,9 @@ view Legend() {
     <li><i style.background-color={foam.costliest_color}></i>"The costliest cut"</li>
     if workshop.sofa.offcut_count() > 0 {
       <li><i style.background-color={foam.offcut_color}></i>"Breaks off"</li>
+    }
+    if @nudged_pose is not none {
+      <li><i class="dashed" style.border-color={nudge_color}></i>"After the nudge"</li>
     }
   </ul>
 }

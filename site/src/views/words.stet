@@ -1,4 +1,5 @@
 // Puts the rules' answers into words.
+import ../rules/route { Shift }
 import ../rules/trip { Trip, moments_per_leg }
 
 pub fn cells(count: Int) -> Text {
@@ -22,4 +23,23 @@ pub fn whereabouts(trip: Trip, moment: Int) -> Text {
   if moment == trip.moment_count() { return "at the finish" }
   if percent == 0 { return "leaving {stop_name(trip, leg)}" }
   "{percent}% of the way from {stop_name(trip, leg)} to {stop_name(trip, leg + 1)}"
+}
+
+fn amount(number: Int, unit: Str, if_negative: Str, if_positive: Str) -> Text? {
+  if number == 0 { return none }
+  "{number.abs()}{unit} {if number < 0 { if_negative } else { if_positive }}"
+}
+
+pub fn instruction(shift: Shift) -> Text {
+  slides = [
+    amount(shift.right, " cm", "left", "right"),
+    amount(shift.down, " cm", "up", "down"),
+  ].filter_map(it => it)
+  var sentences = List<Text>()
+  if not slides.is_empty() { sentences.push("Slide {slides.join(", ")}.") }
+  if amount(shift.clockwise, "°", "counterclockwise", "clockwise") is some(turn) {
+    sentences.push("Turn {turn}.")
+  }
+
+  sentences.join(" ")
 }

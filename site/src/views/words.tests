@@ -10,3 +10,10 @@ test "a moment is placed between its stops" {
   expect whereabouts(trip, 79) == "95% of the way from pose 3 to the finish"
   expect whereabouts(trip, 80) == "at the finish"
 }
+
+test "a shift is told as it looks on the screen" {
+  expect instruction(Shift { right: -3 }) == "Slide 3 cm left."
+  expect instruction(Shift { clockwise: 1 }) == "Turn 1° clockwise."
+  expect instruction(Shift { right: 8, down: -8, clockwise: -8 })
+    == "Slide 8 cm right, 8 cm up. Turn 8° counterclockwise."
+}

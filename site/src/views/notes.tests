@@ -1,0 +1,50 @@
+import test_tabs { css, open_tab, wait }
+import ../helpers { color_at, enter, pose, score, slide_a_square, teal, yellow }
+
+with test_tabs
+
+test "the costliest moment is named, and shown with its cells in red" {
+  tab = open_tab("/")
+  slide_a_square(tab)
+  expect tab.texts(css("#costliest > *"))
+    == ["The costliest moment takes 420 cells", "The block is leaving pose 1."]
+  tab.click("Pose 2")
+  tab.click("Show me")
+  expect tab.value("Moment of the trip") == "20"
+  expect color_at(tab, 200.0, 138.0) == "#e8432b" and color_at(tab, 200.0, 134.0) == yellow
+  expect color_at(tab, 268.0, 70.0) == yellow and color_at(tab, 272.0, 70.0) == teal
+}
+
+test "a nudge does what it says, and gains what it promised, once" {
+  set_time_limit(120s)
+  tab = open_tab("/")
+  before = score(tab)
+  wait(1s)
+  promise = tab.texts(css("#nudge > *"))
+  tab.double_click("Nudge it")
+  expect score(tab) > before
+  expect promise
+    == ["A nudge to pose 2 gains {score(tab) - before} cells", "Slide 8 cm left, 8 cm down."]
+  expect pose(tab) == "462 118 45"
+  tab.click("Undo")
+  expect score(tab) == before and tab.is_disabled("Undo")
+}
+
+test "a nudge is withdrawn as soon as the plan changes" {
+  set_time_limit(120s)
+  tab = open_tab("/")
+  wait(1s)
+  expect tab.is_enabled("Nudge it")
+  tab.click(each("Turn: one more", "The Squeeze"))
+  expect tab.is_disabled("Nudge it") and tab.is_visible("Trying nudges…")
+}
+
+test "the page says so when no nudge helps" {
+  set_time_limit(120s)
+  tab = open_tab("/")
+  enter(tab, "Across", "0")
+  enter(tab, "Down", "480")
+  wait(1s)
+  expect score(tab) == 0
+  expect tab.is_visible("No nudge that we tried helps") and tab.is_disabled("Nudge it")
+}
