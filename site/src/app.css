@@ -20,6 +20,7 @@ hgroup p { margin: 0 }
 }
 
 .column { display: grid; grid-template-columns: minmax(0, 1fr); gap: 0.75rem }
+.result { padding: 0 }
 
 @media (max-width: 56rem) {
   main { padding-inline: 0.6rem }

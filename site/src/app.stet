@@ -7,10 +7,11 @@ import ./state/workshop
 import ./views/notes { Notes }
 import ./views/pose_editor { PoseEditor }
 import ./views/scoreboard { Scoreboard }
+import ./views/showroom { Showroom }
 import ./views/stage { Stage }
 import ./views/timeline { Timeline }
 
-const config = site.Config { wasm: ["site/src/rules/sofa"] }
+const config = site.Config { wasm: ["site/src/rules/sofa", "site/src/upholstery/portrait"] }
 
 view Page() {
   <main>
@@ -31,7 +32,11 @@ view Page() {
     </header>
     <tabs.Panel id="corridors" class="workshop">
       <div class="column"><Stage/><Timeline/></div>
-      <div class="column"><Scoreboard/><Notes/><PoseEditor/></div>
+      <div class="column">
+        <section class="panel result" aria-label="Your sofa"><Showroom/><Scoreboard/></section>
+        <Notes/>
+        <PoseEditor/>
+      </div>
     </tabs.Panel>
   </main>
 }

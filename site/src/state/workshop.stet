@@ -5,8 +5,10 @@ import ../rules/grip { Grip, Point }
 import ../rules/route { Route }
 import ../rules/sofa { carve_sofa, costliest_moment }
 import ../rules/trip { Trip }
+import ../upholstery/fabric { Fabric }
 
 pub var corridor = Corridor.corner
+pub var fabric = Fabric.teal
 var routes = Corridor.all.map(it => it.first_route())
 var histories = Corridor.all.map(_ => History<Route>.new())
 
@@ -29,6 +31,8 @@ pub fn enter(chosen: Corridor) {
   cancel_drag()
   @corridor = chosen
 }
+
+pub fn upholster(chosen: Fabric) { @fabric = chosen }
 
 pub fn start_drag(taken: Grip) { @held = taken }
 pub fn cancel_drag() { @held = none }

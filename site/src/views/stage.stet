@@ -44,7 +44,7 @@ fn paint(pen: CanvasRenderingContext2D) {
   time = playhead.time
   at = workshop.trip.placement_at(time)
   floor_plan.draw_floor(pen)
-  foam.draw_foam(pen, at, workshop.sofa.fates, time, workshop.costliest, "#1f8a85")
+  foam.draw_foam(pen, at, workshop.sofa.fates, time, workshop.costliest, workshop.fabric.color)
   floor_plan.draw_walls(pen, workshop.corridor.walls())
   foam.draw_crumbs(pen, workshop.trip, workshop.sofa.fates, time)
   foam.draw_outline(pen, at, "#c99a2e")
@@ -100,7 +100,7 @@ fn follow(event: PointerEvent) {
 
 pub view Stage() {
   task repaint {
-    restart on workshop.plan, playhead.time, @nudged_pose
+    restart on workshop.plan, workshop.fabric, playhead.time, @nudged_pose
 
     await next_draw()
     paint(document.element("canvas#stage").get_context("2d") else return)
@@ -133,7 +133,7 @@ pub view Stage() {
 
 view Legend() {
   <ul aria-label="Colors">
-    <li><i style.background-color="#1f8a85"></i>"Your sofa"</li>
+    <li><i style.background-color={workshop.fabric.color}></i>"Your sofa"</li>
     <li><i style.background-color={foam.foam_color}></i>"Still to be shaved"</li>
     <li><i style.background-color={foam.costliest_color}></i>"The costliest cut"</li>
     if workshop.sofa.offcut_count() > 0 {
