@@ -1,21 +1,34 @@
 // The plan that's being worked on, and the sofa that it makes.
+import storage
 import extra/undo { History }
 import ../rules/corridor { Corridor, Plan }
 import ../rules/grip { Grip, Point }
+import ../rules/progress { Progress }
 import ../rules/route { Route }
-import ../rules/sofa { carve_sofa, costliest_moment }
+import ../rules/sofa { carve_sofa, costliest_moment, score }
 import ../rules/trip { Trip }
 import ../upholstery/fabric { Fabric }
 
-pub var corridor = Corridor.corner
-pub var fabric = Fabric.teal
-var routes = Corridor.all.map(it => it.first_route())
+live progress = storage.slot("progress", Progress {}, on.outside_change: forget_history())
+live saved_fabric = storage.slot("fabric", Fabric.teal)
+
+// Each tab stays in its own corridor.
+live saved_corridor = storage.slot("corridor", Corridor.corner, area: :session)
+
+pub live corridor = @saved_corridor.value
+pub live fabric = @saved_fabric.value
+
 var histories = Corridor.all.map(_ => History<Route>.new())
+
+// Undo mustn't erase what's been done in another tab.
+fn forget_history() {
+  for edit history in @histories { history.clear() }
+}
 
 // A drag is shown as it goes, but doesn't change the route until it's let go.
 pub var held: Grip? = none
 
-live route = @routes[Int(@corridor)]
+live route = @progress.value.latest_plan(@corridor).route
 pub live plan = @held?.plan else Plan { corridor: @corridor, route: @route }
 pub live trip = Trip(@plan)
 
@@ -24,15 +37,19 @@ pub live sofa = carve_sofa(@plan)
 pub live losses = @sofa.losses()
 pub live costliest = costliest_moment(@losses)
 
+pub live best_plan = @progress.value.best_plan(@corridor)
+pub live best_scores = Corridor.all.map(it => score(@progress.value.best_plan(it)))
+pub live best_score = @best_scores[Int(@corridor)]
+
 pub live can_undo = @histories[Int(@corridor)].can_undo()
 pub live can_redo = @histories[Int(@corridor)].can_redo()
 
 pub fn enter(chosen: Corridor) {
   cancel_drag()
-  @corridor = chosen
+  @saved_corridor.set(chosen)
 }
 
-pub fn upholster(chosen: Fabric) { @fabric = chosen }
+pub fn upholster(chosen: Fabric) { @saved_fabric.set(chosen) }
 
 pub fn start_drag(taken: Grip) { @held = taken }
 pub fn cancel_drag() { @held = none }
@@ -63,4 +80,7 @@ pub fn step_forward() {
   if @histories[Int(@corridor)].redo(edit restored) { keep(restored) }
 }
 
-fn keep(kept: Route) { @routes[Int(@corridor)] = kept }
+fn keep(kept: Route) {
+  latest = Plan { corridor: @corridor, route: kept }
+  @progress.change(it => it.record(latest))
+}

@@ -1,5 +1,6 @@
 // The score, and where the rest of the block went.
 import ../rules/block { square_meters }
+import ../state/editing
 import ../state/workshop
 import ./words
 
@@ -15,6 +16,16 @@ pub view Scoreboard() {
         offcuts = workshop.sofa.offcut_count()
         if offcuts > 0 { ", {offcuts.with_commas()} broken off" }
       </small>
+    </div>
+    <div class="row best">
+      <span>"Your best: {words.cells(workshop.best_score)}"</span>
+      <button
+        class="ghost small"
+        disabled={workshop.best_score <= score}
+        on.click={editing.restore_best()}
+      >
+        "Bring it back"
+      </button>
     </div>
   </div>
 }
