@@ -1,6 +1,7 @@
 // A puzzle in which the walls of a corridor carve a sofa out of a block of foam.
 import site
 import widgets/tabs
+import widgets/toasts
 import ./rules/corridor { Corridor }
 import ./state/editing
 import ./state/workshop
@@ -38,5 +39,6 @@ view Page() {
         <PoseEditor/>
       </div>
     </tabs.Panel>
+    <toasts.ToastList/>
   </main>
 }

@@ -1,5 +1,5 @@
 // The player's edits. Each one also moves the playhead to where its effect can be seen.
-import ../rules/corridor { Corridor }
+import ../rules/corridor { Corridor, Plan }
 import ../rules/route { Pose, Route }
 import ../rules/trip { moments_per_leg }
 import ./playhead
@@ -10,6 +10,12 @@ pub live pose = workshop.plan.route.poses[playhead.pose_index]
 pub fn enter(corridor: Corridor) {
   workshop.enter(corridor)
   playhead.go_to_pose(workshop.plan.route.poses.size / 2)
+}
+
+pub fn open(shared: Plan) {
+  workshop.enter(shared.corridor)
+  workshop.borrow(shared.route)
+  playhead.go_to_pose(shared.route.poses.size / 2)
 }
 
 pub fn set_pose(changed: Pose) {

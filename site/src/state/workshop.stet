@@ -65,7 +65,15 @@ pub fn change(changed: Route) {
   cancel_drag()
   if changed == @route { return }
   @histories[Int(@corridor)].record(@route)
-  keep(changed)
+  latest = Plan { corridor: @corridor, route: changed }
+  @progress.change(it => it.record(latest))
+}
+
+// A friend's route can be undone too, but doesn't count as the player's best until they change it.
+pub fn borrow(borrowed: Route) {
+  if borrowed == @route { return }
+  @histories[Int(@corridor)].record(@route)
+  keep(borrowed)
 }
 
 pub fn step_back() {
@@ -81,6 +89,6 @@ pub fn step_forward() {
 }
 
 fn keep(kept: Route) {
-  latest = Plan { corridor: @corridor, route: kept }
-  @progress.change(it => it.record(latest))
+  place = @corridor
+  @progress.change(it => it.latest[place] = kept)
 }

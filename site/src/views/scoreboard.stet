@@ -2,6 +2,7 @@
 import ../rules/block { square_meters }
 import ../state/editing
 import ../state/workshop
+import ./sharing { ShareButton }
 import ./words
 
 pub view Scoreboard() {
@@ -26,6 +27,7 @@ pub view Scoreboard() {
       >
         "Bring it back"
       </button>
+      <ShareButton/>
     </div>
   </div>
 }

@@ -1,0 +1,31 @@
+import test_tabs { css, open_tab }
+import ../helpers { pose, score, slide_a_square }
+
+with test_tabs
+
+test "a friend who opens the link gets the same sofa, and keeps their changes to it" {
+  tab = open_tab("/")
+  slide_a_square(tab)
+  tab.click("Share")
+  expect (tab.copied() else "").ends_with("/?plan=dogleg_320.100.0_320.380.0")
+  friend = open_tab("/?plan=dogleg_320.100.0_320.380.0", browser: "phone")
+  expect score(friend) == 2500
+  friend.click("Down: one more")
+  friend.reload()
+  expect pose(friend) == "320 381 0"
+}
+
+test "opening a link doesn't cost a player their route or their best" {
+  tab = open_tab("/")
+  tab.click("Down: one more")
+  best = "Your best: {score(tab).with_commas()} cells"
+  tab.visit("/?plan=corner_372.100.0_422.158.45_480.208.90")
+  expect pose(tab) == "422 158 45" and tab.is_visible(best)
+  tab.click("Undo")
+  expect pose(tab) == "470 111 45"
+}
+
+test "a damaged link is explained" {
+  tab = open_tab("/?plan=corner_372.100")
+  expect tab.has_text(css(".toast"), "That link is damaged") and pose(tab) == "470 110 45"
+}
