@@ -11,6 +11,9 @@ hgroup { flex: 1 1 20rem }
 h1 { margin: 0; font-size: 1.7rem; line-height: 1.15 }
 hgroup p { margin: 0 }
 
+.corridor { display: grid; line-height: 1.15; text-align: center }
+.corridor small { color: light-dark(#a87400, var(--foam)) }
+
 .workshop {
   display: grid;
   grid-template-columns: minmax(0, 7fr) minmax(0, 5fr);

@@ -3,6 +3,7 @@ import site
 import widgets/tabs
 import widgets/toasts
 import ./rules/corridor { Corridor }
+import ./rules/goals
 import ./state/editing
 import ./state/workshop
 import ./views/notes { Notes }
@@ -28,7 +29,7 @@ view Page() {
         selected={workshop.corridor}
         on.select={editing.enter(value)}
       >
-        view label(corridor) { {corridor.title} }
+        view label(corridor) { <CorridorLabel corridor={corridor}/> }
       </tabs.Tabs>
     </header>
     <tabs.Panel id="corridors" class="workshop">
@@ -41,4 +42,13 @@ view Page() {
     </tabs.Panel>
     <toasts.ToastList/>
   </main>
+}
+
+view CorridorLabel(corridor: Corridor) {
+  stars = goals.stars(corridor, workshop.best_scores[Int(corridor)])
+
+  <span class="corridor">
+    {corridor.title}
+    <small aria-hidden="true">"{"★".repeat(stars)}{"☆".repeat(3 - stars)}"</small>
+  </span>
 }

@@ -3,3 +3,17 @@
 .score { font: 700 2rem/1.15 var(--font-heading); font-variant-numeric: lining-nums tabular-nums }
 .waste { margin-inline-start: auto }
 .best { --gap: 0 0.4rem; font-size: 0.85rem }
+
+.goals { display: flex; gap: 0.6rem; margin: 0; padding: 0; font-size: 0.8rem }
+.goals li { display: flex; flex: 1; align-items: center; gap: 0.25rem; margin: 0; color: var(--muted-foreground) }
+.bar { flex: 1; overflow: hidden; height: 0.5rem; border-radius: 1rem; background: var(--border) }
+.bar span { display: block; height: 100%; background: var(--foam) }
+.earned .star { fill: var(--foam); color: #a87400 }
+
+@media (prefers-reduced-motion: no-preference) {
+  .earned .star { animation: earn 0.6s }
+}
+
+@keyframes earn {
+  40% { scale: 2.2; rotate: 20deg }
+}

@@ -40,3 +40,23 @@ test "the page works with a damaged save, and with no room for a new one" {
   enter(tab, "Across", "460")
   expect pose(tab) == "460 120 45"
 }
+
+test "stars follow the sofa, and the corridor's tab keeps the best one's" {
+  tab = open_tab("/?plan=corner_367.100.0_410.153.40_441.182.63_480.209.90")
+  tab.click("Turn: one more")
+  expect tab.texts(css(".earned")) == ["4,500", "5,200", "5,385"]
+  expect tab.has_text(css(".next"), "Three stars!")
+  enter(tab, "Down", "160")
+  expect tab.texts(css(".earned")) == ["4,500"]
+  expect tab.texts(css(".next")) == ["{5200 - score(tab)} cells to the next star."]
+  expect tab.texts(css(".corridor small")) == ["★★★", "☆☆☆", "☆☆☆", "☆☆☆"]
+}
+
+test "a piece that breaks off is counted apart from the sofa" {
+  tab = open_tab("/?plan=corner_330.100.0_390.190.45_480.250.90")
+  figures = tab.texts(css(".waste"))[0].replace(",", "")
+  [shaved, broken] =
+    figures.words().list().filter_map(word => word.to_int()) else panic("two figures")
+  expect score(tab) + shaved + broken == 8500 and 0 < broken <= score(tab)
+  expect tab.is_visible("Breaks off")
+}

@@ -121,14 +121,17 @@ pub view Stage() {
       on.pointerup={if is_dragging(event) { workshop.finish_drag() }}
       on.pointercancel={if is_dragging(event) { workshop.cancel_drag() }}
     ></canvas>
-    if workshop.plan == Corridor.corner.first_plan() {
-      <p class="hint">
-        <strong>"Drag a numbered pose,"</strong>
-        " or turn it by a white knob. Every change carves a fresh block, so a better pose brings the foam back."
-      </p>
-    }
+    if workshop.plan == Corridor.corner.first_plan() { <Welcome/> }
     <Legend/>
   </div>
+}
+
+view Welcome() {
+  <p class="hint">
+    <strong>"Drag a numbered pose,"</strong>
+    " or turn it by a white knob. Every change carves a fresh block, "
+    "so a better pose brings the foam back."
+  </p>
 }
 
 view Legend() {

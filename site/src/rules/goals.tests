@@ -1,0 +1,22 @@
+import ./link
+import ./sofa
+
+expect stars(:corner, 5199) == 1 and stars(:corner, 5200) == 2
+expect next_goal(:corner, 5200) == 5385 and next_goal(:corner, 5385) is none
+expect [0, 1, 2].map(star => percent_toward(:corner, star, 4850)) == [100, 50, 0]
+
+test "each first route makes a sofa, but earns no star" {
+  corridor = each(Corridor.all)
+  expect 2000 < sofa.score(corridor.first_plan()) < goals(corridor)[0]
+}
+
+test "all three stars can be earned" {
+  code = each(
+    "corner_367.100.0_410.153.40_441.182.64_480.209.90",
+    "squeeze_439.123.10_453.164.33_464.198.57_480.222.90",
+    "dogleg_232.100.2_272.133.48_320.156.91_320.293.91_349.325.49_376.380.0",
+    "landing_405.170.0_458.230.70_469.245.103_432.277.146_404.310.180",
+  )
+  plan = link.decode(code) else panic("the code is mistyped")
+  expect stars(plan.corridor, sofa.score(plan)) == 3
+}
