@@ -4,8 +4,10 @@ import widgets/tabs
 import widgets/toasts
 import ./rules/corridor { Corridor }
 import ./rules/goals
+import ./state/commands
 import ./state/editing
 import ./state/workshop
+import ./views/help { Help }
 import ./views/notes { Notes }
 import ./views/pose_editor { PoseEditor }
 import ./views/scoreboard { Scoreboard }
@@ -16,7 +18,7 @@ import ./views/timeline { Timeline }
 const config = site.Config { wasm: ["site/src/rules/sofa", "site/src/upholstery/portrait"] }
 
 view Page() {
-  <main>
+  <main on.keydown={commands.press(event)}>
     <header>
       <hgroup>
         <h1>"The Biggest Possible Sofa"</h1>
@@ -31,6 +33,7 @@ view Page() {
       >
         view label(corridor) { <CorridorLabel corridor={corridor}/> }
       </tabs.Tabs>
+      <Help/>
     </header>
     <tabs.Panel id="corridors" class="workshop">
       <div class="column"><Stage/><Timeline/></div>

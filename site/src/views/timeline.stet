@@ -28,6 +28,7 @@ pub view Timeline() {
         max={workshop.losses.size}
         value={@moment}
         on.input={playhead.seek(F64(value))}
+        on.keydown={if event.key.starts_with("Arrow") { event.stop_propagation() }}
       />
     </div>
     <Stops/>

@@ -1,0 +1,37 @@
+// The rules of the game, its history and its keys.
+import icons { Icon }
+import widgets/dialog
+import widgets/shortcuts
+import ../state/commands
+
+pub view Help() {
+  var is_open = false
+
+  <button class="ghost" on.click={@is_open = true}><Icon name={icons.info}/> "Help"</button>
+  if @is_open {
+    <dialog.Dialog class="help" aria-label="How to play" on.close={@is_open = false}>
+      <div class="row">
+        <h2>"How to play"</h2>
+        <button class="end" on.click={@is_open = false}>"Close"</button>
+      </div>
+      <p>
+        "The block glides from the start, through your poses, to the finish. It's made of 8,500 cells, "
+        "each 2 cm square, and it loses every cell that meets a wall on the way. "
+        "Your score is the number of cells in the largest piece that's left."
+      </p>
+      <p>
+        "Drag a pose to slide it, or a white knob to turn it. Drag along the chart to see any moment, "
+        "and add a pose there if you like. The movers only suggest a nudge after they've carved it "
+        "and counted more cells, but they don't think big."
+      </p>
+      <h3>"How big can it be?"</h3>
+      <p>
+        "Leo Moser asked that of The Corner in 1966. A square gets round with 1 m², and a half disk with "
+        "1.571. In 1992 Joseph Gerver found a shape like a telephone receiver, with 2.2195. "
+        "Yours will be a little smaller, since a wall takes the whole of any cell that it grazes."
+      </p>
+      <h3>"Keys"</h3>
+      <shortcuts.Sheet class="keys" commands={commands.all}/>
+    </dialog.Dialog>
+  }
+}
