@@ -8,7 +8,7 @@
   --costliest: #e8432b;
 }
 
-html, body { background: light-dark(#f6f0e4, #171a20) }
+html, body { background: light-dark(#f6f0e4, #0e0c0a) }
 
 .panel { border: 1px solid var(--border); border-radius: 0.75rem; background: var(--card) }
 :where(.panel) { padding: 0.75rem 1rem }

@@ -1,5 +1,6 @@
 main {
   display: grid;
+  grid-template-columns: minmax(0, 1fr);
   gap: 0.75rem;
   max-width: 84rem;
   margin-inline: auto;
@@ -27,5 +28,12 @@ hgroup p { margin: 0 }
 
 @media (max-width: 56rem) {
   main { padding-inline: 0.6rem }
+  header { gap: 0.25rem; align-items: start }
+  hgroup { flex-basis: 0 }
+  h1 { font-size: 1.45rem }
+  .corridors { order: 1; width: 100%; justify-content: space-between; gap: 0.3rem }
+
+  /* The controls stay next to the floor plan, and the finished sofa comes last. */
   .workshop { grid-template-columns: minmax(0, 1fr); gap: 0.75rem }
+  .result { order: 1 }
 }

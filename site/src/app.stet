@@ -26,6 +26,7 @@ view Page() {
       </hgroup>
       <tabs.Tabs
         id="corridors"
+        class="corridors"
         aria-label="Corridors"
         items={Corridor.all}
         selected={workshop.corridor}

@@ -34,6 +34,15 @@ li { display: flex; align-items: center; gap: 0.45rem; margin: 0 }
 i { width: 0.75rem; height: 0.75rem; border-radius: 3px }
 .dashed { border: 1.5px dashed }
 
+/* In one column the scoreboard is out of sight, so the score is repeated here. */
+.tally { display: none; position: absolute; top: 0; left: 0.6rem; margin: 0; color: white; font-weight: 700; pointer-events: none }
+
+@media (max-width: 56rem) {
+  .tally { display: block }
+}
+
 @media (max-width: 34rem) {
-  ul { position: static; display: flex; flex-wrap: wrap; padding: 0.4rem 0.7rem; font-size: 0.72rem }
+  ul { bottom: 0.3rem; left: 0.6rem; gap: 0; font-size: 0.68rem; line-height: 1.25 }
+  i { width: 0.6rem; height: 0.6rem }
+  .hint { top: 37%; left: 0.6rem; width: 60% }
 }

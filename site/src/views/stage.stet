@@ -10,6 +10,7 @@ import ../rules/trip { Placement }
 import ../state/advice
 import ../state/playhead
 import ../state/workshop
+import ./words
 
 // The canvas has more pixels than it's shown with, so that it's sharp on a dense screen.
 const canvas_width = 1600
@@ -100,7 +101,7 @@ fn follow(event: PointerEvent) {
 
 pub view Stage() {
   task repaint {
-    restart on workshop.plan, workshop.fabric, playhead.time, @nudged_pose
+    restart on workshop.plan, workshop.fabric, playhead.time, @nudged_pose, @handle_radius
 
     await next_draw()
     paint(document.element("canvas#stage").get_context("2d") else return)
@@ -122,6 +123,7 @@ pub view Stage() {
       on.pointercancel={if is_dragging(event) { workshop.cancel_drag() }}
     ></canvas>
     if workshop.plan == Corridor.corner.first_plan() { <Welcome/> }
+    <p class="tally" aria-hidden="true">{words.cells(workshop.sofa.score)}</p>
     <Legend/>
   </div>
 }
