@@ -83,6 +83,7 @@ view Stepper(label: Str, unit: Str, number: Int, on.set: Int) {
       aria-label={label}
       autocomplete="off"
       value={@typed else "{number}"}
+      on.focus={if playhead.is_playing { playhead.go_to_pose(playhead.pose_index) }}
       on.input={@typed = value}
       on.change={enter(value)}
       on.blur={@typed = none}

@@ -69,3 +69,10 @@ test "each corridor has its own route, and its own steps to undo" {
   tab.click("Redo")
   expect pose(tab) == "470 110 46"
 }
+
+test "going to a field stops the trip, so that the pose doesn't change under it" {
+  tab = open_tab("/")
+  tab.click("Play")
+  tab.focus("Across")
+  expect tab.is_visible("Play") and tab.value("Moment of the trip") == "20"
+}
