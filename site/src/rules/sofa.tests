@@ -82,3 +82,11 @@ test "cells are lost at the walls and nowhere else" (
     }
   }
 }
+
+test "however wild the plan, every cell is accounted for" (plan: Plan) {
+  sofa = carve_sofa(plan)
+  expect sofa.score + sofa.offcut_count() + sofa.losses().sum() == cell_count
+
+  // Every corridor has a corner, and Gerver's sofa is the largest that gets round one.
+  expect sofa.score <= 5548
+}
