@@ -1,4 +1,6 @@
 // Carries a whole block past the walls, and finds what they shave off.
+part carving_proof
+
 import ./block { cell_count, columns, rows }
 import ./contact { Gap, Step, Wall, wall_faces }
 
@@ -23,16 +25,6 @@ pub spec fn is_first_hit(cut: Int?, walls: [Wall], steps: [Step], end: Int, cell
   }
 }
 
-spec fn covers(remaining: [Span], cuts: [Int?]) -> Bool {
-  remaining.size == rows and cuts.size == cell_count and every cell in 0..cell_count {
-    if cuts[cell] is none { remaining[cell / columns].has(cell % columns) }
-  }
-}
-
-spec fn cut_after(cut: Int?, wall: Wall, step: Step, index: Int, cell: Int) -> Int? {
-  if cut is none and step.meets(wall, cell % columns, cell / columns) { some(index) } else { cut }
-}
-
 // For each cell, the index of the first step in which it meets a wall, or none if it never does.
 // Finding a nudge carves hundreds of blocks, and asking about every cell at every step would be too
 // slow for that. So each row is first narrowed to the span that could lose something.
@@ -43,12 +35,12 @@ pub fn carve(walls: [Wall], steps: [Step]) -> List<Int?> {
   var cuts = List<Int?>.filled(cell_count, none)
   var remaining = List.filled(rows, Span { from: 0, to: columns })
   for index, step in steps {
+    // No foam lies outside its row's remaining span, so nothing there needs a look.
     invariant covers(remaining, cuts)
     invariant every cell in 0..cell_count { is_first_hit(cuts[cell], walls, steps, index, cell) }
 
     spec before = cuts
     for done, wall in walls {
-      invariant covers(remaining, cuts)
       invariant every cell in 0..cell_count {
         cuts[cell]
           == if before[cell] is none and is_hit(walls[..done], step, cell) {
@@ -73,7 +65,6 @@ fn shave(edit cuts: List<Int?>, edit remaining: List<Span>, wall: Wall, step: St
   }
 
   for row, span in spans_at_risk(remaining, wall, step) {
-    invariant covers(remaining, cuts)
     invariant every cell in 0..cell_count {
       cuts[cell]
         == if cell / columns < row {
@@ -121,14 +112,6 @@ fn without_cut_ends(span: Span, row: Int, cuts: [Int?]) -> Span {
   Span { from, to }
 }
 
-spec fn keeps_all_at_risk(spans: [Span], remaining: [Span], wall: Wall, step: Step) -> Bool {
-  spans.size == rows and remaining.size == rows and every row in 0..rows {
-    every column in 0..columns {
-      if remaining[row].has(column) and step.meets(wall, column, row) { spans[row].has(column) }
-    }
-  }
-}
-
 // Narrows each row's span to the cells that could meet the wall.
 fn spans_at_risk(remaining: List<Span>, wall: Wall, step: Step) -> List<Span> {
   proved require remaining.size == rows
@@ -141,11 +124,7 @@ fn spans_at_risk(remaining: List<Span>, wall: Wall, step: Step) -> List<Span> {
     before = Gap(step.from, wall, face)
     after = Gap(step.to, wall, face)
     if not is_open_anywhere(before) { continue }
-    for row in 0..rows {
-      invariant keeps_all_at_risk(spans, remaining, wall, step)
-
-      spans[row] = trimmed(spans[row], row, before, after)
-    }
+    for row in 0..rows { spans[row] = trimmed(spans[row], row, before, after) }
   }
 
   spans

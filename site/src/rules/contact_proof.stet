@@ -78,7 +78,6 @@ proof fn whole_cell_is_beyond(frame: Frame, wall: Wall, direction: Vector, it: S
   (along, across) = (frame.along.dot(direction), frame.across.dot(direction))
   prove it.along * along >= it.whole * min(along, 0)
   prove it.across * across >= it.whole * min(across, 0)
-  prove it.whole * Gap(frame, wall, direction).at(it.column, it.row) >= 0
 }
 
 // A straight path between two points on one side of a line stays on that side.
@@ -98,9 +97,6 @@ proof fn partway_is_beyond(
 
   claim direction.x * partway(from_x, to_x, it) + direction.y * partway(from_y, to_y, it)
     >= limit * it.whole
-
-  prove (it.whole - it.time) * from >= (it.whole - it.time) * limit
-  prove it.time * to >= it.time * limit
 }
 
 proof fn beyond_is_outside(wall: Wall, direction: Vector, x: Int, y: Int, scale: Int) {

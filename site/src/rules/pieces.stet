@@ -52,6 +52,7 @@ pub fn largest_piece(foam: [Bool]) -> Piece {
   spec var largest_first = 0
   var is_counted = largest.cells
   for first in 0..cell_count {
+    // The largest so far is always one whole piece.
     invariant 0 <= largest_first < cell_count and is_piece_at(foam, largest_first, largest.cells)
     invariant largest.size == piece_size(foam, largest_first) and is_counted.size == cell_count
     invariant every cell in 0..cell_count {
@@ -79,12 +80,6 @@ pub fn largest_piece(foam: [Bool]) -> Piece {
 proof fn same_piece(foam: [Bool], a: Int, b: Int) {
   require are_joined(foam, a, b)
   claim piece_size(foam, a) == piece_size(foam, b)
-
-  count_same(
-    range_list(0, cell_count),
-    cell => are_joined(foam, a, cell),
-    cell => are_joined(foam, b, cell),
-  )
 }
 
 // A flood fill from `first`.
