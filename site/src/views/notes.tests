@@ -21,6 +21,10 @@ test "a nudge does what it says, and gains what it promised, once" {
   before = score(tab)
   wait(1s)
   promise = tab.texts(css("#nudge > *"))
+
+  // The dashed outline's long side passes 50 cm from the nudged pose.
+  dashes = List.filled_by(8, i => color_at(tab, 440.64 + F64(i), 167.36 + F64(i)))
+  expect dashes.has("#4fe39a")
   tab.double_click("Nudge it")
   expect score(tab) > before
   expect promise

@@ -49,6 +49,8 @@ test "stars follow the sofa, and the corridor's tab keeps the best one's" {
   enter(tab, "Down", "160")
   expect tab.texts(css(".earned")) == ["4,500"]
   expect tab.texts(css(".next")) == ["{5200 - score(tab)} cells to the next star."]
+  second_bar = tab.attribute(css(".goals li:nth-child(2) .bar span"), "style") else ""
+  expect second_bar.contains(" {(score(tab) - 4500) / 7}%")
   expect tab.texts(css(".corridor small")) == ["★★★", "☆☆☆", "☆☆☆", "☆☆☆"]
 }
 

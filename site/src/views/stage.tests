@@ -5,7 +5,7 @@ with test_tabs
 
 test "the stage shows the block in the chosen corridor" {
   tab = open_tab("/")
-  expect color_at(tab, 490.0, 100.0) == teal
+  expect color_at(tab, 490.0, 100.0) == teal and color_at(tab, 509.0, 170.0) == teal
   expect color_at(tab, 100.0, 320.0) == blueprint and color_at(tab, 100.0, 80.0) != blueprint
   tab.click("The Landing")
   expect color_at(tab, 505.0, 240.0) == teal
