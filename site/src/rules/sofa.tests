@@ -1,6 +1,7 @@
 import ./block { columns }
 import ./contact { Wall, units_per_cm }
 import ./corridor { Corridor }
+import ./link
 import ./route { Pose, Route, Shift }
 
 expect costliest_moment([0, 7, 3, 9, 9, 2]) == 3
@@ -32,6 +33,32 @@ test "when the corner cuts the block in two, only one half counts" {
   sofa = round_the_corner([Pose(330, 100, 0), Pose(390, 190, 45), Pose(480, 250, 90)])
   expect sofa.score >= sofa.offcut_count() > 100
   expect sofa.fates.count(fate => fate is :kept) == sofa.score
+}
+
+fn sofa_of(code: Str) -> Sofa {
+  carve_sofa(link.decode(code) else panic("the code is mistyped"))
+}
+
+test "an arm that's hooked over The Squeeze's inner corner is shaved off" {
+  sofa = sofa_of("squeeze_453.100.0_470.175.35_480.228.90")
+  expect sofa.score == 3207 and sofa.losses().sum() == 5293
+  expect sofa_of("squeeze_439.123.10_453.164.33_464.198.57_480.222.90").score == 3269
+}
+
+test "a sofa that's still turning on its last leg ends no deeper than the last hall" {
+  sofa = sofa_of("squeeze_600.100.0_585.170.30_540.220.60")
+  for cell, fate in sofa.fates {
+    if fate is :kept { expect cell / columns < 35 }
+  }
+
+  expect sofa.score == 1530
+}
+
+test "a route with no hook loses nothing in the last hall" {
+  expect Corridor.all.map(it => score(it.first_plan())) == [3732, 2303, 2920, 3696]
+  expect sofa_of("squeeze_404.116.8_435.156.45_480.184.90").score == 3261
+  expect sofa_of("squeeze_404.116.8_435.156.45_476.184.86").score == 3111
+  expect sofa_of("corner_367.100.0_410.153.40_441.182.64_480.209.90").score == 5389
 }
 
 // How far a point is inside the walls, in centimeters. In a hallway it's negative.
