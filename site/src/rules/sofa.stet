@@ -1,10 +1,13 @@
 // What a plan makes of the block. The page runs the exported functions as Wasm, since their 64-bit
 // arithmetic is slow in JavaScript.
-import ./block { cell_count }
+part sofa_proof
+
+import ./block { cell_count, columns, rows }
 import ./carving { carve, is_hit }
-import ./corridor { Plan }
+import ./contact { Frame, Speck, Step, Wall, stays_out_of_the_wall, wall_faces }
+import ./corridor { Corridor, Plan }
 import ./pieces { is_piece_at, largest_piece, piece_size }
-import ./trip { Trip }
+import ./trip { Placement, Trip }
 
 // An offcut is foam that gets through, but isn't joined to the sofa.
 pub type Fate = kept | offcut | shaved(moment: Int)

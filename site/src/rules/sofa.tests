@@ -3,6 +3,7 @@ import ./contact { Wall, units_per_cm }
 import ./corridor { Corridor }
 import ./link
 import ./route { Pose, Route, Shift }
+import ./trip { nearest }
 
 expect costliest_moment([0, 7, 3, 9, 9, 2]) == 3
 expect costliest_moment([0, 0]) == 0
@@ -74,21 +75,20 @@ fn depth_in(walls: [Wall], x: F64, y: F64) -> F64 {
   deepest
 }
 
-// A slow model in floats: how deep a cell's middle is in the walls, at one time.
-fn depth_at(trip: Trip, walls: [Wall], cell: Int, time: F64) -> F64 {
-  at = trip.placement_at(time)
+// A slow model in floats: how deep a cell's middle is in the walls.
+fn depth_of(at: Placement, walls: [Wall], column: Int, row: Int) -> F64 {
   (sin, cos) = (at.angle.to_radians().sin(), at.angle.to_radians().cos())
-  (x, y) = (F64(cell % columns * 2 - 169), F64(cell / columns * 2 - 49))
+  (x, y) = (F64(column * 2 - 169), F64(row * 2 - 49))
   depth_in(walls, at.x + x * cos - y * sin, at.y + x * sin + y * cos)
+}
+
+fn depth_at(trip: Trip, walls: [Wall], cell: Int, time: F64) -> F64 {
+  depth_of(trip.placement_at(time), walls, cell % columns, cell / columns)
 }
 
 type Wobble = Int where -25 <= it <= 25
 
-test "cells are lost at the walls and nowhere else" (
-  corridor: Corridor,
-  wobbles: List<(Wobble, Wobble, Wobble)>,
-  offset: u8,
-) {
+fn wobbled(corridor: Corridor, wobbles: [(Wobble, Wobble, Wobble)]) -> Plan {
   var plan = corridor.first_plan()
   for i, (right, down, clockwise) in wobbles {
     index = i % plan.route.poses.size
@@ -96,6 +96,15 @@ test "cells are lost at the walls and nowhere else" (
     plan.route = plan.route.replacing(index, pose)
   }
 
+  plan
+}
+
+test "cells are lost at the walls and nowhere else" (
+  corridor: Corridor,
+  wobbles: List<(Wobble, Wobble, Wobble)>,
+  offset: u8,
+) {
+  plan = wobbled(corridor, wobbles)
   (sofa, trip, walls) = (carve_sofa(plan), Trip(plan), corridor.walls())
   expect sofa.score + sofa.offcut_count() + sofa.losses().sum() == cell_count
 
@@ -108,6 +117,36 @@ test "cells are lost at the walls and nowhere else" (
       expect times.any(time => depth_at(trip, walls, cell, time) > -1.5)
     }
   }
+}
+
+type Lead = Int where -120 <= it <= 120
+
+test "the sofa could slide straight on from its finish" (
+  corridor: Corridor,
+  wobbles: List<(Wobble, Wobble, Wobble)>,
+  lead: Lead,
+) {
+  // Moving every pose along the block's length carves the sofa from nearer one of its ends.
+  var plan = wobbled(corridor, wobbles)
+  for index, pose in copy plan.route.poses {
+    turn = F64(pose.angle).to_radians()
+    shift = Shift { right: nearest(F64(lead) * turn.cos()), down: nearest(F64(lead) * turn.sin()) }
+    plan.route = plan.route.replacing(index, pose.shifted(shift))
+  }
+
+  (trip, walls) = (Trip(plan), corridor.walls())
+  finish = trip.placement_at(F64(trip.moment_count()))
+  fates = carve_sofa(plan).fates
+
+  // A row's hindmost cell passes through the places of all the others.
+  for row in 0..rows {
+    hindmost = fates[row * columns..(row + 1) * columns].find(:kept) else continue
+    for column in hindmost..2 * columns { expect depth_of(finish, walls, column, row) < -0.99 }
+  }
+}
+
+test "however wild the plan, its last step ends at the finish" (plan: Plan) {
+  expect Trip(plan).motion().steps.last()?.to == finish_frames[Int(plan.corridor)]
 }
 
 test "however wild the plan, every cell is accounted for" (plan: Plan) {

@@ -33,7 +33,7 @@ fn in_units(x: F64, y: F64) -> Vector {
   Vector { x: Length(nearest(x * scale)), y: Length(nearest(y * scale)) }
 }
 
-fn Placement.frame(self) -> Frame {
+pub fn Placement.frame(self) -> Frame {
   turn = @angle.to_radians()
   middle = in_units(@x, @y)
   along = in_units(turn.cos() * F64(cell_cm), turn.sin() * F64(cell_cm))

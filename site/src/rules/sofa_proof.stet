@@ -1,0 +1,51 @@
+part of sofa
+
+const finish_frames: List<Frame> = Corridor.all.map(it => Placement(it.finish).frame())
+
+// Whether a step slides the block straight ahead, by any distance.
+spec fn is_straight_on(step: Step) -> Bool {
+  (from, to) = (step.from, step.to)
+  (x, y) = (to.origin.x - from.origin.x, to.origin.y - from.origin.y)
+  to.along == from.along
+    and to.across == from.across
+    and x * from.across.x + y * from.across.y == 0
+    and x * from.along.x + y * from.along.y >= 0
+}
+
+// No sofa is stuck. Whatever reaches the finish could slide straight on without meeting a wall.
+pub proof fn slides_on_from_the_finish(plan: Plan, wall: Wall, onward: Step, column: u8, row: u8) {
+  spec steps = Trip(plan).motion().steps
+  spec last = steps[steps.size - 1]
+
+  // Every trip's last step ends at the finish. That's worked out in floats, so it's only tested.
+  require not steps.is_empty(), last.to == finish_frames[Int(plan.corridor)]
+  require last.meets(wall, column, row) returns _
+
+  require plan.corridor.walls().has(wall), column < columns, row < rows
+  require carve_sofa(plan).fates[Int(row) * columns + column] is not :shaved(_)
+  require onward.from == last.to, is_straight_on(onward)
+
+  claim not onward.meets(wall, column, row)
+
+  prove not is_hit(plan.corridor.walls(), last, Int(row) * columns + column)
+  prove not last.meets(wall, column, row)
+  stays_clear(plan.corridor, wall, last, onward, column, row)
+}
+
+// At the finish the cells line up with the walls. So a cell whose middle is out of a wall is wholly
+// beside it or past it.
+proof fn stays_clear(
+  corridor: Corridor,
+  wall: Wall,
+  last: Step,
+  onward: Step,
+  column: u8,
+  row: u8,
+) {
+  require corridor.walls().has(wall), column < columns, row < rows
+  require last.to == finish_frames[Int(corridor)], not last.meets(wall, column, row)
+  require onward.from == last.to, is_straight_on(onward)
+  claim any face in wall_faces { onward.stays_beyond(wall, face, column, row) }
+
+  stays_out_of_the_wall(last, wall, Speck { column, row, along: 1, across: 1, time: 2, whole: 2 })
+}
