@@ -5,12 +5,19 @@ import ./route { Pose, Route }
 
 pub table Corridor | title: Str    | start: Pose       | finish: Pose {
   corner           | "The Corner"  | Pose(210, 100, 0) | Pose(480, 295, 90)
-  squeeze          | "The Squeeze" | Pose(210, 100, 0) | Pose(480, 295, 90)
+  squeeze          | "The Squeeze" | Pose(210, 100, 0) | Pose(480, 320, 90)
   dogleg           | "The Dogleg"  | Pose(185, 100, 0) | Pose(455, 380, 0)
   landing          | "The Landing" | Pose(210, 170, 0) | Pose(210, 310, 180)
 }
 
 pub Corridor is Json
+
+// A fixed stop after the player's poses, where the block is in line with the last hall but its tail
+// has still to go in. Only a hall that's narrower than the block needs one. Saved routes and links
+// aim their last leg at it, so moving it would change their sofas.
+pub fn Corridor.lineup(self) -> Pose? {
+  if self is :squeeze { Pose(480, 295, 90) } else { none }
+}
 
 // The walls run on to here, which is further than the block can reach.
 const far = 1000

@@ -3,7 +3,7 @@ import ./corridor { Corridor }
 
 pub table goals(corridor: Corridor) -> [Int; 3] {
   :corner  => [4500, 5200, 5385]
-  :squeeze => [2800, 3250, 3425]
+  :squeeze => [2800, 3200, 3265]
   :dogleg  => [3400, 3800, 3885]
   :landing => [3900, 4500, 4850]
 }

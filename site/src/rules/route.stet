@@ -36,7 +36,7 @@ pub fn Pose.has_room_for(self, shift: Shift) -> Bool {
     and -max_angle <= @angle + shift.clockwise <= max_angle
 }
 
-// The poses in the order that they're visited. The corridor supplies the start and the finish.
+// The poses in the order that they're visited. The corridor supplies the stops at either end.
 pub data Route { poses: List<Pose> } where 1 <= poses.size <= max_poses
 pub Route is Json
 

@@ -46,10 +46,14 @@ pub fn Placement.frame(self) -> Frame {
   Frame { origin, along, across }
 }
 
-pub data Trip { stops: List<Pose> } where stops.size >= 2
+pub data Trip { stops: List<Pose>, has_lineup: Bool = false } where stops.size >= 2
 
 pub fn Trip.new(plan: Plan) -> Trip {
-  Trip { stops: [plan.corridor.start] + plan.route.poses + [plan.corridor.finish] }
+  lineup = plan.corridor.lineup()
+  var stops = [plan.corridor.start] + plan.route.poses
+  if lineup is some(pose) { stops.push(pose) }
+  stops.push(plan.corridor.finish)
+  Trip { stops, has_lineup: lineup is not none }
 }
 
 pub fn Trip.moment_count(self) -> Int { (@stops.size - 1) * moments_per_leg }

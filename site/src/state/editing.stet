@@ -24,13 +24,14 @@ pub fn set_pose(changed: Pose) {
 }
 
 // The new pose goes where the block is, or halfway to the next stop if it's at one already.
+// Past the route's last leg, it goes halfway along that leg.
 pub fn add_pose() {
   route = workshop.plan.route
   if not route.can_add() { return }
   leg_time = F64(moments_per_leg)
   leg = (playhead.time / leg_time).floor().to_int_clamped(0, route.poses.size)
-  is_at_stop = playhead.time.floor_mod(leg_time) == 0.0
-  time = if is_at_stop { (F64(leg) + 0.5) * leg_time } else { playhead.time }
+  is_within_leg = F64(leg) < playhead.time / leg_time < F64(leg + 1)
+  time = if is_within_leg { playhead.time } else { (F64(leg) + 0.5) * leg_time }
   workshop.change(route.adding(leg, workshop.trip.placement_at(time).nearest_pose()))
   playhead.go_to_pose(leg)
 }

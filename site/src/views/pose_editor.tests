@@ -76,3 +76,10 @@ test "going to a field stops the trip, so that the pose doesn't change under it"
   tab.focus("Across")
   expect tab.is_visible("Play") and tab.value("Moment of the trip") == "20"
 }
+
+test "a pose that's added from the lineup on goes halfway to the lineup" {
+  tab = open_tab("/?plan=squeeze_453.100.0_470.175.35_480.229.90")
+  tab.type("Moment of the trip", each("80", "90", "100"))
+  tab.click("Add pose")
+  expect tab.is_visible("Pose 4 of 4") and pose(tab) == "480 262 90"
+}

@@ -1,5 +1,5 @@
 import test_tabs { css, open_tab, wait }
-import ../helpers { color_at, slide_a_square, teal, yellow }
+import ../helpers { color_at, score, slide_a_square, teal, yellow }
 
 with test_tabs
 
@@ -53,4 +53,25 @@ test "each bar is as tall as its moment's loss" {
   }
 
   expect tab.attribute(css("rect.costliest"), "x") == "20"
+}
+
+test "a hook goes on the way from the lineup to the finish, and is in the chart and the figures" {
+  tab = open_tab("/?plan=squeeze_453.100.0_470.175.35_480.228.90")
+  expect score(tab) == 3207 and tab.texts(css(".waste")) == ["5,293 shaved off"]
+  expect tab.texts(css(".stops > div")) == ["Start", "1", "2", "3", "Lineup", "Finish"]
+
+  // The hook is 15 rows by 12 columns, and is 1 cm from the wall. It moves 1.25 cm a moment.
+  bars = List.filled_by(20, i => tab.attribute(css(".track rect:nth-child({81 + i})"), "height"))
+  expect bars.count(bar => bar == "15") == 12 and bars.count(bar => bar == "0") == 8
+
+  tab.type(slider, "80")
+  expect color_at(tab, 440.0, 130.0) == yellow and color_at(tab, 440.0, 145.0) == yellow
+  tab.type(slider, "90")
+  expect color_at(tab, 440.0, 130.0) != yellow and color_at(tab, 440.0, 145.0) == yellow
+  tab.type(slider, "0")
+  bare_floor = color_at(tab, 440.0, 145.0)
+  tab.set_frame_rate(5)
+  tab.click("Play")
+  wait(8s)
+  expect tab.value(slider) == "100" and color_at(tab, 440.0, 145.0) == bare_floor
 }

@@ -11,6 +11,8 @@ fn stop_name(trip: Trip, stop: Int) -> Text {
     "the start"
   } else if stop == trip.stops.size - 1 {
     "the finish"
+  } else if trip.has_lineup and stop == trip.stops.size - 2 {
+    "the lineup"
   } else {
     "pose {stop}"
   }

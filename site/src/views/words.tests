@@ -11,6 +11,14 @@ test "a moment is placed between its stops" {
   expect whereabouts(trip, 80) == "at the finish"
 }
 
+test "The Squeeze has a lineup between its last pose and its finish" {
+  trip = Trip(Corridor.squeeze.first_plan())
+  expect whereabouts(trip, 79) == "95% of the way from pose 3 to the lineup"
+  expect whereabouts(trip, 80) == "leaving the lineup"
+  expect whereabouts(trip, 90) == "50% of the way from the lineup to the finish"
+  expect whereabouts(trip, 100) == "at the finish"
+}
+
 test "a shift is told as it looks on the screen" {
   expect instruction(Shift { right: -3 }) == "Slide 3 cm left."
   expect instruction(Shift { clockwise: 1 }) == "Turn 1° clockwise."
