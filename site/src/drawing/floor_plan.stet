@@ -1,7 +1,10 @@
 // Draws the corridor as a wooden floor in a blueprint. The pen's unit is a centimeter.
 import browser
 import ../rules/contact { Wall, units_per_cm }
-import ../rules/route { floor_height, floor_width }
+import ../rules/route { floor_width }
+
+// The plan is drawn further down than a pose can go, so that it shows all of the block at every finish.
+pub const drawn_height = 500
 
 const plank_width = 20
 const plank_length = 130
@@ -10,8 +13,8 @@ const wall_thickness = 6.0
 
 pub fn draw_floor(pen: CanvasRenderingContext2D) {
   pen.fill_style = "#cfba98"
-  pen.fill_rect(0, 0, floor_width, floor_height)
-  for row in 0..=floor_height / plank_width {
+  pen.fill_rect(0, 0, floor_width, drawn_height)
+  for row in 0..=drawn_height / plank_width {
     for plank in 0..=floor_width / plank_length + 1 {
       x = plank * plank_length - row * 53 % plank_length
       y = row * plank_width - plank_width / 2
@@ -48,6 +51,6 @@ fn in_cm(length: Int) -> F64 { F64(length) / F64(units_per_cm) }
 
 fn draw_graph_paper(pen: CanvasRenderingContext2D) {
   pen.fill_style = "#263d5e"
-  for x in 10..floor_width by 20 { pen.fill_rect(x, 0, 0.6, floor_height) }
-  for y in 10..floor_height by 20 { pen.fill_rect(0, y, floor_width, 0.6) }
+  for x in 10..floor_width by 20 { pen.fill_rect(x, 0, 0.6, drawn_height) }
+  for y in 10..drawn_height by 20 { pen.fill_rect(0, y, floor_width, 0.6) }
 }

@@ -5,7 +5,7 @@ import ../drawing/foam
 import ../drawing/handles
 import ../rules/corridor { Corridor }
 import ../rules/grip { Grip, Point, grip_at }
-import ../rules/route { floor_height, floor_width }
+import ../rules/route { floor_width }
 import ../rules/trip { Placement }
 import ../state/advice
 import ../state/playhead
@@ -14,7 +14,7 @@ import ./words
 
 // The canvas has more pixels than it's shown with, so that it's sharp on a dense screen.
 const canvas_width = 1600
-const canvas_height = canvas_width * floor_height / floor_width
+const canvas_height = canvas_width * floor_plan.drawn_height / floor_width
 
 // On a phone the plan is small, so the handles are drawn larger on it.
 fn fitting_radius() -> F64 {

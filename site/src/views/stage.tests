@@ -12,6 +12,21 @@ test "the stage shows the block in the chosen corridor" {
   expect color_at(tab, 100.0, 320.0) != blueprint and color_at(tab, 100.0, 80.0) == blueprint
 }
 
+test "the whole block is on the canvas at every finish" {
+  finish = each(Corridor.all).finish
+  expect finish.angle % 90 == 0
+  (across, down) = if finish.angle % 180 == 0 { (170, 50) } else { (50, 170) }
+  expect across <= finish.x <= floor_width - across
+  expect down <= finish.y <= canvas_height * floor_width / canvas_width - down
+}
+
+test "a sofa that's carved from the block's very front is in view at The Squeeze's finish" {
+  tab = open_tab("/?plan=squeeze_330.100.0_380.100.45_480.110.90")
+  tab.type("Moment of the trip", "100")
+  expect color_at(tab, 490.0, 488.5) == teal and color_at(tab, 490.0, 492.0) != teal
+  expect color_at(tab, 600.0, 497.0) == blueprint
+}
+
 test "a drag carves as it goes, and is one step to undo" {
   tab = open_tab("/")
   before = score(tab)
