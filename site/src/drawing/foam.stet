@@ -86,19 +86,22 @@ pub fn draw_outline(pen: CanvasRenderingContext2D, at: Placement, color: Str) {
 const crumb_lifetime = 12.0
 
 // Some of the cells that were just shaved off fly out from where they met the wall. Their flight
-// depends only on the time, so it runs backward too.
+// depends only on the time, so it runs backward too. It's over by the finish, where the clock stops
+// and a crumb would hang in the air.
 pub fn draw_crumbs(pen: CanvasRenderingContext2D, trip: Trip, fates: [Fate], time: F64) {
   pen.fill_style = foam_color
   for cell in 0..fates.size by 7 {
     :shaved(moment) = fates[cell] else continue
-    age = (time - F64(moment + 1)) / crumb_lifetime
-    if not (0.0 <= age < 1.0) { continue }
+    cut_at = F64(moment + 1)
+    gone_at = min(cut_at + crumb_lifetime, F64(trip.moment_count()))
+    if not (cut_at <= time < gone_at) { continue }
+    age = (time - cut_at) / (gone_at - cut_at)
     heading = F64(cell * cell % 628) / 100.0
     distance = F64(4 + cell % 19) * age.sqrt()
     x = F64(cell % columns * cell_cm) + distance * heading.cos()
     y = F64(cell / columns * cell_cm) + distance * heading.sin()
     pen.save()
-    enter_block(pen, trip.placement_at(F64(moment + 1)))
+    enter_block(pen, trip.placement_at(cut_at))
     pen.global_alpha = 1.0 - age
     pen.fill_rect(x, y, cell_cm, cell_cm)
     pen.restore()

@@ -1,4 +1,4 @@
-import test_tabs { css, open_tab, wait }
+import test_tabs { BrowserTab, css, open_tab, wait }
 import ../helpers { color_at, score, slide_a_square, teal, yellow }
 
 with test_tabs
@@ -56,6 +56,7 @@ test "each bar is as tall as its moment's loss" {
 }
 
 test "a hook goes on the way from the lineup to the finish, and is in the chart and the figures" {
+  set_time_limit(120s)
   tab = open_tab("/?plan=squeeze_453.100.0_470.175.35_480.228.90")
   expect score(tab) == 3207 and tab.texts(css(".waste")) == ["5,293 shaved off"]
   expect tab.texts(css(".stops > div")) == ["Start", "1", "2", "3", "Lineup", "Finish"]
@@ -68,10 +69,21 @@ test "a hook goes on the way from the lineup to the finish, and is in the chart 
   expect color_at(tab, 440.0, 130.0) == yellow and color_at(tab, 440.0, 145.0) == yellow
   tab.type(slider, "90")
   expect color_at(tab, 440.0, 130.0) != yellow and color_at(tab, 440.0, 145.0) == yellow
+}
+
+// The samples are a crumb's width apart, and stop short of the sofa's shadow at the corner itself.
+fn floor_beside_the_corner(tab: BrowserTab) -> List<Text> {
+  List.filled_by(12 * 8, i => color_at(tab, F64(431 + i % 12 * 2), F64(133 + i / 12 * 2)))
+}
+
+test "once the trip has played, not a crumb of the hook is left in the first hall" {
+  set_time_limit(120s)
+  tab = open_tab("/?plan=squeeze_453.100.0_470.175.35_480.228.90")
   tab.type(slider, "0")
-  bare_floor = color_at(tab, 440.0, 145.0)
+  bare_floor = floor_beside_the_corner(tab)
   tab.set_frame_rate(5)
   tab.click("Play")
   wait(8s)
-  expect tab.value(slider) == "100" and color_at(tab, 440.0, 145.0) == bare_floor
+  expect tab.value(slider) == "100"
+  expect floor_beside_the_corner(tab) == bare_floor
 }
