@@ -1,4 +1,5 @@
 import ./link
+import ./nudge { best_nudge }
 import ./sofa
 
 expect stars(:corner, 5199) == 1 and stars(:corner, 5200) == 2
@@ -19,4 +20,11 @@ test "all three stars can be earned" {
   )
   plan = link.decode(code) else panic("the code is mistyped")
   expect stars(plan.corridor, sofa.score(plan)) == 3
+}
+
+test "only taking nudges from The Squeeze's first route doesn't earn its third star" {
+  set_time_limit(5m)
+  var plan = Corridor.squeeze.first_plan()
+  while best_nudge(plan) is some(nudge) { plan = nudge.to }
+  expect stars(:squeeze, sofa.score(plan)) == 2
 }

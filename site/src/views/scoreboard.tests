@@ -19,6 +19,35 @@ test "the route, the fabric and the best sofa outlast a reload" {
   expect pose(tab) == "470 130 45" and score(tab) == best
 }
 
+test "routes that were saved with a hook keep their poses, and are scored without it" {
+  latest = `{"x":453,"y":100,"angle":0},{"x":470,"y":175,"angle":35},{"x":480,"y":228,"angle":90}`
+  best = `{"x":439,"y":123,"angle":10},{"x":453,"y":164,"angle":33},`
+    + `{"x":464,"y":198,"angle":57},{"x":480,"y":222,"angle":90}`
+  tab = open_blank_tab()
+  tab.store(
+    :local,
+    "progress",
+    `{"latest":[["squeeze",{"poses":[`
+      + latest
+      + `]}]],"best":[["squeeze",{"poses":[`
+      + best
+      + `]}]]}`,
+  )
+  tab.visit("/")
+  tab.click("The Squeeze")
+  expect score(tab) == 3207 and pose(tab) == "470 175 35"
+  expect tab.texts(css(".earned")) == ["2,800", "3,200"]
+  expect tab.is_visible("Your best: 3,269 cells")
+  expect tab.texts(css(".corridor small")) == ["☆☆☆", "★★★", "☆☆☆", "☆☆☆"]
+
+  tab.click("Bring it back")
+  expect score(tab) == 3269 and tab.texts(css(".earned")) == ["2,800", "3,200", "3,265"]
+  for index, saved in ["439 123 10", "453 164 33", "464 198 57", "480 222 90"] {
+    tab.click("Pose {index + 1}")
+    expect tab.is_visible("Pose {index + 1} of 4") and pose(tab) == saved
+  }
+}
+
 test "two tabs keep each other's work" {
   (one, other) = (open_tab("/"), open_tab("/"))
   other.click("The Squeeze")
