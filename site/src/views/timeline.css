@@ -44,6 +44,11 @@
 
 .stops button[aria-pressed="true"] { background: var(--foreground); color: var(--card) }
 
+/* With nine poses on a narrower chart, this would run into "Finish". */
+@media (max-width: 70rem) {
+  .lineup { display: none }
+}
+
 @media (max-width: 34rem) {
   .timeline { column-gap: 0.7rem; padding-inline: 0.7rem }
   .play { width: 3rem }

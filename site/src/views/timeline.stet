@@ -70,7 +70,7 @@ view Stops() {
         </button>
       </div>
     }
-    if workshop.trip.has_lineup { <div><small class="muted">"Lineup"</small></div> }
+    if workshop.trip.has_lineup { <div><small class="muted lineup">"Lineup"</small></div> }
     <div><small class="muted">"Finish"</small></div>
   </div>
 }
