@@ -18,16 +18,21 @@ It's written in Stet, whose pages are experimental. It has only been tried in Ch
 
 The block is 170 by 50 cells, each 2 cm square. From one pose to the next it slides and turns at a steady rate, over 20 moments. That glide is carved as a chain of short, straight steps.
 
+**Only foam that gets all the way through counts.** A sofa has got through when it could slide straight on down the last hall from its finish, as far as you like, without losing a cell. Every finish is far enough along for that, and has the whole block in view. The Squeeze's last hall is narrower than the block, so its trip has one more fixed stop after your poses, the *lineup*. From there the block slides 25 cm straight on to the finish, and the wall shaves off any arm that's hooked over the inner corner, like any other foam.
+
+Saves and links hold poses and never scores, so they're always scored by these rules. Your best is the route that was saved as your best, until a change of yours beats what it scores today.
+
 | Rule | Proved | Only tested |
 |-|-|-|
 | What's left fits the whole trip. | No point of a surviving cell is inside a wall at any instant of any step. It may slide along one. | That the steps cover the trip and stay within 0.2 mm of the true glide, and that the walls are where they should be. |
+| Every sofa gets through. | For any route in any corridor, if the trip's last step ends at the finish, then no surviving cell meets a wall as it slides straight on from there. | That the last step does end at the finish. |
 | The sofa is always carved from the full block. | A cell is lost exactly when the contact test says that it meets a wall on this trip. Nothing else has a say. | That this test takes no cell that's clear of the walls, and that the page carves again after each edit. |
 | The score is the cell count of the largest connected piece. Cells connect by their sides. | The sofa is one whole piece of what's left, the score is its exact size, and no piece is larger. | That a tie goes to the piece that begins first. |
 | A nudge is suggested only after it has been tried and has raised the score. | Every nudge raises the score of the plan that it was found for, by exactly its stated gain. | That it's the best of the 78 shifts tried on each pose, that its words are right, and that it's withdrawn when the plan changes. |
 | The costliest moment is the one that shaves the most cells, or the earliest of several. Pieces that break off are counted apart. | The count for each moment, and the choice among them. | Which moment a cut belongs to. |
 | Your best sofa is kept. | Recording a route never lowers a corridor's best, and leaves it at least as good as that route. | Saving and loading it. |
 
-The proofs are about calls that return, so they don't rule out a panic. Everything on the screen is only tested: the drawings, the figures, dragging, undo and links. So is the fact that every star can be earned. The upholstered picture smooths the sofa's outline, while the floor plan shows its exact cells.
+The proofs are about calls that return, so they don't rule out a panic. Everything on the screen is only tested: the drawings, the figures, dragging, undo and links. So are the stars: that each can be earned, that a first route earns none, and that only taking nudges from The Squeeze's first route doesn't earn its third. The upholstered picture smooths the sofa's outline, while the floor plan shows its exact cells.
 
 ## The code
 

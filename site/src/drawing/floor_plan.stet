@@ -3,7 +3,8 @@ import browser
 import ../rules/contact { Wall, units_per_cm }
 import ../rules/route { floor_width }
 
-// The plan is drawn further down than a pose can go, so that it shows all of the block at every finish.
+// The plan is drawn further down than a pose can go, so that it shows all of the block at every
+// finish.
 pub const drawn_height = 500
 
 const plank_width = 20

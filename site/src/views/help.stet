@@ -17,7 +17,9 @@ pub view Help() {
       <p>
         "The block glides from the start, through your poses, to the finish. It's made of 8,500 cells, "
         "each 2 cm square, and it loses every cell that meets a wall on the way. "
-        "Your score is the number of cells in the largest piece that's left."
+        "Your score is the number of cells in the largest piece that gets all the way through. "
+        "In The Squeeze the block lines up with the narrow hall and then slides right into it, "
+        "which shaves off any arm that's hooked over the corner."
       </p>
       <p>
         "Drag a pose to slide it, or a white knob to turn it. Drag along the chart to see any moment, "
