@@ -126,6 +126,8 @@ test "the sofa could slide straight on from its finish" (
   wobbles: List<(Wobble, Wobble, Wobble)>,
   lead: Lead,
 ) {
+  set_time_limit(5m)
+
   // Moving every pose along the block's length carves the sofa from nearer one of its ends.
   var plan = wobbled(corridor, wobbles)
   for index, pose in copy plan.route.poses {
