@@ -46,7 +46,17 @@ export fn carve_sofa(plan: Plan) -> Sofa {
   Sofa { plan, fates, score: piece.size }
 }
 
-export fn score(plan: Plan) -> Int { carve_sofa(plan).score }
+// Nudges and the best sofa are judged by this.
+export fn score(plan: Plan) -> Int {
+  spec foam = carve_sofa(plan).fates.map(fate => fate is not :shaved(_))
+  claim result == carve_sofa(plan).score
+
+  // Foam that breaks off earns nothing, since the score is one piece's size, and none is larger.
+  claim any first in 0..cell_count { result == piece_size(foam, first) }
+  claim every cell in 0..cell_count { piece_size(foam, cell) <= result }
+
+  carve_sofa(plan).score
+}
 
 pub fn Sofa.offcut_count(self) -> Int { @fates.count(fate => fate is :offcut) }
 

@@ -34,6 +34,7 @@ test "when the corner cuts the block in two, only one half counts" {
   sofa = round_the_corner([Pose(330, 100, 0), Pose(390, 190, 45), Pose(480, 250, 90)])
   expect sofa.score >= sofa.offcut_count() > 100
   expect sofa.fates.count(fate => fate is :kept) == sofa.score
+  expect sofa.score == 2131 and score(sofa.plan) == 2131
 }
 
 fn sofa_of(code: Str) -> Sofa {
