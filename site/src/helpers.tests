@@ -4,6 +4,11 @@ pub const teal = "#1f8a85"
 pub const yellow = "#f7c948"
 pub const blueprint = "#1b2f4b"
 
+// The corner cuts these blocks in two. The halves have 2,131 cells each, and the back one is the
+// sofa. The uneven pieces have 1,742 and 2,396, and the front one is.
+pub const two_halves = "/?plan=corner_330.100.0_390.190.45_480.250.90"
+pub const two_uneven_pieces = "/?plan=corner_350.100.0_404.204.45_480.270.90"
+
 pub fn stage() -> Text { css("#stage") }
 
 pub fn pixels_per_cm(tab: BrowserTab) -> F64 { tab.bounding_box(stage()).width / 640.0 }

@@ -33,6 +33,9 @@ export fn carve_sofa(plan: Plan) -> Sofa {
 
   claim every cell in 0..cell_count { piece_size(foam, cell) <= result.score }
 
+  // There's never more sofa to upholster than a player is scored for, or less.
+  claim result.cells().count(is_in => is_in) == result.score
+
   motion = Trip(plan).motion()
   cuts = carve(plan.corridor.walls(), motion.steps)
   piece = largest_piece(cuts.map(cut => cut is none))
@@ -56,6 +59,14 @@ export fn score(plan: Plan) -> Int {
   claim every cell in 0..cell_count { piece_size(foam, cell) <= result }
 
   carve_sofa(plan).score
+}
+
+// Whether each cell is part of the sofa, which is what gets upholstered.
+pub fn Sofa.cells(self) -> List<Bool> {
+  claim result.size == @fates.size
+  claim every cell, is_in in result { is_in == (@fates[cell] is :kept) }
+
+  @fates.map(fate => fate is :kept)
 }
 
 pub fn Sofa.offcut_count(self) -> Int { @fates.count(fate => fate is :offcut) }

@@ -11,7 +11,7 @@ fn keep_painting(canvas: HTMLCanvasElement) {
   pen = canvas.get_context("2d") else return
   loop {
     (plan, cover) = (workshop.plan, workshop.fabric)
-    cells = workshop.sofa.fates.map(fate => fate is :kept)
+    cells = workshop.sofa.cells()
     pixels = await worker.run(() => portrait(cells, cover)) else portrait(cells, cover)
     pen.put_image_data(ImageData(Uint8ClampedArray(pixels), width), 0, 0)
     await until workshop.plan != plan or workshop.fabric != cover
