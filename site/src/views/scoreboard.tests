@@ -1,5 +1,5 @@
 import test_tabs { css, open_blank_tab, open_tab }
-import ../helpers { enter, pose, score }
+import ../helpers { enter, pose, score, two_halves, two_uneven_pieces }
 
 with test_tabs
 
@@ -84,10 +84,31 @@ test "stars follow the sofa, and the corridor's tab keeps the best one's" {
 }
 
 test "a piece that breaks off is counted apart from the sofa" {
-  tab = open_tab("/?plan=corner_330.100.0_390.190.45_480.250.90")
+  tab = open_tab(two_halves)
   figures = tab.texts(css(".waste"))[0].replace(",", "")
   [shaved, broken] =
     figures.words().list().filter_map(word => word.to_int()) else panic("two figures")
   expect score(tab) + shaved + broken == 8500 and 0 < broken <= score(tab)
-  expect tab.is_visible("Breaks off")
+  expect score(tab) == 2131 and tab.is_visible("Breaks off")
+}
+
+test "a piece that breaks off adds to none of the sofa's figures" {
+  tab = open_tab(two_uneven_pieces)
+  expect tab.texts(css(".figures > *"))
+    == ["2,396 cells", "0.958 m²", "4,362 shaved off, 1,742 broken off"]
+  expect tab.texts(css(".next")) == ["2,104 cells to the next star."]
+  tab.resize(360, 740)
+  expect tab.texts(css(".tally")) == ["2,396 cells"]
+}
+
+test "two halves don't beat a best that's larger than either" {
+  tab = open_tab(two_halves)
+  tab.click("Down: one more")
+  tab.click("Down: one less")
+  expect score(tab) == 2131 and tab.is_visible("Your best: 3,732 cells")
+}
+
+test "a score that just meets a goal earns its star" {
+  tab = open_tab("/?plan=corner_410.100.0_456.122.45_480.170.90")
+  expect score(tab) == 4500 and tab.texts(css(".earned")) == ["4,500"]
 }

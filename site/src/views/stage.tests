@@ -1,5 +1,7 @@
 import test_tabs { open_tab }
-import ../helpers { blueprint, color_at, pixels_per_cm, point_at, pose, score, stage, teal }
+import ../helpers {
+  blueprint, color_at, pixels_per_cm, point_at, pose, score, stage, teal, two_uneven_pieces,
+}
 
 with test_tabs
 
@@ -10,6 +12,15 @@ test "the stage shows the block in the chosen corridor" {
   tab.click("The Landing")
   expect color_at(tab, 505.0, 240.0) == teal
   expect color_at(tab, 100.0, 320.0) != blueprint and color_at(tab, 100.0, 80.0) == blueprint
+}
+
+test "a piece that breaks off is gray, and only then has a place in the legend" {
+  tab = open_tab(two_uneven_pieces)
+  tab.type("Moment of the trip", "80")
+  expect color_at(tab, 480.0, 145.0) == "#9a958c" and color_at(tab, 470.0, 420.0) == teal
+  expect tab.is_visible("Breaks off")
+  tab.click("Start over")
+  expect not tab.is_visible("Breaks off")
 }
 
 test "the whole block is on the canvas at every finish" {
