@@ -9,6 +9,18 @@ pub fn nudged(plan: Plan, index: Int, shift: Shift) -> Plan {
   Plan { ..plan, route: plan.route.replacing(index, plan.route.poses[index].shifted(shift)) }
 }
 
+// Whether the only difference between two plans is that one pose has moved by the whole shift.
+spec fn differ_by(from: Plan, to: Plan, index: Int, shift: Shift) -> Bool {
+  (before, after) = (from.route.poses, to.route.poses)
+  to.corridor == from.corridor
+    and after.size == before.size
+    and 0 <= index < before.size
+    and after[index].x == before[index].x + shift.right
+    and after[index].y == before[index].y + shift.down
+    and after[index].angle == before[index].angle + shift.clockwise
+    and every other, pose in before { other == index or after[other] == pose }
+}
+
 // A shift of the pose at `index`, which turns one plan into another and gains some cells.
 pub type Nudge {
   pub readonly from: Plan,
@@ -18,6 +30,7 @@ pub type Nudge {
   pub readonly gain: Int,
 }
   claim @to == nudged(@from, @index, @shift)
+  claim differ_by(@from, @to, @index, @shift)
   claim @gain == score(@to) - score(@from)
   // Taking the advice never leaves a player worse off, or where they were.
   claim score(@to) > score(@from)
@@ -39,9 +52,25 @@ fn all_shifts() -> List<Shift> {
 
 pub const shifts: List<Shift> = all_shifts()
 
+// A shift that would take its pose out of bounds doesn't count.
+spec fn gains_at_most(plan: Plan, index: Int, shift: Shift, limit: Int) -> Bool {
+  require 0 <= index < plan.route.poses.size
+
+  not plan.route.poses[index].has_room_for(shift)
+    or score(nudged(plan, index, shift)) - score(plan) <= limit
+}
+
 // The nudge that gains the most, or none if none of them gains anything.
 pub fn best_nudge(plan: Plan) -> Nudge? {
   claim if result is some(nudge) { nudge.from == plan }
+  claim if result is some(nudge) { shifts.has(nudge.shift) }
+
+  // No shift beats the suggestion, so a player is only told that none helps when none does.
+  claim every shift in shifts {
+    every index in 0..plan.route.poses.size {
+      gains_at_most(plan, index, shift, result?.gain else 0)
+    }
+  }
 
   before = score(plan)
   var best: Nudge? = none

@@ -2,6 +2,13 @@ import ./route { Pose, Route }
 
 expect shifts.size == 78 and Set.of(shifts).size == 78
 
+test "a shift moves by 1, 3 or 8, and by the same in each way that it moves" {
+  shift = each(shifts)
+  amounts = [shift.right, shift.down, shift.clockwise]
+  expect [1, 3, 8].any(size => amounts.all(amount => amount == 0 or amount.abs() == size))
+  expect amounts != [0, 0, 0]
+}
+
 fn round_the_corner(poses: List<Pose>) -> Plan {
   Plan { corridor: :corner, route: Route { poses } }
 }
@@ -24,4 +31,10 @@ test "a nudge moves one pose as it says, and gains the most that any could" {
 
 test "there's no nudge when none would help" {
   expect best_nudge(round_the_corner([Pose(0, 480, 0)])) is none
+}
+
+test "a nudge that joins two halves is credited with the half that it saves" {
+  halves = round_the_corner([Pose(330, 100, 0), Pose(390, 190, 45), Pose(480, 250, 90)])
+  nudge = best_nudge(halves) else panic("this route can be bettered")
+  expect score(nudge.to) == 4460 and nudge.gain == 4460 - 2131
 }

@@ -31,6 +31,13 @@ pub fn Pose.shifted(self, shift: Shift) -> Pose {
 }
 
 pub fn Pose.has_room_for(self, shift: Shift) -> Bool {
+  // No shift that leads to a real pose is ruled out.
+  claim every to: Pose {
+    if to.x - @x == shift.right and to.y - @y == shift.down {
+      if to.angle - @angle == shift.clockwise { result }
+    }
+  }
+
   0 <= @x + shift.right <= floor_width
     and 0 <= @y + shift.down <= floor_height
     and -max_angle <= @angle + shift.clockwise <= max_angle

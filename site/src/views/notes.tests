@@ -1,5 +1,5 @@
 import test_tabs { css, open_tab, wait }
-import ../helpers { color_at, enter, pose, score, slide_a_square, teal, yellow }
+import ../helpers { color_at, enter, point_at, pose, score, slide_a_square, teal, yellow }
 
 with test_tabs
 
@@ -41,6 +41,20 @@ test "a nudge is withdrawn as soon as the plan changes" {
   expect tab.is_enabled("Nudge it")
   tab.click(each("Turn: one more", "The Squeeze"))
   expect tab.is_disabled("Nudge it") and tab.is_visible("Trying nudges…")
+}
+
+test "a nudge is withdrawn during a drag, and comes back if that's canceled" {
+  set_time_limit(120s)
+  tab = open_tab("/")
+  wait(1s)
+  promise = tab.texts(css("#nudge > *"))
+  point_at(tab, 470.0, 110.0)
+  tab.pointer_down()
+  point_at(tab, 440.0, 140.0)
+  wait(1s)
+  expect tab.is_disabled("Nudge it")
+  tab.press("escape")
+  expect tab.is_enabled("Nudge it") and tab.texts(css("#nudge > *")) == promise
 }
 
 test "the page says so when no nudge helps" {
