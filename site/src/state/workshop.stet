@@ -9,7 +9,7 @@ import ../rules/sofa { carve_sofa, costliest_moment, score }
 import ../rules/trip { Trip }
 import ../upholstery/fabric { Fabric }
 
-live progress = storage.slot("progress", Progress {}, on.outside_change: forget_history())
+live progress = storage.slot("progress", Progress(), on.outside_change: forget_history())
 live saved_fabric = storage.slot("fabric", Fabric.teal)
 
 // Each tab stays in its own corridor.
@@ -89,6 +89,6 @@ pub fn step_forward() {
 }
 
 fn keep(kept: Route) {
-  place = @corridor
-  @progress.change(it => it.latest[place] = kept)
+  latest = Plan { corridor: @corridor, route: kept }
+  @progress.change(it => it.switch_to(latest))
 }
