@@ -36,6 +36,15 @@ pub spec fn piece_size(foam: [Bool], first: Int) -> Int {
   range_list(0, cell_count).count(cell => are_joined(foam, first, cell))
 }
 
+// Whether no piece of this size has a cell that comes before all of `piece`.
+pub spec fn is_first_of_its_size(foam: [Bool], piece: [Bool], size: Int) -> Bool {
+  foam.size == cell_count and piece.size == cell_count and every cell in 0..cell_count {
+    if foam[cell] and piece_size(foam, cell) == size {
+      any own in 0..=cell { piece[own] }
+    }
+  }
+}
+
 // Whether each cell is in the piece, and how many are.
 pub data Piece { cells: List<Bool>, size: Int }
 
@@ -47,6 +56,7 @@ pub fn largest_piece(foam: [Bool]) -> Piece {
   }
 
   claim every cell in 0..cell_count { piece_size(foam, cell) <= result.size }
+  claim is_first_of_its_size(foam, result.cells, result.size)
 
   var largest = piece_at(foam, 0)
   spec var largest_first = 0
@@ -58,6 +68,8 @@ pub fn largest_piece(foam: [Bool]) -> Piece {
     invariant every cell in 0..cell_count {
       if cell < first or is_counted[cell] { piece_size(foam, cell) <= largest.size }
     }
+
+    invariant every cell in 0..largest_first { piece_size(foam, cell) < largest.size }
 
     if not foam[first] or is_counted[first] { continue }
     piece = piece_at(foam, first)

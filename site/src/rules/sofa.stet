@@ -3,11 +3,11 @@
 part sofa_proof
 
 import ./block { cell_count, columns, rows }
-import ./carving { carve, is_hit }
+import ./carving { carve, is_first_hit, is_hit }
 import ./contact { Frame, Speck, Step, Wall, stays_out_of_the_wall, wall_faces }
 import ./corridor { Corridor, Plan }
-import ./pieces { is_piece_at, largest_piece, piece_size }
-import ./trip { Placement, Trip }
+import ./pieces { is_first_of_its_size, is_piece_at, largest_piece, piece_size }
+import ./trip { Motion, Placement, Trip }
 
 // An offcut is foam that gets through, but isn't joined to the sofa.
 pub type Fate = kept | offcut | shaved(moment: Int)
@@ -26,15 +26,27 @@ export fn carve_sofa(plan: Plan) -> Sofa {
       == every step in Trip(plan).motion().steps { not is_hit(plan.corridor.walls(), step, cell) }
   }
 
+  // Its loss is put down to the moment of the first step in which it meets one.
+  claim every cell in 0..cell_count {
+    if result.fates[cell] is :shaved(moment) {
+      first_meets_in(moment, plan.corridor.walls(), Trip(plan).motion(), cell)
+    }
+  }
+
   // The sofa is one whole piece of what's left, the score is its size, and no piece is larger.
   claim any first in 0..cell_count {
     is_piece_at(foam, first, kept) and result.score == piece_size(foam, first)
   }
 
   claim every cell in 0..cell_count { piece_size(foam, cell) <= result.score }
+  claim is_first_of_its_size(foam, kept, result.score)
 
   // There's never more sofa to upholster than a player is scored for, or less.
   claim result.cells().count(is_in => is_in) == result.score
+
+  // The figures account for the whole block, and count no cell twice.
+  claim result.score + result.offcut_count() + result.fates.count(fate => fate is :shaved(_))
+    == cell_count
 
   motion = Trip(plan).motion()
   cuts = carve(plan.corridor.walls(), motion.steps)
@@ -46,7 +58,16 @@ export fn carve_sofa(plan: Plan) -> Sofa {
 
   prove fates.map(fate => fate is not :shaved(_)) == cuts.map(cut => cut is none)
   prove fates.map(fate => fate is :kept) == piece.cells
+  prove fates.count(fate => fate is :kept) == piece.size
+  proof each_cell_has_one_fate(fates)
   Sofa { plan, fates, score: piece.size }
+}
+
+spec fn first_meets_in(moment: Int, walls: [Wall], motion: Motion, cell: Int) -> Bool {
+  any step in 0..motion.steps.size {
+    is_first_hit(some(step), walls, motion.steps, motion.steps.size, cell)
+      and motion.moments.get(step) == moment
+  }
 }
 
 // Nudges and the best sofa are judged by this.
@@ -73,7 +94,9 @@ pub fn Sofa.offcut_count(self) -> Int { @fates.count(fate => fate is :offcut) }
 
 // How many cells are shaved off in each moment.
 pub fn Sofa.losses(self) -> List<Int> {
+  claim result.size == Trip(@plan).moment_count()
   claim every moment, loss in result { loss == @fates.count(fate => fate == :shaved(moment)) }
+  claim result.sum() == @fates.count(fate => fate is :shaved(_))
 
   var losses = List.filled(Trip(@plan).moment_count(), 0)
   for fate in @fates {

@@ -1,5 +1,14 @@
 part of sofa
 
+proof fn each_cell_has_one_fate(fates: [Fate]) {
+  claim fates.size
+    == fates.count(fate => fate is :kept)
+      + fates.count(fate => fate is :offcut)
+      + fates.count(fate => fate is :shaved(_))
+
+  if fates.size > 0 { each_cell_has_one_fate(fates[..fates.size - 1]) }
+}
+
 const finish_frames: List<Frame> = Corridor.all.map(it => Placement(it.finish).frame())
 
 // Whether a step slides the block straight ahead, by any distance.
