@@ -25,7 +25,7 @@ spec fn is_inside(wall: Wall, x: Int, y: Int, scale: Int) -> Bool {
   wall.left * scale < x < wall.right * scale and wall.top * scale < y < wall.bottom * scale
 }
 
-spec fn is_in_wall(step: Step, wall: Wall, it: Speck) -> Bool {
+pub spec fn is_in_wall(step: Step, wall: Wall, it: Speck) -> Bool {
   x = partway(x_in(step.from, it), x_in(step.to, it), it)
   y = partway(y_in(step.from, it), y_in(step.to, it), it)
   is_inside(wall, x, y, it.whole * it.whole)

@@ -4,7 +4,7 @@ part sofa_proof
 
 import ./block { cell_count, columns, rows }
 import ./carving { carve, is_first_hit, is_hit }
-import ./contact { Frame, Speck, Step, Wall, stays_out_of_the_wall, wall_faces }
+import ./contact { Frame, Speck, Step, Wall, is_in_wall, stays_out_of_the_wall, wall_faces }
 import ./corridor { Corridor, Plan }
 import ./pieces { is_first_of_its_size, is_piece_at, largest_piece, piece_size }
 import ./trip { Motion, Placement, Trip }

@@ -9,6 +9,21 @@ proof fn each_cell_has_one_fate(fates: [Fate]) {
   if fates.size > 0 { each_cell_has_one_fate(fates[..fates.size - 1]) }
 }
 
+// What's left fits. No point of a surviving cell is inside any wall at any instant of any step.
+pub proof fn fits_the_whole_trip(plan: Plan, step: Step, wall: Wall, it: Speck) {
+  spec cell = Int(it.row) * columns + it.column
+
+  require Trip(plan).motion().steps.has(step), plan.corridor.walls().has(wall)
+  require step.meets(wall, it.column, it.row) returns _
+  require it.column < columns, it.row < rows, carve_sofa(plan).fates[cell] is not :shaved(_)
+
+  claim not is_in_wall(step, wall, it)
+
+  prove not is_hit(plan.corridor.walls(), step, cell)
+  prove not step.meets(wall, it.column, it.row)
+  stays_out_of_the_wall(step, wall, it)
+}
+
 const finish_frames: List<Frame> = Corridor.all.map(it => Placement(it.finish).frame())
 
 // Whether a step slides the block straight ahead, by any distance.

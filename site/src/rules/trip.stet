@@ -49,6 +49,13 @@ pub fn Placement.frame(self) -> Frame {
 pub data Trip { stops: List<Pose>, has_lineup: Bool = false } where stops.size >= 2
 
 pub fn Trip.new(plan: Plan) -> Trip {
+  spec poses = plan.route.poses
+  claim result.has_lineup == (plan.corridor.lineup() is not none)
+  claim result.stops.size == poses.size + if result.has_lineup { 3 } else { 2 }
+  claim result.stops.first() == plan.corridor.start and result.stops.last() == plan.corridor.finish
+  claim every index, pose in poses { result.stops[index + 1] == pose }
+  claim if result.has_lineup { result.stops[poses.size + 1] == plan.corridor.lineup() }
+
   lineup = plan.corridor.lineup()
   var stops = [plan.corridor.start] + plan.route.poses
   if lineup is some(pose) { stops.push(pose) }
@@ -71,16 +78,47 @@ pub fn Trip.placement_at(self, time: F64) -> Placement {
 // The trip as straight steps, and the moment that each belongs to.
 pub data Motion { steps: List<Step> = [], moments: List<Int> = [] }
 
+// Whether the first step begins at `start`, and each other one where the step before it ends.
+spec fn is_unbroken(steps: [Step], start: Frame) -> Bool {
+  every i, step in steps {
+    step.from == if i == 0 { start } else { steps[i - 1].to }
+  }
+}
+
+spec fn skips_none(moments: [Int]) -> Bool {
+  every i in 1..moments.size { 0 <= moments[i] - moments[i - 1] <= 1 }
+}
+
 // No step turns by more than a degree, which keeps every point of the block within a fifth of a
 // millimeter of its true curve.
 pub fn Trip.motion(self) -> Motion {
+  spec steps = result.steps
+  spec moments = result.moments
+
+  // The block never jumps, so it can't get past a wall between two steps.
+  claim is_unbroken(steps, Placement(@stops[0]).frame())
+
+  // The moments run in order from the first to the last, and none is skipped.
+  claim moments.size == steps.size
+  claim moments.first() == 0 and moments.last() == @moment_count() - 1
+  claim skips_none(moments)
+
   var motion = Motion {}
   var from = Placement(@stops[0]).frame()
+  spec start = from
   for moment in 0..@moment_count() {
+    invariant is_unbroken(motion.steps, start) and from == (motion.steps.last()?.to else start)
+    invariant (motion.moments.last() else -1) == moment - 1
+    invariant skips_none(motion.moments)
+
     leg = moment / moments_per_leg
     turn = (@stops[leg + 1].angle - @stops[leg].angle).abs()
     parts = max(1, turn.ceil_div(moments_per_leg))
     for part in 1..=parts {
+      invariant is_unbroken(motion.steps, start) and from == (motion.steps.last()?.to else start)
+      invariant (motion.moments.last() else -1) == if part == 1 { moment - 1 } else { moment }
+      invariant skips_none(motion.moments)
+
       to = @placement_at(F64(moment) + F64(part) / F64(parts)).frame()
       motion.steps.push(Step { from, to })
       motion.moments.push(moment)
