@@ -120,6 +120,68 @@ test "cells are lost at the walls and nowhere else" (
   }
 }
 
+// How much air there is between a cell's whole square and the walls, measured across the sides of
+// either. That's at least the true distance divided by √2. Where they overlap, it's negative.
+fn clearance(at: Placement, walls: [Wall], cell: Int) -> F64 {
+  (sin, cos) = (at.angle.to_radians().sin(), at.angle.to_radians().cos())
+  (along, across) = (F64(cell % columns * 2 - 169), F64(cell / columns * 2 - 49))
+  scale = 2.0 * F64(units_per_cm)
+  var least = 1000.0
+  for wall in walls {
+    x = at.x + along * cos - across * sin - F64(wall.left + wall.right) / scale
+    y = at.y + along * sin + across * cos - F64(wall.top + wall.bottom) / scale
+    var widest = -1000.0
+    for (right, down) in [(1.0, 0.0), (0.0, 1.0), (cos, sin), (-sin, cos)] {
+      cell_reach = (right * cos + down * sin).abs() + (down * cos - right * sin).abs()
+      wall_span =
+        right.abs() * F64(wall.right - wall.left) + down.abs() * F64(wall.bottom - wall.top)
+      widest = max(widest, (x * right + y * down).abs() - cell_reach - wall_span / scale)
+    }
+
+    least = min(least, widest)
+  }
+
+  least
+}
+
+// Whether a cell's clearance falls below `cm` at some time in a moment of the true glide.
+fn comes_within(cm: F64, trip: Trip, walls: [Wall], cell: Int, moment: Int) -> Bool {
+  (from, to) = (trip.placement_at(F64(moment)), trip.placement_at(F64(moment + 1)))
+  top_speed =
+    (to.x - from.x).hypot(to.y - from.y) + 178.0 * (to.angle - from.angle).abs().to_radians()
+  var share = 0.0
+  loop {
+    air = clearance(trip.placement_at(F64(moment) + share), walls, cell)
+    if air < cm { return true }
+    if share == 1.0 { return false }
+    share = min(1.0, share + (air - cm + 0.001) / top_speed)
+  }
+}
+
+// Checks every `stride`th cell. The steps are straight and the glide is curved, so each way there's
+// a little slack: 0.2 mm into a wall, and 0.7 mm of clearance, which is under 1 mm of distance.
+fn expect_a_close_shave(plan: Plan, first: Int, stride: Int) {
+  (sofa, trip, walls) = (carve_sofa(plan), Trip(plan), plan.corridor.walls())
+  for cell in first..cell_count by stride {
+    lost_at = if sofa.fates[cell] is :shaved(moment) { moment } else { trip.moment_count() }
+    for tick in 0..=lost_at * 3 {
+      expect clearance(trip.placement_at(F64(tick) / 3.0), walls, cell) > -0.02
+    }
+
+    if lost_at < trip.moment_count() { expect comes_within(0.07, trip, walls, cell, lost_at) }
+  }
+}
+
+test "on a first route, each cell lasts until it's within a millimeter of a wall, and no longer" {
+  set_time_limit(5m)
+  expect_a_close_shave(each(Corridor.all).first_plan(), 0, 1)
+}
+
+test "however wild the plan, the shave is as close" (plan: Plan, first: u8) {
+  set_time_limit(5m)
+  expect_a_close_shave(plan, first, 257)
+}
+
 type Lead = Int where -120 <= it <= 120
 
 test "the sofa could slide straight on from its finish" (
