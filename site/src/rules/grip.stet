@@ -66,6 +66,13 @@ pub fn grip_at(point: Point, reach: F64, plan: Plan, chosen: Int, block: Placeme
 }
 
 pub fn Grip.drag_to(edit self, point: Point) {
+  // Wherever the pointer goes, only the pose that's held can move.
+  claim @index == old @index and @plan.corridor == old @plan.corridor
+  claim @plan.route.poses.size == old @plan.route.poses.size
+  claim every other, unmoved in old @plan.route.poses {
+    other == @index or @plan.route.poses[other] == unmoved
+  }
+
   pose = match @hold {
     :slide => @slid_to(point)
     :turn => @turned_to(point)

@@ -33,3 +33,13 @@ test "a slide sticks to the middle of a hallway" {
   grip.drag_to(Point { x: 477.0, y: 103.0 })
   expect grip.plan.route.poses[0] == Pose(477, 103, 0)
 }
+
+test "a slide sticks to the middle of a last hall that runs across" {
+  (corridor, hall) = each((Corridor.dogleg, 380), (Corridor.landing, 310))
+  plan = Plan { ..on_the_spot, corridor }
+  var grip = Grip(plan, 0, :slide, Point { x: 300.0, y: 200.0 })
+  grip.drag_to(Point { x: 300.0, y: F64(hall - 2) })
+  expect grip.plan.route.poses[0] == Pose(300, hall, 0)
+  grip.drag_to(Point { x: 300.0, y: F64(hall - 3) })
+  expect grip.plan.route.poses[0] == Pose(300, hall - 3, 0)
+}

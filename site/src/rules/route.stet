@@ -61,6 +61,7 @@ pub fn Route.replacing(self, index: Int, pose: Pose) -> Route {
 
 pub fn Route.adding(self, index: Int, pose: Pose) -> Route {
   require @can_add(), 0 <= index <= @poses.size
+  claim result.poses == @poses[..index] + [pose] + @poses[index..]
 
   var poses = @poses
   poses.insert(index, pose)
@@ -69,6 +70,7 @@ pub fn Route.adding(self, index: Int, pose: Pose) -> Route {
 
 pub fn Route.removing(self, index: Int) -> Route {
   require @can_remove(), 0 <= index < @poses.size
+  claim result.poses == @poses.without(index)
 
   var poses = @poses
   _ = poses.remove(index)

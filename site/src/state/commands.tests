@@ -16,6 +16,15 @@ test "the keys edit the route" {
   }
 }
 
+test "the keys stop at nine poses and at one, as the buttons do" {
+  set_time_limit(120s)
+  tab = open_tab("/")
+  for _ in 0..7 { tab.press("a") }
+  expect tab.is_visible("Pose 8 of 9")
+  for _ in 0..9 { tab.press("delete") }
+  expect tab.is_visible("Pose 1 of 1")
+}
+
 test "the keys take a nudge and play the trip" {
   set_time_limit(120s)
   tab = open_tab("/")
