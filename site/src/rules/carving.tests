@@ -12,6 +12,11 @@ test "sliding along a straight hallway costs nothing" {
   expect carved(:landing, [Pose(360, 310, 180), Pose(0, 310, 180)]).all(cut => cut is none)
 }
 
+test "the whole block fits at every start" {
+  corridor = each(Corridor.all)
+  expect carved(corridor, [corridor.start, corridor.start]).all(cut => cut is none)
+}
+
 test "pushing 40 cm into the end wall takes one column in each of 20 steps" {
   for cell, cut in carved(:corner, [Pose(360, 100, 0), Pose(400, 100, 0)]) {
     column = cell % columns

@@ -26,3 +26,10 @@ test "all that the block can reach is wall, apart from the hallways" {
     }
   }
 }
+
+// The hallways' edges are on the 10 cm grid, so this pins down what the samples above can't.
+test "every wall's edges are on the 10 cm grid" {
+  for it in each(Corridor.all).walls() {
+    expect [it.left, it.top, it.right, it.bottom].all(edge => edge % (10 * units_per_cm) == 0)
+  }
+}
