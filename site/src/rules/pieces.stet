@@ -69,6 +69,7 @@ pub fn largest_piece(foam: [Bool]) -> Piece {
       if cell < first or is_counted[cell] { piece_size(foam, cell) <= largest.size }
     }
 
+    // Only a larger piece takes its place, so it wins any tie.
     invariant every cell in 0..largest_first { piece_size(foam, cell) < largest.size }
 
     if not foam[first] or is_counted[first] { continue }

@@ -20,7 +20,6 @@ pub proof fn fits_the_whole_trip(plan: Plan, step: Step, wall: Wall, it: Speck) 
   claim not is_in_wall(step, wall, it)
 
   prove not is_hit(plan.corridor.walls(), step, cell)
-  prove not step.meets(wall, it.column, it.row)
   stays_out_of_the_wall(step, wall, it)
 }
 

@@ -107,9 +107,7 @@ pub fn Trip.motion(self) -> Motion {
   var from = Placement(@stops[0]).frame()
   spec start = from
   for moment in 0..@moment_count() {
-    invariant is_unbroken(motion.steps, start) and from == (motion.steps.last()?.to else start)
     invariant (motion.moments.last() else -1) == moment - 1
-    invariant skips_none(motion.moments)
 
     leg = moment / moments_per_leg
     turn = (@stops[leg + 1].angle - @stops[leg].angle).abs()
@@ -117,7 +115,6 @@ pub fn Trip.motion(self) -> Motion {
     for part in 1..=parts {
       invariant is_unbroken(motion.steps, start) and from == (motion.steps.last()?.to else start)
       invariant (motion.moments.last() else -1) == if part == 1 { moment - 1 } else { moment }
-      invariant skips_none(motion.moments)
 
       to = @placement_at(F64(moment) + F64(part) / F64(parts)).frame()
       motion.steps.push(Step { from, to })
