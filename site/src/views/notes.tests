@@ -43,6 +43,22 @@ test "a nudge is withdrawn as soon as the plan changes" {
   expect tab.is_disabled("Nudge it") and tab.is_visible("Trying nudges…")
 }
 
+test "a change before, during or after a search gets a nudge of its own" {
+  set_time_limit(5m)
+  tab = open_tab("/")
+
+  // The search begins when the plan has been still for 150 ms.
+  wait(each(100ms, 150ms, 1s))
+  tab.click("Turn: one more")
+  before = score(tab)
+  wait(100ms)
+  expect tab.is_visible("Trying nudges…")
+  wait(1s)
+  promise = tab.texts(css("#nudge > strong"))[0]
+  tab.click("Nudge it")
+  expect score(tab) > before and promise.ends_with(" gains {score(tab) - before} cells")
+}
+
 test "a nudge is withdrawn during a drag, and comes back if that's canceled" {
   set_time_limit(120s)
   tab = open_tab("/")

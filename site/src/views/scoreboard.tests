@@ -59,6 +59,16 @@ test "two tabs keep each other's work" {
   expect pose(one) == "460 120 45" and one.is_disabled("Undo")
 }
 
+test "a change keeps a best that another tab has saved, even before this one hears of it" {
+  best = `{"x":410,"y":100,"angle":0},{"x":456,"y":122,"angle":45},{"x":480,"y":170,"angle":90}`
+  saved = `{"latest":[],"best":[["corner",{"poses":[` + best + `]}]]}`
+  tab = open_tab("/")
+  tab.store(:local, "progress", saved, is_heard: false)
+  tab.click("Down: one more")
+  tab.reload()
+  expect pose(tab) == "470 111 45" and tab.is_visible("Your best: 4,500 cells")
+}
+
 test "the page works with a damaged save, and with no room for a new one" {
   tab = open_blank_tab()
   tab.store(:local, "progress", `{"latest":{"corner":{"poses":[]}}}`)

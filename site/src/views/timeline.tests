@@ -53,6 +53,8 @@ test "each bar is as tall as its moment's loss" {
   }
 
   expect tab.attribute(css("rect.costliest"), "x") == "20"
+  expect tab.attribute(css(".track svg"), "viewBox") == "0 0 60 420"
+  expect tab.attribute(css(".track rect:nth-child(3)"), "y") == "270"
 }
 
 test "a hook goes on the way from the lineup to the finish, and is in the chart and the figures" {
