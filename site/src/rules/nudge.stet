@@ -6,6 +6,8 @@ import ./sofa { score }
 const sizes = [1, 3, 8]
 
 pub fn nudged(plan: Plan, index: Int, shift: Shift) -> Plan {
+  claim if plan.route.poses[index].has_room_for(shift) { differ_by(plan, result, index, shift) }
+
   Plan { ..plan, route: plan.route.replacing(index, plan.route.poses[index].shifted(shift)) }
 }
 
