@@ -16,7 +16,7 @@ It's written in Stet, whose pages are experimental. It has only been tried in Ch
 
 ## The rules
 
-The block is 170 by 50 cells, each 2 cm square. From one pose to the next it slides and turns at a steady rate, over 20 moments. That glide is carved as a chain of short, straight steps.
+The block is 170 by 50 cells, each 2 cm square. From one pose to the next it slides and turns at a steady rate, over 20 moments. That glide is carved as a chain of short, straight steps. The walls err toward shaving, so now and then a turning block loses a cell that would have missed them by under a millimeter.
 
 **Only foam that gets all the way through counts.** A sofa has got through when it could slide straight on down the last hall from its finish, as far as you like, without losing a cell. Every finish is far enough along for that, and has the whole block in view. The Squeeze's last hall is narrower than the block, so its trip has one more fixed stop after your poses, the *lineup*. From there the block slides 25 cm straight on to the finish, and the wall shaves off any arm that's hooked over the inner corner, like any other foam.
 
@@ -24,15 +24,20 @@ Saves and links hold poses and never scores, so they're always scored by these r
 
 | Rule | Proved | Only tested |
 |-|-|-|
-| What's left fits the whole trip. | No point of a surviving cell is inside a wall at any instant of any step. It may slide along one. | That the steps cover the trip and stay within 0.2 mm of the true glide, and that the walls are where they should be. |
+| The block goes by way of your poses. | A trip's stops are the start, your poses in order, any lineup, and the finish. Its first step begins at the start, and each other one where the last ended. | That the steps pass through those stops, and stay within 0.2 mm of the true glide. |
+| What's left fits the whole trip. | No point of a surviving cell is inside a wall at any instant of any step. It may slide along one. | That the walls are where they should be. |
 | Every sofa gets through. | For any route in any corridor, if the trip's last step ends at the finish, then no surviving cell meets a wall as it slides straight on from there. | That the last step does end at the finish. |
-| The sofa is always carved from the full block. | A cell is lost exactly when the contact test says that it meets a wall on this trip. Nothing else has a say. | That this test takes no cell that's clear of the walls, and that the page carves again after each edit. |
-| The score is the cell count of the largest connected piece. Cells connect by their sides. | The sofa is one whole piece of what's left, the score is its exact size, and no piece is larger. | That a tie goes to the piece that begins first. |
-| A nudge is suggested only after it has been tried and has raised the score. | Every nudge raises the score of the plan that it was found for, by exactly its stated gain. | That it's the best of the 78 shifts tried on each pose, that its words are right, and that it's withdrawn when the plan changes. |
-| The costliest moment is the one that shaves the most cells, or the earliest of several. Pieces that break off are counted apart. | The count for each moment, and the choice among them. | Which moment a cut belongs to. |
-| Your best sofa is kept. | Recording a route never lowers a corridor's best, and leaves it at least as good as that route. | Saving and loading it. |
+| The sofa is always carved from the full block. | A cell is lost exactly when the contact test says that it meets a wall on this trip. Nothing else has a say. | That this test takes no cell that stays 1 mm clear of the walls, and that the page carves again after each edit. |
+| The score is the cell count of the largest connected piece. Cells connect by their sides. | The sofa is one whole piece of what's left, the score is its exact size, and no piece is larger. A tie goes to the piece that begins first, row by row. Nudges and bests are judged by that same score. The sofa, what breaks off and what's shaved off add up to the whole block. | The figures on the screen. |
+| Only the sofa is upholstered. | The cells to upholster are exactly those that are scored, so they leave out any piece that breaks off. | That the showroom paints those cells. |
+| A nudge is suggested only after it has been tried and has raised the score. | Every nudge moves one pose by its stated shift, and raises the score of the plan that it was found for by exactly its stated gain. No listed shift that keeps a pose in bounds gains more, and if any of them gains, there's a nudge. | That the list has the right 78 shifts, that a nudge's words are right, and that it's withdrawn and sought again when the plan changes. |
+| The costliest moment is the one that shaves the most cells, or the earliest of several. Pieces that break off are counted apart. | A cut belongs to the moment of the first step in which its cell meets a wall, and the steps' moments run in order with none skipped. The count for each moment, and the choice among them, are right. | That the block really is at that step in that moment. |
+| Your best sofa is kept. | Recording a route makes it the best exactly when it beats the best. Switching to one, as a link, undo and redo do, leaves the best alone. Neither touches another corridor. | Which of those two each control does, and saving and loading. |
+| An edit is to one pose. | Replacing, adding, removing or dragging a pose leaves the others as they were, in order. | Which pose is chosen, and where a drag puts it. |
 
-The proofs are about calls that return, so they don't rule out a panic. Everything on the screen is only tested: the drawings, the figures, dragging, undo and links. So are the stars: that each can be earned, that a first route earns none, and that only taking nudges from The Squeeze's first route doesn't earn its third. The upholstered picture smooths the sofa's outline, while the floor plan shows its exact cells.
+The proofs are about calls that return, so they don't rule out a panic. They stop where floats turn poses into steps, and at the screen. Everything there is only tested: the drawings, the figures, the controls, undo and links. So are the stars: that each can be earned, that a first route earns none, and that only taking nudges from The Squeeze's first route doesn't earn its third. The upholstered picture smooths the sofa's outline, while the floor plan shows its exact cells.
+
+A pose's bounds and a route's one to nine poses are checked at run time, whenever a save or a link is read.
 
 ## The code
 
