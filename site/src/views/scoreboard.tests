@@ -122,3 +122,13 @@ test "a score that just meets a goal earns its star" {
   tab = open_tab("/?plan=corner_410.100.0_456.122.45_480.170.90")
   expect score(tab) == 4500 and tab.texts(css(".earned")) == ["4,500"]
 }
+
+test "a best can be brought back while a friend's larger sofa is on show" {
+  tab = open_tab("/")
+  enter(tab, "Down", "120")
+  best = score(tab)
+  tab.visit("/?plan=corner_372.100.0_422.158.45_480.208.90")
+  expect score(tab) > best and tab.is_enabled("Bring it back")
+  tab.click("Bring it back")
+  expect pose(tab) == "470 120 45" and score(tab) == best
+}
