@@ -58,7 +58,7 @@ fn make(move: Move, tab: BrowserTab, edit rooms: List<Room>) {
       tab.click("Start over")
       room.step_to(room.plan.corridor.first_plan())
     }
-    :bring_back => if score(room.best) > score(room.plan) {
+    :bring_back => if room.plan != room.best {
       tab.click("Bring it back")
       room.step_to(room.best)
     }
@@ -84,6 +84,7 @@ fn play(moves: [Move]) {
     expect (tab.copied() else "").ends_with("?plan={link.encode(room.plan)}")
     expect helpers.score(tab) == score(room.plan)
     expect tab.is_visible("Your best: {score(room.best).with_commas()} cells")
+    expect tab.is_disabled("Bring it back") == (room.plan == room.best)
     expect tab.is_disabled("Undo") == room.past.is_empty()
     expect tab.is_disabled("Redo") == room.future.is_empty()
   }
