@@ -25,7 +25,7 @@ pub view Scoreboard() {
       <span>"Your best: {words.cells(workshop.best_score)}"</span>
       <button
         class="ghost small"
-        disabled={workshop.best_score <= score}
+        disabled={workshop.plan == workshop.best_plan}
         on.click={editing.restore_best()}
       >
         "Bring it back"
