@@ -1,0 +1,23 @@
+import test_tabs { open_tab }
+import ../helpers { point_at, pose }
+
+with test_tabs
+
+test "work in another tab's corridor leaves this one's steps to undo" {
+  (one, other) = (open_tab("/"), open_tab("/"))
+  one.click("Remove")
+  other.click("The Squeeze")
+  other.click("Turn: one more")
+  expect one.is_enabled("Undo")
+  one.click("Undo")
+  expect one.is_visible("Pose 2 of 3") and pose(other) == "470 110 46"
+}
+
+test "letting go of a pose doesn't put back a route that another tab has changed" {
+  (one, other) = (open_tab("/"), open_tab("/"))
+  point_at(one, 430.0, 100.0)
+  one.pointer_down()
+  other.click("Turn: one more")
+  one.pointer_up()
+  expect pose(other) == "470 110 46"
+}
