@@ -6,7 +6,18 @@ import ../rules/sofa { score }
 
 with test_tabs
 
-type Move = up | down | undo | redo | start_over | bring_back | open_link | next_door | reload
+type Move =
+  | up
+  | down
+  | undo
+  | redo
+  | start_over
+  | bring_back
+  | open_link
+  | next_door
+  | reload
+  | other_tab_here
+  | other_tab_next_door
 
 // What the page should remember of one corridor.
 data Room { plan: Plan, best: Plan, friends: Plan, past: List<Plan> = [], future: List<Plan> = [] }
@@ -29,17 +40,30 @@ fn Room.lower_first_pose(edit self, cm: Int) {
   @step_to(plan)
 }
 
+// Only this room's steps are forgotten, since undoing them would erase the other tab's work.
+fn Room.edit_in_another_tab(edit self) {
+  other = open_tab("/")
+  other.click(@plan.corridor.title)
+  other.click("Pose 1")
+  other.press("down")
+  other.close()
+  @lower_first_pose(1)
+  @forget_steps()
+}
+
+fn Room.forget_steps(edit self) {
+  @past.clear()
+  @future.clear()
+}
+
 // Makes a move on the page and in the model, whose first room is the one on show.
 fn make(move: Move, tab: BrowserTab, edit rooms: List<Room>) {
   if move is :next_door { rooms.reverse() }
   if move is :open_link | :reload {
-    for edit room in rooms {
-      room.past.clear()
-      room.future.clear()
-    }
+    for edit room in rooms { room.forget_steps() }
   }
 
-  edit room = rooms[0]
+  edit room = rooms[if move is :other_tab_next_door { 1 } else { 0 }]
   match move {
     :up | :down => {
       tab.click("Pose 1")
@@ -68,6 +92,7 @@ fn make(move: Move, tab: BrowserTab, edit rooms: List<Room>) {
     }
     :next_door => tab.click(room.plan.corridor.title)
     :reload => tab.reload()
+    :other_tab_here | :other_tab_next_door => room.edit_in_another_tab()
   }
 }
 
@@ -98,6 +123,11 @@ test "a friend's route isn't a best when it's undone, redone or reopened, but is
 test "a best outlasts starting over, and work in another corridor" {
   set_time_limit(120s)
   play([:next_door, :open_link, :down, :start_over, :next_door, :up, :next_door, :bring_back])
+}
+
+test "another tab's edit costs only the steps of its own corridor" {
+  set_time_limit(120s)
+  play([:up, :up, :undo, :other_tab_next_door, :next_door, :up, :other_tab_here, :next_door, :redo])
 }
 
 test "the page agrees with a plain model of routes, bests and undo" {
