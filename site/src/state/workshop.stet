@@ -9,7 +9,7 @@ import ../rules/sofa { carve_sofa, costliest_moment, score }
 import ../rules/trip { Trip }
 import ../upholstery/fabric { Fabric }
 
-live progress = storage.slot("progress", Progress(), on.outside_change: forget_history())
+live progress = storage.slot("progress", Progress(), on.outside_change: catch_up())
 live saved_fabric = storage.slot("fabric", Fabric.teal)
 
 // Each tab stays in its own corridor.
@@ -18,17 +18,30 @@ live saved_corridor = storage.slot("corridor", Corridor.corner, area: :session)
 pub live corridor = @saved_corridor.value
 pub live fabric = @saved_fabric.value
 
-var histories = Corridor.all.map(_ => History<Route>.new())
+// A corridor's steps to undo and redo, and the saved route that they lead to.
+data Trail { history: History<Route>, saved: Route }
 
-// Undo mustn't erase what's been done in another tab.
-fn forget_history() {
-  for edit history in @histories { history.clear() }
+var trails = Corridor.all.map(it => new_trail(it))
+
+fn saved_route(of: Corridor) -> Route { @progress.value.latest_plan(of).route }
+
+fn new_trail(of: Corridor) -> Trail {
+  Trail { history: History<Route>.new(), saved: saved_route(of) }
+}
+
+// Where another tab has changed a route, an undo or a drag from before would erase its work.
+fn catch_up() {
+  for it in Corridor.all {
+    if @trails[Int(it)].saved == saved_route(it) { continue }
+    @trails[Int(it)] = new_trail(it)
+    if it == @corridor { cancel_drag() }
+  }
 }
 
 // A drag is shown as it goes, but doesn't change the route until it's let go.
 pub var held: Grip? = none
 
-live route = @progress.value.latest_plan(@corridor).route
+live route = saved_route(@corridor)
 pub live plan = @held?.plan else Plan { corridor: @corridor, route: @route }
 pub live trip = Trip(@plan)
 
@@ -41,8 +54,8 @@ pub live best_plan = @progress.value.best_plan(@corridor)
 pub live best_scores = Corridor.all.map(it => score(@progress.value.best_plan(it)))
 pub live best_score = @best_scores[Int(@corridor)]
 
-pub live can_undo = @histories[Int(@corridor)].can_undo()
-pub live can_redo = @histories[Int(@corridor)].can_redo()
+pub live can_undo = @trails[Int(@corridor)].history.can_undo()
+pub live can_redo = @trails[Int(@corridor)].history.can_redo()
 
 pub fn enter(chosen: Corridor) {
   cancel_drag()
@@ -64,31 +77,33 @@ pub fn finish_drag() { change(@plan.route) }
 pub fn change(changed: Route) {
   cancel_drag()
   if changed == @route { return }
-  @histories[Int(@corridor)].record(@route)
+  @trails[Int(@corridor)].history.record(@route)
   latest = Plan { corridor: @corridor, route: changed }
   @progress.change(it => it.record(latest))
+  @trails[Int(@corridor)].saved = changed
 }
 
 // A friend's route can be undone too, but doesn't count as the player's best until they change it.
 pub fn borrow(borrowed: Route) {
   if borrowed == @route { return }
-  @histories[Int(@corridor)].record(@route)
+  @trails[Int(@corridor)].history.record(@route)
   keep(borrowed)
 }
 
 pub fn step_back() {
   cancel_drag()
   var restored = copy @route
-  if @histories[Int(@corridor)].undo(edit restored) { keep(restored) }
+  if @trails[Int(@corridor)].history.undo(edit restored) { keep(restored) }
 }
 
 pub fn step_forward() {
   cancel_drag()
   var restored = copy @route
-  if @histories[Int(@corridor)].redo(edit restored) { keep(restored) }
+  if @trails[Int(@corridor)].history.redo(edit restored) { keep(restored) }
 }
 
 fn keep(kept: Route) {
   latest = Plan { corridor: @corridor, route: kept }
   @progress.change(it => it.switch_to(latest))
+  @trails[Int(@corridor)].saved = kept
 }

@@ -21,3 +21,15 @@ test "letting go of a pose doesn't put back a route that another tab has changed
   one.pointer_up()
   expect pose(other) == "470 110 46"
 }
+
+test "another tab's edit that's only found while saving ends just that corridor's steps" {
+  tab = open_tab("/")
+  tab.click("Turn: one more")
+  tab.click("The Squeeze")
+  theirs = `{"latest":[["corner",{"poses":[{"x":400,"y":100,"angle":0}]}]],"best":[]}`
+  tab.store(:local, "progress", theirs, is_heard: false)
+  tab.click("Turn: one more")
+  expect tab.is_enabled("Undo")
+  tab.click("The Corner")
+  expect pose(tab) == "400 100 0" and tab.is_disabled("Undo")
+}
