@@ -29,3 +29,23 @@ test "a damaged link is explained" {
   tab = open_tab("/?plan=corner_372.100")
   expect tab.has_text(css(".toast"), "That link is damaged") and pose(tab) == "470 110 45"
 }
+
+test "a player's route outlasts a look at a link in another tab" {
+  tab = open_tab("/")
+  tab.click("Down: one less")
+  look = open_tab("/?plan=corner_372.100.0_422.158.45_480.208.90")
+  expect pose(look) == "422 158 45"
+  look.close()
+  expect pose(tab) == "470 109 45" and tab.is_enabled("Undo")
+  expect pose(open_tab("/")) == "470 109 45"
+}
+
+test "opening a link can still be undone after a reload" {
+  tab = open_tab("/")
+  tab.click("Down: one less")
+  tab.visit("/?plan=corner_372.100.0_422.158.45_480.208.90")
+  tab.reload()
+  expect pose(tab) == "422 158 45" and tab.is_enabled("Undo")
+  tab.click("Undo")
+  expect pose(tab) == "470 109 45"
+}
