@@ -1,7 +1,9 @@
+import json
 import random
 import test_tabs { BrowserTab, open_tab }
 import ../helpers
 import ../rules/link
+import ../rules/progress { Progress }
 import ../rules/sofa { score }
 
 with test_tabs
@@ -18,41 +20,57 @@ type Move =
   | reload
   | other_tab_here
   | other_tab_next_door
+  | other_tab_opens_link
+
+// The player's own plan, and whether their friend's lies on top of it.
+data Desk { own: Plan, shows_friends: Bool = false }
 
 // What the page should remember of one corridor.
-data Room { plan: Plan, best: Plan, friends: Plan, past: List<Plan> = [], future: List<Plan> = [] }
+data Room { desk: Desk, best: Plan, friends: Plan, past: List<Desk> = [], future: List<Desk> = [] }
 
 fn Room.new(friends_code: Str) -> Room {
   friends = link.decode(friends_code) else panic("the code is mistyped")
-  Room { plan: friends.corridor.first_plan(), best: friends.corridor.first_plan(), friends }
+  first = friends.corridor.first_plan()
+  Room { desk: Desk { own: first }, best: first, friends }
 }
 
-fn Room.step_to(edit self, take plan: Plan, is_own: Bool = true) {
-  if plan == @plan { return }
-  if is_own and score(plan) > score(@best) { @best = plan }
-  @past.push(replace(edit @plan, plan))
+fn Room.plan(self) -> Plan {
+  if @desk.shows_friends { @friends } else { @desk.own }
+}
+
+fn Room.friends_link(self) -> Text { "/?plan={link.encode(@friends)}" }
+
+fn Room.step_to(edit self, take desk: Desk) {
+  @past.push(replace(edit @desk, desk))
   @future.clear()
 }
 
-fn Room.lower_first_pose(edit self, cm: Int) {
-  var plan = @plan
+fn Room.change_to(edit self, take plan: Plan) {
+  if score(plan) > score(@best) { @best = plan }
+  @step_to(Desk { own: plan })
+}
+
+fn lowered(take plan: Plan, cm: Int) -> Plan {
   plan.route.poses[0].y += cm
-  @step_to(plan)
+  plan
 }
 
 // Only this room's steps are forgotten, since undoing them would erase the other tab's work.
 fn Room.edit_in_another_tab(edit self) {
   other = open_tab("/")
-  other.click(@plan.corridor.title)
+  other.click(@friends.corridor.title)
   other.click("Pose 1")
   other.press("down")
   other.close()
-  @lower_first_pose(1)
+  shows_friends = @desk.shows_friends
+  @change_to(lowered(@desk.own, 1))
+  @desk.shows_friends = shows_friends
   @forget_steps()
 }
 
+// There's always a way back from a friend's plan to the player's own.
 fn Room.forget_steps(edit self) {
-  @past.clear()
+  @past = if @desk.shows_friends { [Desk { own: @desk.own }] } else { [] }
   @future.clear()
 }
 
@@ -64,36 +82,43 @@ fn make(move: Move, tab: BrowserTab, edit rooms: List<Room>) {
   }
 
   edit room = rooms[if move is :other_tab_next_door { 1 } else { 0 }]
+  corridor = room.friends.corridor
   match move {
     :up | :down => {
       tab.click("Pose 1")
       tab.press(move.name)
-      room.lower_first_pose(if move is :up { -1 } else { 1 })
+      room.change_to(lowered(room.plan(), if move is :up { -1 } else { 1 }))
     }
     :undo => {
       tab.press("ctrl+z")
-      if room.past.pop() is some(plan) { room.future.push(replace(edit room.plan, plan)) }
+      if room.past.pop() is some(desk) { room.future.push(replace(edit room.desk, desk)) }
     }
     :redo => {
       tab.press("ctrl+shift+z")
-      if room.future.pop() is some(plan) { room.past.push(replace(edit room.plan, plan)) }
+      if room.future.pop() is some(desk) { room.past.push(replace(edit room.desk, desk)) }
     }
-    :start_over => if room.plan != room.plan.corridor.first_plan() {
+    :start_over => if room.plan() != corridor.first_plan() {
       tab.click("Start over")
-      room.step_to(room.plan.corridor.first_plan())
+      room.change_to(corridor.first_plan())
     }
-    :bring_back => if room.plan != room.best {
+    :bring_back => if room.plan() != room.best {
       tab.click("Bring it back")
-      room.step_to(room.best)
+      room.change_to(room.best)
     }
     :open_link => {
-      tab.visit("/?plan={link.encode(room.friends)}")
-      room.step_to(room.friends, is_own: false)
+      tab.visit(room.friends_link())
+      if room.plan() != room.friends { room.step_to(Desk { ..room.desk, shows_friends: true }) }
     }
-    :next_door => tab.click(room.plan.corridor.title)
+    :next_door => tab.click(corridor.title)
     :reload => tab.reload()
     :other_tab_here | :other_tab_next_door => room.edit_in_another_tab()
+    :other_tab_opens_link => open_tab(room.friends_link()).close()
   }
+}
+
+fn saved_progress(tab: BrowserTab) -> Progress {
+  text = tab.stored(:local, "progress") else return Progress()
+  json.try_decode<Progress>(text) else panic("the save can't be read")
 }
 
 fn play(moves: [Move]) {
@@ -106,12 +131,17 @@ fn play(moves: [Move]) {
     make(move, tab, edit rooms)
     room = rooms[0]
     tab.click("Share")
-    expect (tab.copied() else "").ends_with("?plan={link.encode(room.plan)}")
-    expect helpers.score(tab) == score(room.plan)
+    expect (tab.copied() else "").ends_with("?plan={link.encode(room.plan())}")
+    expect helpers.score(tab) == score(room.plan())
     expect tab.is_visible("Your best: {score(room.best).with_commas()} cells")
-    expect tab.is_disabled("Bring it back") == (room.plan == room.best)
+    expect tab.is_disabled("Bring it back") == (room.plan() == room.best)
     expect tab.is_disabled("Undo") == room.past.is_empty()
     expect tab.is_disabled("Redo") == room.future.is_empty()
+
+    // Whatever is on show, closing the tab now would leave the player their own routes.
+    for it in rooms {
+      expect saved_progress(tab).latest_plan(it.friends.corridor) == it.desk.own
+    }
   }
 }
 
@@ -128,6 +158,14 @@ test "a best outlasts starting over, and work in another corridor" {
 test "another tab's edit costs only the steps of its own corridor" {
   set_time_limit(120s)
   play([:up, :up, :undo, :other_tab_next_door, :next_door, :up, :other_tab_here, :next_door, :redo])
+}
+
+test "a friend's route lies on top of the player's own, whatever other tabs do" {
+  set_time_limit(120s)
+  play([
+    :up, :other_tab_opens_link, :open_link, :other_tab_here, :undo, :redo, :up, :undo, :reload,
+    :undo,
+  ])
 }
 
 test "the page agrees with a plain model of routes, bests and undo" {
