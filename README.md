@@ -5,7 +5,7 @@ Steer an oversized block of foam round a bend while the walls shave it down, and
 - **Drag a numbered pose** to slide it, or a white knob to turn it. The fields and the keys (see Help) make finer moves. A route has from one to nine poses, between a fixed start and finish.
 - **Play** the trip, or drag along the chart of what each moment costs. **Show me** goes to the costliest moment, with its cells in red.
 - **Nudge it** takes the movers' suggestion. Nudges are small, and can get stuck short of the third star.
-- What's left is upholstered as you go. Your routes and best sofas are saved in the browser, and **Share** copies a link. Opening one replaces your route as a step that you can undo. It doesn't count as your best until you change it.
+- What's left is upholstered as you go. Your routes and best sofas are saved in the browser, and **Share** copies a link. Opening one shows its route in that tab alone, and **Undo** goes back to yours, even after a reload. Once you change it, it takes your route's place and can count as your best.
 
 It's written in Stet, whose pages are experimental. It has only been tried in Chromium. These commands need Node 22.15 or later, and some tests need Chromium.
 
@@ -20,7 +20,7 @@ The block is 170 by 50 cells, each 2 cm square. From one pose to the next it sli
 
 **Only foam that gets all the way through counts.** A sofa has got through when it could slide straight on down the last hall from its finish, as far as you like, without losing a cell. Every finish is far enough along for that, and has the whole block in view. The Squeeze's last hall is narrower than the block, so its trip has one more fixed stop after your poses, the *lineup*. From there the block slides 25 cm straight on to the finish, and the wall shaves off any arm that's hooked over the inner corner, like any other foam.
 
-Saves and links hold poses and never scores, so they're always scored by these rules. Your best is the route that was saved as your best, until a change of yours beats what it scores today.
+Saves and links hold poses and never scores, so they're always scored by these rules. Your best is the route that was saved as your best, until a change of yours beats what it scores today. Tabs share your routes, so an edit in one ends the others' steps to undo in that corridor.
 
 | Rule | Proved | Only tested |
 |-|-|-|
@@ -32,7 +32,7 @@ Saves and links hold poses and never scores, so they're always scored by these r
 | Only the sofa is upholstered. | The cells to upholster are exactly those that are scored, so they leave out any piece that breaks off. | That the showroom paints those cells. |
 | A nudge is suggested only after it has been tried and has raised the score. | Every nudge moves one pose by its stated shift, and raises the score of the plan that it was found for by exactly its stated gain. No listed shift that keeps a pose in bounds gains more, and if any of them gains, there's a nudge. | That the list has the right 78 shifts, that a nudge's words are right, and that it's withdrawn and sought again when the plan changes. |
 | The costliest moment is the one that shaves the most cells, or the earliest of several. Pieces that break off are counted apart. | A cut belongs to the moment of the first step in which its cell meets a wall, and the steps' moments run in order with none skipped. The count for each moment, and the choice among them, are right. | That the block really is at that step in that moment. |
-| Your best sofa is kept. | Recording a route makes it the best exactly when it beats the best. Switching to one, as a link, undo and redo do, leaves the best alone. Neither touches another corridor. | Which of those two each control does, and saving and loading. |
+| Your best sofa is kept. | Recording a route makes it the best exactly when it beats the best. Switching to one, as undo and redo do, leaves the best alone. Neither touches another corridor. | Which of those two each control does, that opening a link does neither, and saving and loading. |
 | An edit is to one pose. | Replacing, adding, removing or dragging a pose leaves the others as they were, in order. | Which pose is chosen, and where a drag puts it. |
 
 The proofs are about calls that return, so they don't rule out a panic. They stop where floats turn poses into steps, and at the screen. Everything there is only tested: the drawings, the figures, the controls, undo and links. So are the stars: that each can be earned, that a first route earns none, and that only taking nudges from The Squeeze's first route doesn't earn its third. The upholstered picture smooths the sofa's outline, while the floor plan shows its exact cells.

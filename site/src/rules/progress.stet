@@ -44,7 +44,7 @@ pub fn Progress.record(edit self, plan: Plan) {
   @latest[plan.corridor] = plan.route
 }
 
-// For a route that comes from a link, an undo or a redo, and so may be a friend's.
+// For an undo or a redo. An older save may hold a friend's route, which mustn't become a best.
 pub fn Progress.switch_to(edit self, plan: Plan) {
   claim @latest_plan(plan.corridor) == plan
   claim @best_plan(plan.corridor) == (old self).best_plan(plan.corridor)

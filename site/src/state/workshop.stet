@@ -12,21 +12,28 @@ import ../upholstery/fabric { Fabric }
 live progress = storage.slot("progress", Progress(), on.outside_change: catch_up())
 live saved_fabric = storage.slot("fabric", Fabric.teal)
 
-// Each tab stays in its own corridor.
+// Each tab stays in its own corridor, and keeps the links that it has opened to itself.
 live saved_corridor = storage.slot("corridor", Corridor.corner, area: :session)
+live borrowed_routes = storage.slot("borrowed", Map<Corridor, Route>(), area: :session)
 
 pub live corridor = @saved_corridor.value
 pub live fabric = @saved_fabric.value
 
+// The player's own route, and any friend's that lies on top of it.
+data Draft { own: Route, borrowed: Route? = none }
+
 // A corridor's steps to undo and redo, and the saved route that they lead to.
-data Trail { history: History<Route>, saved: Route }
+data Trail { history: History<Draft>, saved: Route }
 
 var trails = Corridor.all.map(it => new_trail(it))
 
 fn saved_route(of: Corridor) -> Route { @progress.value.latest_plan(of).route }
 
+// Even after a reload, there's a step back from a friend's route to the player's own.
 fn new_trail(of: Corridor) -> Trail {
-  Trail { history: History<Route>.new(), saved: saved_route(of) }
+  var history = History<Draft>.new()
+  if @borrowed_routes.value.has(of) { history.record(Draft { own: saved_route(of) }) }
+  Trail { history, saved: saved_route(of) }
 }
 
 // Where another tab has changed a route, an undo or a drag from before would erase its work.
@@ -41,7 +48,8 @@ fn catch_up() {
 // A drag is shown as it goes, but doesn't change the route until it's let go.
 pub var held: Grip? = none
 
-live route = saved_route(@corridor)
+live draft = Draft { own: saved_route(@corridor), borrowed: @borrowed_routes.value.get(@corridor) }
+live route = @draft.borrowed else @draft.own
 pub live plan = @held?.plan else Plan { corridor: @corridor, route: @route }
 pub live trip = Trip(@plan)
 
@@ -77,33 +85,50 @@ pub fn finish_drag() { change(@plan.route) }
 pub fn change(changed: Route) {
   cancel_drag()
   if changed == @route { return }
-  @trails[Int(@corridor)].history.record(@route)
+  @trails[Int(@corridor)].history.record(@draft)
   latest = Plan { corridor: @corridor, route: changed }
   @progress.change(it => it.record(latest))
   @trails[Int(@corridor)].saved = changed
+  lay_on_top(none)
 }
 
-// A friend's route can be undone too, but doesn't count as the player's best until they change it.
+// A friend's route can be undone too, but isn't saved as the player's until they change it.
 pub fn borrow(borrowed: Route) {
   if borrowed == @route { return }
-  @trails[Int(@corridor)].history.record(@route)
-  keep(borrowed)
+  @trails[Int(@corridor)].history.record(@draft)
+  lay_on_top(copy borrowed)
 }
 
 pub fn step_back() {
   cancel_drag()
-  var restored = copy @route
-  if @trails[Int(@corridor)].history.undo(edit restored) { keep(restored) }
+  var restored = copy @draft
+  if @trails[Int(@corridor)].history.undo(edit restored) { restore(restored) }
 }
 
 pub fn step_forward() {
   cancel_drag()
-  var restored = copy @route
-  if @trails[Int(@corridor)].history.redo(edit restored) { keep(restored) }
+  var restored = copy @draft
+  if @trails[Int(@corridor)].history.redo(edit restored) { restore(restored) }
 }
 
-fn keep(kept: Route) {
-  latest = Plan { corridor: @corridor, route: kept }
-  @progress.change(it => it.switch_to(latest))
-  @trails[Int(@corridor)].saved = kept
+fn restore(restored: Draft) {
+  if restored.own != @draft.own {
+    latest = Plan { corridor: @corridor, route: restored.own }
+    @progress.change(it => it.switch_to(latest))
+    @trails[Int(@corridor)].saved = restored.own
+  }
+
+  lay_on_top(restored.borrowed)
+}
+
+fn lay_on_top(borrowed: Route?) {
+  if borrowed == @draft.borrowed { return }
+  var routes = copy @borrowed_routes.value
+  if borrowed is some(route) {
+    routes[@corridor] = route
+  } else {
+    _ = routes.swap_remove(@corridor)
+  }
+
+  @borrowed_routes.set(routes)
 }
