@@ -32,6 +32,18 @@ test "a number that's left in a field goes to the pose that it was typed for" {
   expect pose(tab) == "470 110 50"
 }
 
+test "a number that's left in a field outlasts a click on the chart" {
+  tab = open_tab("/")
+  tab.type("Turn", "50")
+  chart = tab.bounding_box("Moment of the trip")
+  tab.point_at("Moment of the trip", chart.width / 4.0, chart.height / 2.0)
+  tab.pointer_down()
+  tab.pointer_up()
+  expect pose(tab) == "430 100 0"
+  tab.click("Pose 2")
+  expect pose(tab) == "470 110 50"
+}
+
 test "a pose is added where the block is, or else halfway to the next stop" {
   (moment, heading, added) = each(
     ("0", "Pose 1 of 4", "320 100 0"),
