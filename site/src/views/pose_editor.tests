@@ -1,4 +1,4 @@
-import test_tabs { css, open_tab }
+import test_tabs { BrowserTab, css, open_tab }
 import ../helpers { enter, pose, score, slide_a_square }
 
 with test_tabs
@@ -42,6 +42,41 @@ test "a number that's left in a field outlasts a click on the chart" {
   expect pose(tab) == "430 100 0"
   tab.click("Pose 2")
   expect pose(tab) == "470 110 50"
+}
+
+// Presses a control this far along its width, and gives the moment that's then on show.
+fn press_along(tab: BrowserTab, control: Str, share: F64, is_finger: Bool) -> Text {
+  box = tab.bounding_box(control)
+  if is_finger {
+    tab.finger_down(control, box.width * share, box.height / 2.0)
+    tab.finger_up()
+  } else {
+    tab.point_at(control, box.width * share, box.height / 2.0)
+    tab.pointer_down()
+    tab.pointer_up()
+  }
+
+  tab.value("Moment of the trip")
+}
+
+test "whatever is pressed next, a number that's left in a field does what an entered one does" {
+  set_time_limit(5m)
+  (control, share) = each(
+    ("Moment of the trip", 0.1),
+    ("Moment of the trip", 0.56),
+    ("Pose 3", 0.5),
+    ("Show me", 0.5),
+    ("Add pose", 0.5),
+    ("Down: one more", 0.5),
+    ("The Dogleg", 0.5),
+  )
+  is_finger = each(false, true)
+  (left, entered) = (open_tab("/"), open_tab("/", browser: "other"))
+  left.type("Turn", "50")
+  moment = press_along(left, control, share, is_finger)
+  enter(entered, "Turn", "50")
+  expect moment == press_along(entered, control, share, is_finger)
+  expect left.stored(:local, "progress") == entered.stored(:local, "progress")
 }
 
 test "a pose is added where the block is, or else halfway to the next stop" {
