@@ -1,9 +1,16 @@
 // A chart of the foam that each moment costs, which is also the way to move through the trip.
+import browser
 import icons { Icon }
 import ../rules/trip { nearest }
 import ../state/playhead
 import ../state/workshop
 import ./words
+
+// A slider moves before it takes the focus. By then another pose's fields may be on show, and a
+// number that was half typed would be lost.
+fn leave_field() {
+  if document.active_element is some(focused) { focused.blur() }
+}
 
 pub view Timeline() {
   live moment = nearest(playhead.time.floor())
@@ -27,6 +34,7 @@ pub view Timeline() {
         min="0"
         max={workshop.losses.size}
         value={@moment}
+        on.pointerdown={leave_field()}
         on.input={playhead.seek(F64(value))}
         on.keydown={if event.key.starts_with("Arrow") { event.stop_propagation() }}
       />
