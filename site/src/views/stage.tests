@@ -98,3 +98,12 @@ test "a number that's left in a field isn't given to the pose that's grabbed nex
   tab.click("Pose 2")
   expect pose(tab) == "470 110 50"
 }
+
+test "a click that trembles leaves a friend's pose where it is, and doesn't claim their sofa" {
+  tab = open_tab("/?plan=corner_372.102.0_422.158.45_480.208.90")
+  point_at(tab, 372.0, 102.0)
+  tab.pointer_down()
+  point_at(tab, 372.3, 102.0)
+  tab.pointer_up()
+  expect pose(tab) == "372 102 0" and tab.is_visible("Your best: 3,732 cells")
+}
