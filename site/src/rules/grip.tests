@@ -43,3 +43,25 @@ test "a slide sticks to the middle of a last hall that runs across" {
   grip.drag_to(Point { x: 300.0, y: F64(hall - 3) })
   expect grip.plan.route.poses[0] == Pose(300, hall - 3, 0)
 }
+
+type Offset = Int where -4 <= it <= 4
+
+// The poses are drawn from in and around each snap, and the pointer strays by less than half a
+// turn.
+test "a drag that ends where it began changes nothing" (
+  corridor: Corridor,
+  hold: Hold,
+  offset: Offset,
+  stray: i8,
+) {
+  (start, finish) = (corridor.start, corridor.finish)
+  poses = [start, finish].map(it => Pose(it.x + offset, it.y + offset, it.angle + offset))
+  plan = Plan { corridor, route: Route { poses } }
+  for index, pose in poses {
+    from = if hold is :turn { knobs(pose)[0] } else { middle(pose) }
+    var grip = Grip(plan, index, hold, from)
+    grip.drag_to(Point { x: from.x + F64(stray) / 2.0, y: from.y - F64(stray) / 2.0 })
+    grip.drag_to(Point { x: from.x + 0.3, y: from.y - 0.3 })
+    expect grip.plan == plan
+  }
+}
