@@ -8,7 +8,7 @@ import ./trip { Placement, nearest }
 const knob_distance = 115.0
 
 // A drag sticks to a hallway's middle or to a right angle from this many centimeters or degrees
-// away, since being off by one costs a whole row.
+// away, since being off by one costs a whole row. A pose that hasn't been moved stays as it is.
 const snap_distance = 2
 
 pub data Point { x: F64, y: F64 }
@@ -82,8 +82,10 @@ pub fn Grip.drag_to(edit self, point: Point) {
 }
 
 fn Grip.slid_to(self, point: Point) -> Pose {
-  x = @original.x + nearest(point.x - @from.x)
-  y = snapped(@original.y + nearest(point.y - @from.y), @plan.corridor.start.y)
+  (right, down) = (nearest(point.x - @from.x), nearest(point.y - @from.y))
+  if right == 0 and down == 0 { return @original }
+  x = @original.x + right
+  y = snapped(@original.y + down, @plan.corridor.start.y)
   finish = @plan.corridor.finish
   if finish.angle == 90 {
     Pose(snapped(x, finish.x), y, @original.angle)
@@ -98,6 +100,7 @@ fn Grip.turned_to(self, point: Point) -> Pose {
   // It goes the short way from its latest angle, so that it never jumps by a full turn.
   latest = @plan.route.poses[@index].angle
   angle = latest + (aim - latest + 180).floor_mod(360) - 180
+  if angle == @original.angle { return @original }
   Pose(@original.x, @original.y, snapped(angle, (angle + 45).floor_div(90) * 90))
 }
 
