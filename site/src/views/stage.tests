@@ -107,3 +107,22 @@ test "a click that trembles leaves a friend's pose where it is, and doesn't clai
   tab.pointer_up()
   expect pose(tab) == "372 102 0" and tab.is_visible("Your best: 3,732 cells")
 }
+
+test "a finger on a marker takes that pose, and not a knob that's beside it" {
+  tab = open_tab("/?plan=dogleg_232.100.2_272.133.48_320.156.91_320.293.91_349.325.49_376.380.0")
+  tab.resize(390, 800)
+  tab.click("Pose 3")
+  cm = pixels_per_cm(tab)
+  tab.finger_down(stage(), 320.0 * cm, 293.0 * cm)
+  tab.finger_up()
+  expect tab.is_visible("Pose 4 of 6")
+}
+
+test "of two markers in one place, a click takes the one whose number shows" {
+  tab = open_tab("/?plan=corner_480.100.0_480.100.90_480.250.90")
+  tab.click("Pose 3")
+  point_at(tab, 480.0, 100.0)
+  tab.pointer_down()
+  tab.pointer_up()
+  expect tab.is_visible("Pose 2 of 3")
+}
