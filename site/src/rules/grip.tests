@@ -65,3 +65,33 @@ test "a drag that ends where it began changes nothing" (
     expect grip.plan == plan
   }
 }
+
+type Jostle = Int where -30 <= it <= 30
+
+// The poses crowd round the chosen one, or round its knob.
+test "a press on a handle takes the one that's painted on top there" (
+  jostles: [(Jostle, Jostle); 4],
+  is_at_knob: Bool,
+  pick: u8,
+) {
+  chosen = Int(pick) % 4
+  crowd = if is_at_knob { 415 } else { 300 }
+  var poses = jostles.map(((right, down)) => Pose(crowd + right, 200 + down, 0))
+  poses[chosen] = Pose(300, 200, 0)
+  plan = Plan { corridor: :corner, route: Route { poses } }
+  for x in crowd - 40..=crowd + 40 by 4 {
+    for y in 160..=240 by 4 {
+      point = Point { x: F64(x), y: F64(y) }
+      var painted: (Int, Hold)? = none
+      for index, pose in poses {
+        if middle(pose).distance_to(point) <= 8.5 { painted = (index, :slide) }
+      }
+
+      if middle(poses[chosen]).distance_to(point) <= 10.0 { painted = (chosen, :slide) }
+      if (point.x - 415.0).hypot(point.y - 200.0) <= 10.0 { painted = (chosen, :turn) }
+      if painted is none { continue }
+      taken = grip_at(point, 22.0, plan, chosen, Placement(poses[chosen]))
+      expect taken.map(grip => (grip.index, grip.hold)) == painted
+    }
+  }
+}
