@@ -1,7 +1,7 @@
 // Draws the route, and the things on it that can be dragged.
 import browser
 import math { tau }
-import ../rules/grip { Point, knobs }
+import ../rules/grip { Handle, Point }
 import ../rules/route { Pose }
 
 const ink = "#14202f"
@@ -14,36 +14,30 @@ pub fn draw_path(pen: CanvasRenderingContext2D, stops: [Pose]) {
   for stop in stops { draw_disk(pen, F64(stop.x), F64(stop.y), 3.0, paper, ink) }
 }
 
-pub fn draw_markers(pen: CanvasRenderingContext2D, poses: [Pose], chosen: Int, radius: F64) {
-  for index, pose in poses { draw_marker(pen, pose, index, radius * 0.85, paper, ink) }
-  draw_marker(pen, poses[chosen], chosen, radius, ink, paper)
-}
-
-fn draw_marker(
-  pen: CanvasRenderingContext2D,
-  pose: Pose,
-  index: Int,
-  radius: F64,
-  fill: Str,
-  line: Str,
-) {
-  draw_disk(pen, F64(pose.x), F64(pose.y), radius, fill, line)
-  pen.font = "bold {radius * 1.25}px system-ui, sans-serif"
-  pen.text_align = :center
-  pen.fill_style = line
-  pen.fill_text("{index + 1}", pose.x, F64(pose.y) + radius * 0.44)
-}
-
-pub fn draw_knobs(pen: CanvasRenderingContext2D, pose: Pose, radius: F64) {
+pub fn draw_handles(pen: CanvasRenderingContext2D, handles: [Handle], chosen: Int) {
   pen.begin_path()
-  for knob in knobs(pose) { pen.line_to(knob.x, knob.y) }
+  for knob in handles.filter(it => it.hold is :turn) { pen.line_to(knob.at.x, knob.at.y) }
   pen.stroke_style = "rgb(255 255 255 / 0.55)"
   pen.line_width = 0.8
   pen.stroke()
-  for knob in knobs(pose) {
-    draw_disk(pen, knob.x, knob.y, radius, paper, ink)
-    draw_turn_arrow(pen, knob, radius)
+  for handle in handles {
+    match handle.hold {
+      :slide if handle.index == chosen => draw_marker(pen, handle, ink, paper)
+      :slide => draw_marker(pen, handle, paper, ink)
+      :turn => {
+        draw_disk(pen, handle.at.x, handle.at.y, handle.radius, paper, ink)
+        draw_turn_arrow(pen, handle.at, handle.radius)
+      }
+    }
   }
+}
+
+fn draw_marker(pen: CanvasRenderingContext2D, marker: Handle, fill: Str, line: Str) {
+  draw_disk(pen, marker.at.x, marker.at.y, marker.radius, fill, line)
+  pen.font = "bold {marker.radius * 1.25}px system-ui, sans-serif"
+  pen.text_align = :center
+  pen.fill_style = line
+  pen.fill_text("{marker.index + 1}", marker.at.x, marker.at.y + marker.radius * 0.44)
 }
 
 fn draw_turn_arrow(pen: CanvasRenderingContext2D, at: Point, radius: F64) {

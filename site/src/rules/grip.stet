@@ -17,7 +17,7 @@ fn Point.distance_to(self, other: Point) -> F64 { (@x - other.x).hypot(@y - othe
 
 fn middle(pose: Pose) -> Point { Point { x: F64(pose.x), y: F64(pose.y) } }
 
-pub fn knobs(pose: Pose) -> List<Point> {
+fn knobs(pose: Pose) -> List<Point> {
   turn = F64(pose.angle).to_radians()
   [knob_distance, -knob_distance].map(reach => Point {
     x: F64(pose.x) + reach * turn.cos(),
@@ -33,6 +33,27 @@ fn is_on_block(block: Placement, point: Point) -> Bool {
 
 pub type Hold = slide | turn
 
+// A pose's numbered marker, which slides it, or a knob, which turns it.
+pub data Handle { index: Int, hold: Hold, at: Point, radius: F64 }
+
+// From the bottom up. The same list is painted and pressed, so the two can't disagree.
+pub fn handles_of(poses: [Pose], chosen: Int, has_knobs: Bool, radius: F64) -> List<Handle> {
+  var found = List<Handle>()
+  for index, pose in poses {
+    if index == chosen { continue }
+    found.push(Handle { index, hold: :slide, at: middle(pose), radius: radius * 0.85 })
+  }
+
+  found.push(Handle { index: chosen, hold: :slide, at: middle(poses[chosen]), radius })
+  if has_knobs {
+    for at in knobs(poses[chosen]) {
+      found.push(Handle { index: chosen, hold: :turn, at, radius })
+    }
+  }
+
+  found
+}
+
 // A hold on the pose at `index`, which was taken at the point `from`, when the pose was `original`.
 pub type Grip {
   pub readonly plan: Plan,
@@ -46,22 +67,20 @@ fn Grip.new(plan: Plan, index: Int, hold: Hold, from: Point) -> Grip {
   Grip { plan, index, hold, from, original: plan.route.poses[index] }
 }
 
-// Knobs lie on top, then the poses' markers, and then the block, which stands for the chosen pose.
-pub fn grip_at(point: Point, reach: F64, plan: Plan, chosen: Int, block: Placement) -> Grip? {
-  poses = plan.route.poses
-  has_knobs = block == Placement(poses[chosen])
-  if has_knobs and knobs(poses[chosen]).any(knob => knob.distance_to(point) <= reach) {
-    return Grip(plan, chosen, :turn, point)
-  }
-
-  // The chosen pose wins a tie, so that it can be pulled off another.
-  distances = poses.map(pose => middle(pose).distance_to(point))
-  var closest = chosen
-  for index, distance in distances {
-    if distance < distances[closest] { closest = index }
-  }
-
-  if distances[closest] <= reach { return Grip(plan, closest, :slide, point) }
+// A press takes the handle that shows there, or else the nearest one in reach. Failing that it may
+// take the block, which stands for the chosen pose.
+pub fn grip_at(
+  point: Point,
+  reach: F64,
+  shown: [Handle],
+  plan: Plan,
+  chosen: Int,
+  block: Placement,
+) -> Grip? {
+  in_reach = shown.reversed().filter(it => it.at.distance_to(point) <= reach)
+  taken = in_reach.first_where(it => it.at.distance_to(point) <= it.radius)
+    else in_reach.min_by(it => it.at.distance_to(point))
+  if taken is some(handle) { return Grip(plan, handle.index, handle.hold, point) }
   if is_on_block(block, point) { Grip(plan, chosen, :slide, point) } else { none }
 }
 

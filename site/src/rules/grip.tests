@@ -6,11 +6,22 @@ const on_the_spot = Plan {
 }
 
 fn grab(x: F64, y: F64, chosen: Int) -> Grip? {
-  grip_at(Point { x, y }, 12.0, on_the_spot, chosen, Placement(on_the_spot.route.poses[chosen]))
+  poses = on_the_spot.route.poses
+  shown = handles_of(poses, chosen, true, 10.0)
+  grip_at(Point { x, y }, 12.0, shown, on_the_spot, chosen, Placement(poses[chosen]))
 }
 
 test "of two markers in one place, the chosen one is taken" {
   expect grab(303.0, 203.0, 0)?.index == 0 and grab(303.0, 203.0, 1)?.index == 1
+}
+
+test "a near miss takes the nearest handle that's in reach" {
+  poses: List<Pose> = [Pose(300, 200, 0), Pose(445, 200, 0)]
+  plan = Plan { corridor: :corner, route: Route { poses } }
+  shown = handles_of(poses, 0, true, 10.0)
+  (x, taken) = each((429.0, (0, Hold.turn)), (431.0, (1, Hold.slide)), (468.0, (0, Hold.slide)))
+  grip = grip_at(Point { x, y: 200.0 }, 22.0, shown, plan, 0, Placement(poses[0]))
+  expect grip.map(it => (it.index, it.hold)) == taken
 }
 
 test "the block is held where it's shown" {
@@ -79,6 +90,7 @@ test "a press on a handle takes the one that's painted on top there" (
   var poses = jostles.map(((right, down)) => Pose(crowd + right, 200 + down, 0))
   poses[chosen] = Pose(300, 200, 0)
   plan = Plan { corridor: :corner, route: Route { poses } }
+  shown = handles_of(poses, chosen, true, 10.0)
   for x in crowd - 40..=crowd + 40 by 4 {
     for y in 160..=240 by 4 {
       point = Point { x: F64(x), y: F64(y) }
@@ -90,7 +102,7 @@ test "a press on a handle takes the one that's painted on top there" (
       if middle(poses[chosen]).distance_to(point) <= 10.0 { painted = (chosen, :slide) }
       if (point.x - 415.0).hypot(point.y - 200.0) <= 10.0 { painted = (chosen, :turn) }
       if painted is none { continue }
-      taken = grip_at(point, 22.0, plan, chosen, Placement(poses[chosen]))
+      taken = grip_at(point, 22.0, shown, plan, chosen, Placement(poses[chosen]))
       expect taken.map(grip => (grip.index, grip.hold)) == painted
     }
   }

@@ -4,7 +4,7 @@ import ../drawing/floor_plan
 import ../drawing/foam
 import ../drawing/handles
 import ../rules/corridor { Corridor }
-import ../rules/grip { Grip, Point, grip_at }
+import ../rules/grip { Grip, Point, grip_at, handles_of }
 import ../rules/route { floor_width }
 import ../rules/trip { Placement }
 import ../state/advice
@@ -30,6 +30,9 @@ task fit_handles {
   }
 }
 
+live shown_handles =
+  handles_of(workshop.plan.route.poses, playhead.pose_index, playhead.is_at_pose, @handle_radius)
+
 const nudge_color: Literal = "#4fe39a"
 
 // Where the nudge would put the block, if it's for the pose that's on show.
@@ -51,12 +54,8 @@ fn paint(pen: CanvasRenderingContext2D) {
   foam.draw_outline(pen, at, "#c99a2e")
   if @nudged_pose is some(pose) { foam.draw_outline(pen, Placement(pose), nudge_color) }
 
-  poses = workshop.plan.route.poses
   handles.draw_path(pen, workshop.trip.stops)
-  handles.draw_markers(pen, poses, playhead.pose_index, @handle_radius)
-  if playhead.is_at_pose {
-    handles.draw_knobs(pen, poses[playhead.pose_index], @handle_radius)
-  }
+  handles.draw_handles(pen, @shown_handles, playhead.pose_index)
 }
 
 // The pointer that began the latest drag. Any other finger is ignored until that's over.
@@ -75,7 +74,7 @@ fn point_of(event: PointerEvent) -> Point {
 fn grip_under(event: PointerEvent) -> Grip? {
   reach = @handle_radius * if event.touch { 2.2 } else { 1.3 }
   block = workshop.trip.placement_at(playhead.time)
-  grip_at(point_of(event), reach, workshop.plan, playhead.pose_index, block)
+  grip_at(point_of(event), reach, @shown_handles, workshop.plan, playhead.pose_index, block)
 }
 
 fn press(event: PointerEvent) {
