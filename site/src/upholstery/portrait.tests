@@ -21,3 +21,8 @@ test "a crumb in any corner of the block can be painted" {
   crumb = each(0, columns - 1, cell_count - columns, cell_count - 1)
   expect solid_pixels(List.filled_by(cell_count, cell => cell == crumb)).size < 100
 }
+
+test "a sofa that's two cells deep is upholstered" {
+  strip = List.filled_by(cell_count, cell => 60 <= cell % columns < 110 and cell / columns < 2)
+  expect solid_pixels(strip).size > 1000
+}
