@@ -24,6 +24,22 @@ pub fn distances_from(is_source: fn(Int, Int) -> Bool) -> Distances {
   Distances { cm }
 }
 
+const least_inset = 0.6
+
+// How far each point is inside a shape's outline. Outside, it's negative.
+pub fn insets_of(is_inside: fn(Int, Int) -> Bool) -> Distances {
+  from_outside = distances_from((column, row) => not is_inside(column, row))
+  from_inside = distances_from(is_inside)
+  cm = List.filled_by(width * height, at => {
+    inset = from_outside.cm[at] - from_inside.cm[at]
+
+    // The blur would rub out any part that's only a cell or two thick.
+    if is_inside(at % width - margin, at / width - margin) { max(inset, least_inset) } else { inset }
+  })
+
+  Distances { cm }
+}
+
 // Tries the way through each of the four neighbors that come before this cell, or after it.
 fn spread(edit cm: List<F64>, at: Int, side: Int) {
   beside = min(cm[at + side], cm[at + side * width])

@@ -2,7 +2,7 @@
 // first corner, and the sofa faces toward larger y.
 import math { pi }
 import ../rules/block { cell_cm, cell_count, columns, rows }
-import ./distances { Distances, distances_from }
+import ./distances { Distances, distances_from, insets_of }
 
 pub const leg_height = 13.0
 const seat_height = 33.0
@@ -10,8 +10,7 @@ const back_thickness = 19.0
 const cushion_width = 58.0
 
 pub type Stuffing {
-  from_air: Distances,
-  from_foam: Distances,
+  insets: Distances,
   from_behind: Distances,
   left: F64,
   right: F64,
@@ -33,8 +32,7 @@ pub fn stuff(cells: [Bool]) -> Stuffing? {
     right: in_cm(try kept_columns.max()) + in_cm(1),
     back: in_cm((try kept.first()) / columns),
     front: in_cm((try kept.last()) / columns + 1),
-    from_air: distances_from((column, row) => not is_foam(cells, column, row)),
-    from_foam: distances_from((column, row) => is_foam(cells, column, row)),
+    insets: insets_of((column, row) => is_foam(cells, column, row)),
     from_behind: distances_from((column, row) => row < (first_rows.get(column) else cell_count)),
   }
 }
@@ -46,7 +44,7 @@ fn is_foam(cells: [Bool], column: Int, row: Int) -> Bool {
 pub fn Stuffing.middle(self) -> (F64, F64) { ((@left + @right) / 2.0, (@back + @front) / 2.0) }
 
 // How far a point is inside the sofa's outline. Outside, it's negative.
-pub fn Stuffing.inset(self, x: F64, y: F64) -> F64 { @from_air.at(x, y) - @from_foam.at(x, y) }
+pub fn Stuffing.inset(self, x: F64, y: F64) -> F64 { @insets.at(x, y) }
 
 // The sides are steep slopes and not cliffs, so that the light can tell which way they face.
 pub fn Stuffing.height(self, x: F64, y: F64) -> F64 {
