@@ -34,7 +34,11 @@ pub fn insets_of(is_inside: fn(Int, Int) -> Bool) -> Distances {
     inset = from_outside.cm[at] - from_inside.cm[at]
 
     // The blur would rub out any part that's only a cell or two thick.
-    if is_inside(at % width - margin, at / width - margin) { max(inset, least_inset) } else { inset }
+    if is_inside(at % width - margin, at / width - margin) {
+      max(inset, least_inset)
+    } else {
+      inset
+    }
   })
 
   Distances { cm }
