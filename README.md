@@ -24,9 +24,9 @@ Saves and links hold poses and never scores, so they're always scored by these r
 
 | Rule | Proved | Only tested |
 |-|-|-|
-| The block goes by way of your poses. | A trip's stops are the start, your poses in order, any lineup, and the finish. Its first step begins at the start, and each other one where the last ended. | That the steps pass through those stops, and stay within 0.2 mm of the true glide. |
+| The block goes by way of your poses. | A trip's stops are the start, your poses in order, any lineup, and the finish. Its first step begins at the start, and each other one where the last ended. The steps come to every stop in turn, and end at the finish. | That they stay within 0.2 mm of the true glide, and the floats that put the block at a pose. |
 | What's left fits the whole trip. | No point of a surviving cell is inside a wall at any instant of any step. It may slide along one. | That the walls are where they should be. |
-| Every sofa gets through. | For any route in any corridor, if the trip's last step ends at the finish, then no surviving cell meets a wall as it slides straight on from there. | That the last step does end at the finish. |
+| Every sofa gets through. | For any route in any corridor, no surviving cell meets a wall as it slides straight on from the finish, given where the block lies there. | Where it lies, which takes a cosine. All four finishes are tested. |
 | The sofa is always carved from the full block. | A cell is lost exactly when the contact test says that it meets a wall on this trip. Nothing else has a say. | That this test takes no cell that stays 1 mm clear of the walls, and that the page carves again after each edit. |
 | The score is the cell count of the largest connected piece. Cells connect by their sides. | The sofa is one whole piece of what's left, the score is its exact size, and no piece is larger. A tie goes to the piece that begins first, row by row. Nudges and bests are judged by that same score. The sofa, what breaks off and what's shaved off add up to the whole block. | The figures on the screen. |
 | Only the sofa is upholstered. | The cells to upholster are exactly those that are scored, so they leave out any piece that breaks off. | That the showroom paints those cells. |

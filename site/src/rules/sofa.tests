@@ -210,6 +210,11 @@ test "the sofa could slide straight on from its finish" (
   }
 }
 
+test "each finish has the frame that the proof of sliding on takes it to have" {
+  corridor = each(Corridor.all)
+  expect Placement(corridor.finish).frame() == finish_frames[Int(corridor)]
+}
+
 test "however wild the plan, its last step ends at the finish" (plan: Plan) {
   expect Trip(plan).motion().steps.last()?.to == finish_frames[Int(plan.corridor)]
 }

@@ -40,8 +40,9 @@ pub proof fn slides_on_from_the_finish(plan: Plan, wall: Wall, onward: Step, col
   spec steps = Trip(plan).motion().steps
   spec last = steps[steps.size - 1]
 
-  // Every trip's last step ends at the finish. That's worked out in floats, so it's only tested.
-  require not steps.is_empty(), last.to == finish_frames[Int(plan.corridor)]
+  // The prover can't work out a cosine, so the build does that, for each of the four finishes.
+  require Placement(plan.corridor.finish).frame() == finish_frames[Int(plan.corridor)]
+  require Trip(plan).motion() returns _
   require last.meets(wall, column, row) returns _
 
   require plan.corridor.walls().has(wall), column < columns, row < rows
@@ -50,6 +51,7 @@ pub proof fn slides_on_from_the_finish(plan: Plan, wall: Wall, onward: Step, col
 
   claim not onward.meets(wall, column, row)
 
+  prove last.to == finish_frames[Int(plan.corridor)]
   prove not is_hit(plan.corridor.walls(), last, Int(row) * columns + column)
   prove not last.meets(wall, column, row)
   stays_clear(plan.corridor, wall, last, onward, column, row)

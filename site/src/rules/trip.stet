@@ -89,6 +89,16 @@ spec fn skips_none(moments: [Int]) -> Bool {
   every i in 1..moments.size { 0 <= moments[i] - moments[i - 1] <= 1 }
 }
 
+// Whether the block is at a leg's own stop as each later leg begins.
+spec fn calls_at_each(stops: [Pose], steps: [Step], moments: [Int]) -> Bool {
+  moments.size == steps.size and every i in 1..steps.size {
+    leg = moments[i] / moments_per_leg
+    if leg != moments[i - 1] / moments_per_leg {
+      0 <= leg < stops.size and steps[i].from == Placement(stops[leg]).frame()
+    }
+  }
+}
+
 // No step turns by more than a degree, which keeps every point of the block within a fifth of a
 // millimeter of its true curve.
 pub fn Trip.motion(self) -> Motion {
@@ -97,6 +107,10 @@ pub fn Trip.motion(self) -> Motion {
 
   // The block never jumps, so it can't get past a wall between two steps.
   claim is_unbroken(steps, Placement(@stops[0]).frame())
+
+  // It takes no short cut past a stop, and doesn't halt before the last one.
+  claim calls_at_each(@stops, steps, moments)
+  claim steps.last()?.to == Placement(@stops[@stops.size - 1]).frame()
 
   // The moments run in order from the first to the last, and none is skipped.
   claim moments.size == steps.size
@@ -108,6 +122,10 @@ pub fn Trip.motion(self) -> Motion {
   spec start = from
   for moment in 0..@moment_count() {
     invariant (motion.moments.last() else -1) == moment - 1
+    invariant calls_at_each(@stops, motion.steps, motion.moments)
+    invariant if moment % moments_per_leg == 0 {
+      from == Placement(@stops[moment / moments_per_leg]).frame()
+    }
 
     leg = moment / moments_per_leg
     turn = (@stops[leg + 1].angle - @stops[leg].angle).abs()
@@ -115,8 +133,18 @@ pub fn Trip.motion(self) -> Motion {
     for part in 1..=parts {
       invariant is_unbroken(motion.steps, start) and from == (motion.steps.last()?.to else start)
       invariant (motion.moments.last() else -1) == if part == 1 { moment - 1 } else { moment }
+      invariant calls_at_each(@stops, motion.steps, motion.moments)
+      invariant if part == 1 and moment % moments_per_leg == 0 {
+        from == Placement(@stops[leg]).frame()
+      }
 
-      to = @placement_at(F64(moment) + F64(part) / F64(parts)).frame()
+      invariant if part > parts and (moment + 1) % moments_per_leg == 0 {
+        from == Placement(@stops[leg + 1]).frame()
+      }
+
+      ends_leg = part == parts and (moment + 1) % moments_per_leg == 0
+      time = F64(moment) + F64(part) / F64(parts)
+      to = if ends_leg { Placement(@stops[leg + 1]).frame() } else { @placement_at(time).frame() }
       motion.steps.push(Step { from, to })
       motion.moments.push(moment)
       from = to
