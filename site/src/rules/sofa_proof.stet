@@ -51,7 +51,6 @@ pub proof fn slides_on_from_the_finish(plan: Plan, wall: Wall, onward: Step, col
 
   claim not onward.meets(wall, column, row)
 
-  prove last.to == finish_frames[Int(plan.corridor)]
   prove not is_hit(plan.corridor.walls(), last, Int(row) * columns + column)
   prove not last.meets(wall, column, row)
   stays_clear(plan.corridor, wall, last, onward, column, row)

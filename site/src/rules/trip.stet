@@ -133,11 +133,14 @@ pub fn Trip.motion(self) -> Motion {
     for part in 1..=parts {
       invariant is_unbroken(motion.steps, start) and from == (motion.steps.last()?.to else start)
       invariant (motion.moments.last() else -1) == if part == 1 { moment - 1 } else { moment }
+
+      // Each leg begins at its own stop.
       invariant calls_at_each(@stops, motion.steps, motion.moments)
       invariant if part == 1 and moment % moments_per_leg == 0 {
         from == Placement(@stops[leg]).frame()
       }
 
+      // And it ends at the next one.
       invariant if part > parts and (moment + 1) % moments_per_leg == 0 {
         from == Placement(@stops[leg + 1]).frame()
       }
