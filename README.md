@@ -14,6 +14,12 @@ It's written in Stet, whose pages are experimental. It has only been tried in Ch
     stet prove          # proves the claims
     stet release        # writes the site to site/dist
 
+## Questions for the owner
+
+- **Should foam that breaks off count toward the costliest moment?** Today only shaved cells do. On `corner_330.100.0_390.190.45_480.250.90` the page names a moment that takes 313 cells, but a later one cuts the block in two and takes 2,350 off its largest piece. Counting that would point at the break, and would change the chart and its red cells.
+- **Should a friend's route become yours after one change?** Today a 1 cm move is enough. It earns their stars, and if it scores more it replaces your own best route, which Undo doesn't reverse. The page could keep the best that you made unaided apart.
+- **Is the millimeter's margin at the walls fine?** The score is an exact count of what's carved, but the carving can take a cell that would just have missed. A finer test would rescore saves and links by a cell or so.
+
 ## The rules
 
 The block is 170 by 50 cells, each 2 cm square. From one pose to the next it slides and turns at a steady rate, over 20 moments. That glide is carved as a chain of short, straight steps. The walls err toward shaving, so now and then a turning block loses a cell that would have missed them by under a millimeter.
@@ -29,11 +35,11 @@ Saves and links hold poses and never scores, so they're always scored by these r
 | Every sofa gets through. | For any route in any corridor, no surviving cell meets a wall as it slides straight on from the finish, given where the block lies there. | Where it lies, which takes a cosine. All four finishes are tested. |
 | The sofa is always carved from the full block. | A cell is lost exactly when the contact test says that it meets a wall on this trip. Nothing else has a say. | That this test takes no cell that stays 1 mm clear of the walls, and that the page carves again after each edit. |
 | The score is the cell count of the largest connected piece. Cells connect by their sides. | The sofa is one whole piece of what's left, the score is its exact size, and no piece is larger. A tie goes to the piece that begins first, row by row. Nudges and bests are judged by that same score. The sofa, what breaks off and what's shaved off add up to the whole block. | The figures on the screen. |
-| Only the sofa is upholstered. | The cells to upholster are exactly those that are scored, so they leave out any piece that breaks off. | That the showroom paints those cells. |
+| Only the sofa is upholstered. | The cells to upholster are exactly those that are scored, so they leave out any piece that breaks off. | That the showroom paints those cells, however thin the piece. |
 | A nudge is suggested only after it has been tried and has raised the score. | Every nudge moves one pose by its stated shift, and raises the score of the plan that it was found for by exactly its stated gain. No listed shift that keeps a pose in bounds gains more, and if any of them gains, there's a nudge. | That the list has the right 78 shifts, that a nudge's words are right, and that it's withdrawn and sought again when the plan changes. |
 | The costliest moment is the one that shaves the most cells, or the earliest of several. Pieces that break off are counted apart. | A cut belongs to the moment of the first step in which its cell meets a wall, and the steps' moments run in order with none skipped. The count for each moment, and the choice among them, are right. | That the block really is at that step in that moment. |
 | Your best sofa is kept. | Recording a route makes it the best exactly when it beats the best. Switching to one, as undo and redo do, leaves the best alone. Neither touches another corridor. | Which of those two each control does, that opening a link does neither, and saving and loading. |
-| An edit is to one pose. | Replacing, adding, removing or dragging a pose leaves the others as they were, in order. | Which pose is chosen, and where a drag puts it. |
+| An edit is to one pose. | Replacing, adding, removing or dragging a pose leaves the others as they were, in order. | That a press takes the handle that shows under it, and where a drag puts the pose. |
 
 The proofs are about calls that return, so they don't rule out a panic. They stop where floats turn poses into steps, and at the screen. Everything there is only tested: the drawings, the figures, the controls, undo and links. So are the stars: that each can be earned, that a first route earns none, and that only taking nudges from The Squeeze's first route doesn't earn its third. The upholstered picture smooths the sofa's outline, while the floor plan shows its exact cells.
 
