@@ -1,7 +1,10 @@
 import test_tabs { css, open_tab }
-import ../helpers { pose, score, slide_a_square }
+import ../helpers { enter, pose, score, slide_a_square }
 
 with test_tabs
+
+// This scores 5,389, which is worth three stars.
+const fine_sofa = "/?plan=corner_367.100.0_410.153.40_441.182.64_480.209.90"
 
 test "a friend who opens the link gets the same sofa, and keeps their changes to it" {
   tab = open_tab("/")
@@ -48,4 +51,16 @@ test "opening a link can still be undone after a reload" {
   expect pose(tab) == "422 158 45" and tab.is_enabled("Undo")
   tab.click("Undo")
   expect pose(tab) == "470 109 45"
+}
+
+test "a change to a friend's route leaves the player's best and stars alone" {
+  tab = open_tab("/")
+  enter(tab, "Across", "460")
+  enter(tab, "Down", "120")
+  expect tab.is_visible("Your best: 4,088 cells")
+  tab.visit(fine_sofa)
+  tab.click("Pose 1")
+  enter(tab, "Across", "368")
+  expect score(tab) == 5385 and tab.is_visible("Your best: 4,088 cells")
+  expect tab.texts(css(".corridor small"))[0] == "☆☆☆"
 }
