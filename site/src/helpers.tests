@@ -9,6 +9,10 @@ pub const blueprint = "#1b2f4b"
 pub const two_halves = "/?plan=corner_330.100.0_390.190.45_480.250.90"
 pub const two_uneven_pieces = "/?plan=corner_350.100.0_404.204.45_480.270.90"
 
+// This scores 5,389, which is worth three stars.
+pub const fine_sofa = "/?plan=corner_367.100.0_410.153.40_441.182.64_480.209.90"
+pub const bring_back_link = "Bring it back: the best from a link"
+
 pub fn stage() -> Text { css("#stage") }
 
 pub fn pixels_per_cm(tab: BrowserTab) -> F64 { tab.bounding_box(stage()).width / 640.0 }
@@ -34,6 +38,11 @@ pub fn score(tab: BrowserTab) -> Int {
 pub fn pose(tab: BrowserTab) -> Text {
   ["Across", "Down", "Turn"].map(field => tab.value(field)).join(" ")
 }
+
+pub fn is_from_link(tab: BrowserTab) -> Bool { tab.is_visible("This route is from a link") }
+
+// The corridor's records, as the scoreboard words them.
+pub fn records(tab: BrowserTab) -> List<Text> { tab.texts(css(".best > span")) }
 
 pub fn enter(tab: BrowserTab, field: Str, text: Str) {
   tab.type(field, text)

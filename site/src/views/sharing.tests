@@ -1,10 +1,7 @@
-import test_tabs { css, open_tab }
-import ../helpers { enter, pose, score, slide_a_square }
+import test_tabs { css, open_tab, wait }
+import ../helpers { enter, fine_sofa, is_from_link, point_at, pose, records, score, slide_a_square }
 
 with test_tabs
-
-// This scores 5,389, which is worth three stars.
-const fine_sofa = "/?plan=corner_367.100.0_410.153.40_441.182.64_480.209.90"
 
 test "a friend who opens the link gets the same sofa, and keeps their changes to it" {
   tab = open_tab("/")
@@ -63,4 +60,32 @@ test "a change to a friend's route leaves the player's best and stars alone" {
   enter(tab, "Across", "368")
   expect score(tab) == 5385 and tab.is_visible("Your best: 4,088 cells")
   expect tab.texts(css(".corridor small"))[0] == "☆☆☆"
+}
+
+test "however a route from a link is changed, it stays from a link and sets only that record" {
+  set_time_limit(5m)
+  tab = open_tab("/?plan=corner_372.100.0_422.158.45_480.208.90")
+  match each("field", "button", "key", "drag", "add", "remove", "nudge") {
+    "field" => enter(tab, "Turn", "46")
+    "button" => tab.click("Down: one less")
+    "key" => tab.press("left")
+    "drag" => {
+      point_at(tab, 422.0, 158.0)
+      tab.pointer_down()
+      point_at(tab, 425.0, 155.0)
+      tab.pointer_up()
+    }
+    "add" => tab.click("Add pose")
+    "remove" => tab.click("Remove")
+    else => {
+      wait(1s)
+      tab.click("Nudge it")
+    }
+  }
+
+  for it in [tab, open_tab("/")] {
+    expect records(it)
+      == ["Your best: 3,732 cells", "Best from a link: {score(tab).with_commas()} cells"]
+    expect is_from_link(it) and it.texts(css(".corridor small"))[0] == "☆☆☆"
+  }
 }
