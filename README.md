@@ -5,7 +5,7 @@ Steer an oversized block of foam round a bend while the walls shave it down, and
 - **Drag a numbered pose** to slide it, or a white knob to turn it. The fields and the keys (see Help) make finer moves. A route has from one to nine poses, between a fixed start and finish.
 - **Play** the trip, or drag along the chart of what each moment costs. **Show me** goes to the costliest moment, with its cells in red.
 - **Nudge it** takes the movers' suggestion. Nudges are small, and can get stuck short of the third star.
-- What's left is upholstered as you go. Your routes and best sofas are saved in the browser, and **Share** copies a link. Opening one shows its route in that tab alone, and **Undo** goes back to yours, even after a reload. Once you change it, it takes your route's place and can count as your best.
+- What's left is upholstered as you go. Your routes and best sofas are saved in the browser, and **Share** copies a link. Opening one shows its route in that tab alone, and **Undo** goes back to yours, even after a reload. Once you change it, it takes your route's place, but counts only toward **Best from a link**.
 
 It's written in Stet, whose pages are experimental. It has only been tried in Chromium. These commands need Node 22.15 or later, and some tests need Chromium.
 
@@ -17,7 +17,6 @@ It's written in Stet, whose pages are experimental. It has only been tried in Ch
 ## Questions for the owner
 
 - **Should foam that breaks off count toward the costliest moment?** Today only shaved cells do. On `corner_330.100.0_390.190.45_480.250.90` the page names a moment that takes 313 cells, but a later one cuts the block in two and takes 2,350 off its largest piece. Counting that would point at the break, and would change the chart and its red cells.
-- **Should a friend's route become yours after one change?** Today a 1 cm move is enough. It earns their stars, and if it scores more it replaces your own best route, which Undo doesn't reverse. The page could keep the best that you made unaided apart.
 - **Is the millimeter's margin at the walls fine?** The score is an exact count of what's carved, but the carving can take a cell that would just have missed. A finer test would rescore saves and links by a cell or so.
 
 ## The rules
@@ -26,7 +25,11 @@ The block is 170 by 50 cells, each 2 cm square. From one pose to the next it sli
 
 **Only foam that gets all the way through counts.** A sofa has got through when it could slide straight on down the last hall from its finish, as far as you like, without losing a cell. Every finish is far enough along for that, and has the whole block in view. The Squeeze's last hall is narrower than the block, so its trip has one more fixed stop after your poses, the *lineup*. From there the block slides 25 cm straight on to the finish, and the wall shaves off any arm that's hooked over the inner corner, like any other foam.
 
-Saves and links hold poses and never scores, so they're always scored by these rules. Your best is the route that was saved as your best, until a change of yours beats what it scores today. Tabs share your routes, so an edit in one ends the others' steps to undo in that corridor.
+Saves and links hold poses and never scores, so they're always scored by these rules. Your best is the route that was saved as your best, until a change of yours beats what it scores today. So an older save's best may score less than its current route. Tabs share your routes, so an edit in one ends the others' steps to undo in that corridor.
+
+**A route from a link stays from a link,** through every change, nudge and reload, and the floor plan says so. It never becomes your best, or earns stars on the corridor's tab. A change to it sets the corridor's second record, "Best from a link", if there's none or the change scores more. Opening a link, Undo and Redo set no record, and neither record ever goes down.
+
+"Start over" and bringing back your best return to a route of your own. The best from a link comes back still from a link, and Undo and Redo restore a route as it was. A link to the very route that's on show changes nothing. The routes and bests in saves from before this rule are your own. The page can't tell a friend's link from one of yours, or notice numbers that you copy by hand.
 
 | Rule | Proved | Only tested |
 |-|-|-|
@@ -38,7 +41,8 @@ Saves and links hold poses and never scores, so they're always scored by these r
 | Only the sofa is upholstered. | The cells to upholster are exactly those that are scored, so they leave out any piece that breaks off. | That the showroom paints those cells, however thin the piece. |
 | A nudge is suggested only after it has been tried and has raised the score. | Every nudge moves one pose by its stated shift, and raises the score of the plan that it was found for by exactly its stated gain. No listed shift that keeps a pose in bounds gains more, and if any of them gains, there's a nudge. | That the list has the right 78 shifts, that a nudge's words are right, and that it's withdrawn and sought again when the plan changes. |
 | The costliest moment is the one that shaves the most cells, or the earliest of several. Pieces that break off are counted apart. | A cut belongs to the moment of the first step in which its cell meets a wall, and the steps' moments run in order with none skipped. The count for each moment, and the choice among them, are right. | That the block really is at that step in that moment. |
-| Your best sofa is kept. | Recording a route makes it the best exactly when it beats the best. Switching to one, as undo and redo do, leaves the best alone. Neither touches another corridor. | Which of those two each control does, that opening a link does neither, and saving and loading. |
+| Your best sofa is kept, and a route from a link can't touch it. | Neither record ever goes down. Recording a change to your own route makes it your best exactly when it beats your best. Recording any step from a link's route leaves all your bests alone. Switching to a route, as undo and redo do, sets neither record. The route is kept with its origin, and no other corridor is touched. | Which origin a route has on the page, whether each control records or switches, that opening a link does neither, the tab's stars, and saving and loading. |
+| The best from a link is kept apart. | Recording a change to a link's route sets that record exactly when there's none or the change beats it. No other step that's recorded does. | The same, and that it's hidden until there is one. |
 | An edit is to one pose. | Replacing, adding, removing or dragging a pose leaves the others as they were, in order. | That a press takes the handle that shows under it, and where a drag puts the pose. |
 
 The proofs are about calls that return, so they don't rule out a panic. They stop where floats turn poses into steps, and at the screen. Everything there is only tested: the drawings, the figures, the controls, undo and links. So are the stars: that each can be earned, that a first route earns none, and that only taking nudges from The Squeeze's first route doesn't earn its third. The upholstered picture smooths the sofa's outline, while the floor plan shows its exact cells.

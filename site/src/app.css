@@ -26,6 +26,11 @@ hgroup p { margin: 0 }
 .column { display: grid; grid-template-columns: minmax(0, 1fr); gap: 0.75rem }
 .result { padding: 0 }
 
+/* In their usual corner, the toasts would cover the pose's fields and "Start over". */
+@media (min-width: 56.01rem) {
+  .notices { --toasts-inset: 0.6rem 50% auto auto }
+}
+
 @media (max-width: 56rem) {
   main { padding-inline: 0.6rem }
   header { gap: 0.25rem; align-items: start }

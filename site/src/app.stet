@@ -44,7 +44,7 @@ view Page() {
         <PoseEditor/>
       </div>
     </tabs.Panel>
-    <toasts.ToastList/>
+    <toasts.ToastList class="notices"/>
   </main>
 }
 

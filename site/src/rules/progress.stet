@@ -4,11 +4,29 @@ import ./corridor { Corridor, Plan }
 import ./route { Route }
 import ./sofa { score }
 
-pub type Progress { latest: Map<Corridor, Route> = Map(), best: Map<Corridor, Route> = Map() }
+// A route that was opened from a link stays from a link, however it's changed.
+pub type Origin = own | link
+
+pub data Attempt { plan: Plan, origin: Origin }
+
+pub type Progress {
+  latest: Map<Corridor, Route> = Map(),
+  best: Map<Corridor, Route> = Map(),
+  latest_from_link: Set<Corridor> = Set(),
+  link_best: Map<Corridor, Route> = Map(),
+}
   // No experiment can cost a player their best sofa.
   claim every method {
     every corridor: Corridor {
       score(@best_plan(corridor)) >= score((old self).best_plan(corridor))
+    }
+  }
+  // Nor their best from a link.
+  claim every method {
+    every corridor: Corridor {
+      if (old self).link_best_plan(corridor) is some(before) {
+        @link_best_plan(corridor) is some(after) and score(after) >= score(before)
+      }
     }
   }
 
@@ -16,47 +34,88 @@ pub Progress is Json
 
 pub fn Progress.new() -> Progress {
   claim every corridor: Corridor {
-    result.latest_plan(corridor) == corridor.first_plan()
+    result.latest_attempt(corridor) == Attempt { plan: corridor.first_plan(), origin: :own }
       and result.best_plan(corridor) == corridor.first_plan()
+      and result.link_best_plan(corridor) is none
   }
 
   Progress {}
 }
 
-pub fn Progress.latest_plan(self, corridor: Corridor) -> Plan {
-  Plan { corridor, route: @latest.get(corridor) else corridor.first_route() }
+pub fn Progress.latest_attempt(self, corridor: Corridor) -> Attempt {
+  Attempt {
+    plan: Plan { corridor, route: @latest.get(corridor) else corridor.first_route() },
+    origin: if @latest_from_link.has(corridor) { :link } else { :own },
+  }
 }
 
 pub fn Progress.best_plan(self, corridor: Corridor) -> Plan {
   Plan { corridor, route: @best.get(corridor) else corridor.first_route() }
 }
 
-// For a change of the player's own, which becomes their best if it beats it.
-pub fn Progress.record(edit self, plan: Plan) {
-  spec best_before = (old self).best_plan(plan.corridor)
-  claim @latest_plan(plan.corridor) == plan
-  claim score(@best_plan(plan.corridor)) >= score(plan)
-  claim @best_plan(plan.corridor)
-    == if score(plan) > score(best_before) { plan } else { best_before }
-  claim are_alike_elsewhere(self, old self, plan.corridor)
-
-  if score(plan) > score(@best_plan(plan.corridor)) { @best[plan.corridor] = plan.route }
-  @latest[plan.corridor] = plan.route
+pub fn Progress.link_best_plan(self, corridor: Corridor) -> Plan? {
+  Plan { corridor, route: try @link_best.get(corridor) }
 }
 
-// For an undo or a redo. An older save may hold a friend's route, which mustn't become a best.
-pub fn Progress.switch_to(edit self, plan: Plan) {
-  claim @latest_plan(plan.corridor) == plan
-  claim @best_plan(plan.corridor) == (old self).best_plan(plan.corridor)
-  claim are_alike_elsewhere(self, old self, plan.corridor)
+// For a step from the route on show, whose origin is `from`. It can set that origin's record. A
+// step to the other origin only goes back to an earlier route, and sets neither.
+pub fn Progress.record(edit self, from: Origin, to: Attempt) {
+  spec corridor = to.plan.corridor
+  spec best_before = (old self).best_plan(corridor)
+  spec link_best_before = (old self).link_best_plan(corridor)
+  spec is_own_change = from is :own and to.origin is :own
+  spec is_link_change = from is :link and to.origin is :link
+  spec beats_link_best = if link_best_before is some(best) { score(to.plan) > score(best) }
+  claim @latest_attempt(corridor) == to
+  claim if is_own_change { score(@best_plan(corridor)) >= score(to.plan) }
+  claim @best_plan(corridor)
+    == if is_own_change and score(to.plan) > score(best_before) { to.plan } else { best_before }
+  claim @link_best_plan(corridor)
+    == if is_link_change and beats_link_best { some(to.plan) } else { link_best_before }
+  claim are_alike_elsewhere(self, old self, corridor)
 
+  // Nothing that's done to a route from a link changes a best of the player's own, or its stars.
+  claim if from is :link {
+    every it: Corridor { @best_plan(it) == (old self).best_plan(it) }
+  }
+
+  plan = to.plan
+  match (from, to.origin) {
+    (:own, :own) => if score(plan) > score(@best_plan(plan.corridor)) {
+      @best[plan.corridor] = plan.route
+    }
+    (:link, :link) => if @link_best_plan(plan.corridor) is not some(best)
+        or score(plan) > score(best) {
+      @link_best[plan.corridor] = plan.route
+    }
+    else => {}
+  }
+
+  @switch_to(to)
+}
+
+// For an undo or a redo, which sets no record.
+pub fn Progress.switch_to(edit self, attempt: Attempt) {
+  spec corridor = attempt.plan.corridor
+  claim @latest_attempt(corridor) == attempt
+  claim @best_plan(corridor) == (old self).best_plan(corridor)
+  claim @link_best_plan(corridor) == (old self).link_best_plan(corridor)
+  claim are_alike_elsewhere(self, old self, corridor)
+
+  plan = attempt.plan
   @latest[plan.corridor] = plan.route
+  match attempt.origin {
+    :own => _ = @latest_from_link.swap_remove(plan.corridor)
+    :link => @latest_from_link.add(plan.corridor)
+  }
 }
 
 spec fn are_alike_elsewhere(a: Progress, b: Progress, corridor: Corridor) -> Bool {
   every other: Corridor {
     if other != corridor {
-      a.latest_plan(other) == b.latest_plan(other) and a.best_plan(other) == b.best_plan(other)
+      a.latest_attempt(other) == b.latest_attempt(other)
+        and a.best_plan(other) == b.best_plan(other)
+        and a.link_best_plan(other) == b.link_best_plan(other)
     }
   }
 }

@@ -1,6 +1,7 @@
 // The player's edits. Each one also moves the playhead to where its effect can be seen.
 import ../rules/corridor { Corridor, Plan }
-import ../rules/route { Pose, Route }
+import ../rules/progress { Attempt }
+import ../rules/route { Pose }
 import ../rules/trip { moments_per_leg }
 import ./playhead
 import ./workshop
@@ -42,10 +43,7 @@ pub fn remove_pose() {
   playhead.go_to_pose(playhead.pose_index)
 }
 
-pub fn start_over() { go_back_to(workshop.corridor.first_route()) }
-pub fn restore_best() { go_back_to(workshop.best_plan.route) }
-
-fn go_back_to(route: Route) {
-  workshop.change(route)
+pub fn go_back_to(earlier: Attempt) {
+  workshop.step_to(earlier)
   playhead.go_to_pose(playhead.pose_index)
 }

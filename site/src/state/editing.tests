@@ -187,7 +187,7 @@ fn play(moves: [Move]) {
     // Whatever is on show, closing the tab now would leave the player the routes that they last
     // changed.
     for it in rooms {
-      expect saved_progress(tab).latest_plan(it.friends.corridor) == it.desk.saved.plan
+      expect saved_progress(tab).latest_attempt(it.friends.corridor).plan == it.desk.saved.plan
     }
   }
 }

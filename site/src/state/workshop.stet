@@ -3,7 +3,7 @@ import storage
 import extra/undo { History }
 import ../rules/corridor { Corridor, Plan }
 import ../rules/grip { Grip, Point }
-import ../rules/progress { Progress }
+import ../rules/progress { Attempt, Progress }
 import ../rules/route { Route }
 import ../rules/sofa { carve_sofa, costliest_moment, score }
 import ../rules/trip { Trip }
@@ -19,27 +19,27 @@ live borrowed_routes = storage.slot("borrowed", Map<Corridor, Route>(), area: :s
 pub live corridor = @saved_corridor.value
 pub live fabric = @saved_fabric.value
 
-// The player's own route, and any friend's that lies on top of it.
-data Draft { own: Route, borrowed: Route? = none }
+// The route that's saved, and any link's that lies on top of it, unchanged.
+data Draft { saved: Attempt, borrowed: Route? = none }
 
 // A corridor's steps to undo and redo, and the saved route that they lead to.
-data Trail { history: History<Draft>, saved: Route }
+data Trail { history: History<Draft>, saved: Attempt }
 
 var trails = Corridor.all.map(it => new_trail(it))
 
-fn saved_route(of: Corridor) -> Route { @progress.value.latest_plan(of).route }
+fn saved_attempt(of: Corridor) -> Attempt { @progress.value.latest_attempt(of) }
 
-// Even after a reload, there's a step back from a friend's route to the player's own.
+// Even after a reload, there's a step back from a link's route to the saved one.
 fn new_trail(of: Corridor) -> Trail {
   var history = History<Draft>.new()
-  if @borrowed_routes.value.has(of) { history.record(Draft { own: saved_route(of) }) }
-  Trail { history, saved: saved_route(of) }
+  if @borrowed_routes.value.has(of) { history.record(Draft { saved: saved_attempt(of) }) }
+  Trail { history, saved: saved_attempt(of) }
 }
 
 // Where another tab has changed a route, an undo or a drag from before would erase its work.
 fn catch_up() {
   for it in Corridor.all {
-    if @trails[Int(it)].saved == saved_route(it) { continue }
+    if @trails[Int(it)].saved == saved_attempt(it) { continue }
     @trails[Int(it)] = new_trail(it)
     if it == @corridor { cancel_drag() }
   }
@@ -48,9 +48,18 @@ fn catch_up() {
 // A drag is shown as it goes, but doesn't change the route until it's let go.
 pub var held: Grip? = none
 
-live draft = Draft { own: saved_route(@corridor), borrowed: @borrowed_routes.value.get(@corridor) }
-live route = @draft.borrowed else @draft.own
-pub live plan = @held?.plan else Plan { corridor: @corridor, route: @route }
+live draft = Draft {
+  saved: saved_attempt(@corridor),
+  borrowed: @borrowed_routes.value.get(@corridor),
+}
+
+live attempt = match @draft.borrowed {
+  some(route) => Attempt { plan: Plan { corridor: @corridor, route }, origin: :link }
+  none => @draft.saved
+}
+
+pub live plan = @held?.plan else @attempt.plan
+pub live is_from_link = @attempt.origin is :link
 pub live trip = Trip(@plan)
 
 // No foam is ever stored. All that the page shows of it follows from the plan.
@@ -58,9 +67,15 @@ pub live sofa = carve_sofa(@plan)
 pub live losses = @sofa.losses()
 pub live costliest = costliest_moment(@losses)
 
-pub live best_plan = @progress.value.best_plan(@corridor)
+pub live fresh_start = Attempt { plan: @corridor.first_plan(), origin: :own }
+pub live best = Attempt { plan: @progress.value.best_plan(@corridor), origin: :own }
 pub live best_scores = Corridor.all.map(it => score(@progress.value.best_plan(it)))
 pub live best_score = @best_scores[Int(@corridor)]
+
+pub live link_best =
+  @progress.value.link_best_plan(@corridor).map(it => Attempt { plan: it, origin: :link })
+
+pub fn is_on_show(it: Attempt) -> Bool { it.plan == @plan and it.origin == @attempt.origin }
 
 pub live can_undo = @trails[Int(@corridor)].history.can_undo()
 pub live can_redo = @trails[Int(@corridor)].history.can_redo()
@@ -81,20 +96,25 @@ pub fn drag_to(point: Point) {
 
 pub fn finish_drag() { change(@plan.route) }
 
-// Makes one step that can be undone.
+// Edits the route on show, which keeps its origin.
 pub fn change(changed: Route) {
+  step_to(Attempt { plan: Plan { corridor: @corridor, route: changed }, origin: @attempt.origin })
+}
+
+// Makes one step that can be undone.
+pub fn step_to(next: Attempt) {
   cancel_drag()
-  if changed == @route { return }
+  if next == @attempt { return }
   @trails[Int(@corridor)].history.record(@draft)
-  latest = Plan { corridor: @corridor, route: changed }
-  @progress.change(it => it.record(latest))
-  @trails[Int(@corridor)].saved = changed
+  from = @attempt.origin
+  @progress.change(it => it.record(from, next))
+  @trails[Int(@corridor)].saved = next
   lay_on_top(none)
 }
 
-// A friend's route can be undone too, but isn't saved as the player's until they change it.
+// Opening a link can be undone too, but its route isn't saved until it's changed.
 pub fn borrow(borrowed: Route) {
-  if borrowed == @route { return }
+  if borrowed == @attempt.plan.route { return }
   @trails[Int(@corridor)].history.record(@draft)
   lay_on_top(copy borrowed)
 }
@@ -112,10 +132,9 @@ pub fn step_forward() {
 }
 
 fn restore(restored: Draft) {
-  if restored.own != @draft.own {
-    latest = Plan { corridor: @corridor, route: restored.own }
-    @progress.change(it => it.switch_to(latest))
-    @trails[Int(@corridor)].saved = restored.own
+  if restored.saved != @draft.saved {
+    @progress.change(it => it.switch_to(restored.saved))
+    @trails[Int(@corridor)].saved = restored.saved
   }
 
   lay_on_top(restored.borrowed)

@@ -56,8 +56,8 @@ pub view PoseEditor() {
       </button>
       <button
         class="ghost small end"
-        disabled={route == workshop.corridor.first_route()}
-        on.click={editing.start_over()}
+        disabled={workshop.is_on_show(workshop.fresh_start)}
+        on.click={editing.go_back_to(workshop.fresh_start)}
       >
         "Start over"
       </button>

@@ -2,6 +2,7 @@
 .figures { display: flex; flex-wrap: wrap; align-items: baseline; gap: 0 0.7rem }
 .score { font: 700 2rem/1.15 var(--font-heading); font-variant-numeric: lining-nums tabular-nums }
 .waste { margin-inline-start: auto }
+.records { display: grid; grid-auto-rows: 1fr }
 .best { --gap: 0 0.4rem; font-size: 0.85rem }
 
 .goals { display: flex; gap: 0.6rem; margin: 0; padding: 0; font-size: 0.8rem }

@@ -1,7 +1,9 @@
-// The score, the stars that it earns, and the player's best.
+// The score, the stars that it earns, and the corridor's two records.
 import icons { Icon }
 import ../rules/block { square_meters }
 import ../rules/goals { goals, next_goal, percent_toward }
+import ../rules/progress { Attempt }
+import ../rules/sofa
 import ../state/editing
 import ../state/workshop
 import ./sharing { ShareButton }
@@ -21,18 +23,46 @@ pub view Scoreboard() {
       </small>
     </div>
     <Goals score={score}/>
+    <Records/>
+  </div>
+}
+
+view Records() {
+  <div class="records">
     <div class="row best">
       <span>"Your best: {words.cells(workshop.best_score)}"</span>
-      <button
-        class="ghost small"
-        disabled={workshop.plan == workshop.best_plan}
-        on.click={editing.restore_best()}
-      >
-        "Bring it back"
-      </button>
+      <BringBack record={workshop.best}/>
       <ShareButton/>
     </div>
+    if workshop.link_best is some(record) {
+      <LinkBest record={record}/>
+    } else if workshop.is_from_link {
+      // This holds the record's place, so that the first change doesn't move the controls below.
+      <div class="row best">
+        <small class="muted">"Changes to this route get their own record."</small>
+      </div>
+    }
   </div>
+}
+
+view LinkBest(record: Attempt) {
+  live cells = sofa.score(record.plan)
+
+  <div class="row best">
+    <span>"Best from a link: {words.cells(@cells)}"</span>
+    <BringBack record={record} aria-label="Bring it back: the best from a link"/>
+  </div>
+}
+
+view BringBack(record: Attempt, ...button) {
+  <button
+    class="ghost small"
+    disabled={workshop.is_on_show(record)}
+    on.click={editing.go_back_to(record)}
+    ...
+  >
+    "Bring it back"
+  </button>
 }
 
 view Goals(score: Int) {

@@ -1,5 +1,5 @@
 import test_tabs { css, open_blank_tab, open_tab }
-import ../helpers { enter, pose, score, two_halves, two_uneven_pieces }
+import ../helpers { enter, is_from_link, pose, records, score, two_halves, two_uneven_pieces }
 
 with test_tabs
 
@@ -35,9 +35,9 @@ test "routes that were saved with a hook keep their poses, and are scored withou
   )
   tab.visit("/")
   tab.click("The Squeeze")
-  expect score(tab) == 3207 and pose(tab) == "470 175 35"
+  expect score(tab) == 3207 and pose(tab) == "470 175 35" and not is_from_link(tab)
   expect tab.texts(css(".earned")) == ["2,800", "3,200"]
-  expect tab.is_visible("Your best: 3,269 cells")
+  expect records(tab) == ["Your best: 3,269 cells"]
   expect tab.texts(css(".corridor small")) == ["☆☆☆", "★★★", "☆☆☆", "☆☆☆"]
 
   tab.click("Bring it back")
@@ -81,7 +81,12 @@ test "the page works with a damaged save, and with no room for a new one" {
 }
 
 test "stars follow the sofa, and the corridor's tab keeps the best one's" {
-  tab = open_tab("/?plan=corner_367.100.0_410.153.40_441.182.63_480.209.90")
+  poses = `{"x":367,"y":100,"angle":0},{"x":410,"y":153,"angle":40},`
+    + `{"x":441,"y":182,"angle":63},{"x":480,"y":209,"angle":90}`
+  tab = open_blank_tab()
+  tab.store(:local, "progress", `{"latest":[["corner",{"poses":[` + poses + `]}]],"best":[]}`)
+  tab.visit("/")
+  tab.click("Pose 3")
   tab.click("Turn: one more")
   expect tab.texts(css(".earned")) == ["4,500", "5,200", "5,385"]
   expect tab.has_text(css(".next"), "Three stars!")
@@ -112,9 +117,13 @@ test "a piece that breaks off adds to none of the sofa's figures" {
 }
 
 test "two halves don't beat a best that's larger than either" {
-  tab = open_tab(two_halves)
-  tab.click("Down: one more")
-  tab.click("Down: one less")
+  tab = open_tab("/")
+  for index, (across, down) in [("330", "100"), ("390", "190"), ("480", "250")] {
+    tab.click("Pose {index + 1}")
+    enter(tab, "Down", down)
+    enter(tab, "Across", across)
+  }
+
   expect score(tab) == 2131 and tab.is_visible("Your best: 3,732 cells")
 }
 

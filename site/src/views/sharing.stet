@@ -21,7 +21,9 @@ action copy_link() {
 fn open_link(code: Str) {
   if link.decode(code) is some(plan) {
     editing.open(plan)
-    toasts.show("This is a friend's sofa. Can you make it bigger?")
+    if workshop.is_from_link {
+      toasts.show("This is a friend's sofa. Can you make it bigger?")
+    }
   } else {
     toasts.show("That link is damaged, so here's your own sofa.", kind: :warning)
   }

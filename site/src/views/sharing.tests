@@ -1,5 +1,7 @@
-import test_tabs { css, open_tab, wait }
-import ../helpers { enter, fine_sofa, is_from_link, point_at, pose, records, score, slide_a_square }
+import test_tabs { BrowserTab, css, open_blank_tab, open_tab, wait }
+import ../helpers {
+  bring_back_link, enter, fine_sofa, is_from_link, point_at, pose, records, score, slide_a_square,
+}
 
 with test_tabs
 
@@ -50,29 +52,39 @@ test "opening a link can still be undone after a reload" {
   expect pose(tab) == "470 109 45"
 }
 
+fn move_pose_1(tab: BrowserTab, across: Str) {
+  tab.click("Pose 1")
+  enter(tab, "Across", across)
+}
+
 test "a change to a friend's route leaves the player's best and stars alone" {
   tab = open_tab("/")
   enter(tab, "Across", "460")
   enter(tab, "Down", "120")
   expect tab.is_visible("Your best: 4,088 cells")
   tab.visit(fine_sofa)
-  tab.click("Pose 1")
-  enter(tab, "Across", "368")
-  expect score(tab) == 5385 and tab.is_visible("Your best: 4,088 cells")
+  expect records(tab) == ["Your best: 4,088 cells"]
+  move_pose_1(tab, "368")
+  expect score(tab) == 5385
+  expect records(tab) == ["Your best: 4,088 cells", "Best from a link: 5,385 cells"]
   expect tab.texts(css(".corridor small"))[0] == "☆☆☆"
+  move_pose_1(tab, "367")
+  expect records(tab) == ["Your best: 4,088 cells", "Best from a link: 5,389 cells"]
+  tab.click("Bring it back")
+  expect score(tab) == 4088 and not is_from_link(tab)
 }
 
 test "however a route from a link is changed, it stays from a link and sets only that record" {
   set_time_limit(5m)
-  tab = open_tab("/?plan=corner_372.100.0_422.158.45_480.208.90")
+  tab = open_tab("/?plan=corner_372.100.0_422.156.45_480.208.90")
   match each("field", "button", "key", "drag", "add", "remove", "nudge") {
     "field" => enter(tab, "Turn", "46")
     "button" => tab.click("Down: one less")
     "key" => tab.press("left")
     "drag" => {
-      point_at(tab, 422.0, 158.0)
+      point_at(tab, 422.0, 156.0)
       tab.pointer_down()
-      point_at(tab, 425.0, 155.0)
+      point_at(tab, 425.0, 153.0)
       tab.pointer_up()
     }
     "add" => tab.click("Add pose")
@@ -88,4 +100,78 @@ test "however a route from a link is changed, it stays from a link and sets only
       == ["Your best: 3,732 cells", "Best from a link: {score(tab).with_commas()} cells"]
     expect is_from_link(it) and it.texts(css(".corridor small"))[0] == "☆☆☆"
   }
+}
+
+test "a changed route is still from a link after its tab is closed" {
+  first = open_tab(fine_sofa)
+  move_pose_1(first, "368")
+  first.close()
+  tab = open_tab("/")
+  expect score(tab) == 5385 and is_from_link(tab)
+  move_pose_1(tab, "369")
+  expect score(tab) == 5384
+  expect records(tab) == ["Your best: 3,732 cells", "Best from a link: 5,385 cells"]
+}
+
+test "starting over makes the route the player's, and the best from a link comes back as a link's" {
+  tab = open_tab(fine_sofa)
+  move_pose_1(tab, "368")
+  tab.click("Start over")
+  expect score(tab) == 3732 and not is_from_link(tab)
+  tab.click("Pose 2")
+  enter(tab, "Across", "460")
+  expect records(tab) == ["Your best: 3,913 cells", "Best from a link: 5,385 cells"]
+  tab.click(bring_back_link)
+  expect score(tab) == 5385 and is_from_link(tab)
+  move_pose_1(tab, "367")
+  expect records(tab) == ["Your best: 3,913 cells", "Best from a link: 5,389 cells"]
+}
+
+test "Undo and Redo restore whose a route was, and set no record" {
+  tab = open_tab(fine_sofa)
+  move_pose_1(tab, "368")
+  for (button, cells, is_links) in [
+    ("Undo", 5389, true), ("Undo", 3732, false), ("Redo", 5389, true), ("Redo", 5385, true),
+  ] {
+    tab.click(button)
+    expect score(tab) == cells and is_from_link(tab) == is_links
+    expect records(tab) == ["Your best: 3,732 cells", "Best from a link: 5,385 cells"]
+  }
+}
+
+test "a route from a link with the player's very poses can be made theirs again, in every tab" {
+  tab = open_tab("/?plan=corner_431.100.0_470.110.45_480.150.90")
+  other = open_tab("/")
+  move_pose_1(tab, "430")
+  expect score(other) == 3732 and is_from_link(other)
+  other.click(each("Start over", "Bring it back"))
+  expect not is_from_link(tab) and tab.is_disabled("Undo")
+  other.click("Undo")
+  expect is_from_link(tab)
+}
+
+test "a link to the route that's on show changes nothing" {
+  tab = open_tab("/?plan=corner_430.100.0_470.110.45_480.150.90")
+  expect not is_from_link(tab) and tab.is_disabled("Undo") and tab.count(css(".toast")) == 0
+  enter(tab, "Across", "460")
+  expect records(tab) == ["Your best: 3,913 cells"]
+}
+
+test "leaving a link's route doesn't replace an old best that now scores less than the first route" {
+  poses = `{"x":330,"y":100,"angle":0},{"x":390,"y":190,"angle":45},{"x":480,"y":250,"angle":90}`
+  tab = open_blank_tab()
+  tab.store(:local, "progress", `{"latest":[],"best":[["corner",{"poses":[` + poses + `]}]]}`)
+  tab.visit(fine_sofa)
+  tab.click("Start over")
+  expect score(tab) == 3732 and records(tab) == ["Your best: 2,131 cells"]
+}
+
+test "the controls stay put when the best from a link first appears" {
+  tab = open_blank_tab()
+  if each(false, true) { tab.add_touch_screen() }
+  tab.visit(fine_sofa)
+  tab.resize(each(920, 1280), 800)
+  before = tab.bounding_box("Undo")
+  tab.press("right")
+  expect records(tab).size == 2 and tab.bounding_box("Undo") == before
 }

@@ -34,6 +34,8 @@ li { display: flex; align-items: center; gap: 0.45rem; margin: 0 }
 i { width: 0.75rem; height: 0.75rem; border-radius: 3px }
 .dashed { border: 1.5px dashed }
 
+.origin { position: absolute; top: 0.5rem; right: 0.8rem; margin: 0; color: #f7c948; font-weight: 700; pointer-events: none }
+
 /* In one column the scoreboard is out of sight, so the score is repeated here. */
 .tally { display: none; position: absolute; top: 0; left: 0.6rem; margin: 0; color: white; font-weight: 700; pointer-events: none }
 
@@ -44,5 +46,6 @@ i { width: 0.75rem; height: 0.75rem; border-radius: 3px }
 @media (max-width: 34rem) {
   ul { bottom: 0.3rem; left: 0.6rem; gap: 0; font-size: 0.68rem; line-height: 1.25 }
   i { width: 0.6rem; height: 0.6rem }
+  .origin { top: 0.15rem; right: 0.6rem; font-size: 0.8rem }
   .hint { top: 37%; left: 0.6rem; width: 60% }
 }

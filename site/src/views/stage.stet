@@ -123,6 +123,7 @@ pub view Stage() {
     ></canvas>
     if workshop.plan == Corridor.corner.first_plan() { <Welcome/> }
     <p class="tally" aria-hidden="true">{words.cells(workshop.sofa.score)}</p>
+    if workshop.is_from_link { <p class="origin">"This route is from a link"</p> }
     <Legend/>
   </div>
 }
