@@ -1,5 +1,7 @@
 import test_tabs { css, open_tab, wait }
-import ../helpers { color_at, enter, point_at, pose, score, slide_a_square, teal, yellow }
+import ../helpers {
+  color_at, enter, point_at, pose, score, slide_a_square, teal, two_halves, yellow,
+}
 
 with test_tabs
 
@@ -13,6 +15,13 @@ test "the costliest moment is named, and shown with its cells in red" {
   expect tab.value("Moment of the trip") == "20"
   expect color_at(tab, 200.0, 138.0) == "#e8432b" and color_at(tab, 200.0, 134.0) == yellow
   expect color_at(tab, 268.0, 70.0) == yellow and color_at(tab, 272.0, 70.0) == teal
+}
+
+test "the moment that cuts the block in two is the costliest" {
+  tab = open_tab(two_halves)
+  expect tab.texts(css("#costliest > strong")) == ["The costliest moment takes 2,350 cells"]
+  tab.click("Show me")
+  expect tab.value("Moment of the trip") == "35"
 }
 
 test "a nudge does what it says, and gains what it promised, once" {
