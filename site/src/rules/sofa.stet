@@ -45,8 +45,7 @@ export fn carve_sofa(plan: Plan) -> Sofa {
   claim result.cells().count(is_in => is_in) == result.score
 
   // The figures account for the whole block, and count no cell twice.
-  claim result.score + result.offcut_count() + result.fates.count(fate => fate is :shaved(_))
-    == cell_count
+  claim result.score + result.offcut_count() + result.shaved_count() == cell_count
 
   motion = Trip(plan).motion()
   cuts = carve(plan.corridor.walls(), motion.steps)
@@ -91,32 +90,4 @@ pub fn Sofa.cells(self) -> List<Bool> {
 }
 
 pub fn Sofa.offcut_count(self) -> Int { @fates.count(fate => fate is :offcut) }
-
-// How many cells are shaved off in each moment.
-pub fn Sofa.losses(self) -> List<Int> {
-  claim result.size == Trip(@plan).moment_count()
-  claim every moment, loss in result { loss == @fates.count(fate => fate == :shaved(moment)) }
-  claim result.sum() == @fates.count(fate => fate is :shaved(_))
-
-  var losses = List.filled(Trip(@plan).moment_count(), 0)
-  for fate in @fates {
-    if fate is :shaved(moment) { losses[moment] += 1 }
-  }
-
-  losses
-}
-
-// The earliest of the moments that lose the most.
-pub fn costliest_moment(losses: [Int]) -> Int {
-  require not losses.is_empty()
-  claim 0 <= result < losses.size
-  claim every loss in losses { loss <= losses[result] }
-  claim every loss in losses[..result] { loss < losses[result] }
-
-  var costliest = 0
-  for moment, loss in losses {
-    if loss > losses[costliest] { costliest = moment }
-  }
-
-  costliest
-}
+pub fn Sofa.shaved_count(self) -> Int { @fates.count(fate => fate is :shaved(_)) }

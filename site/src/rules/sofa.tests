@@ -5,9 +5,6 @@ import ./link
 import ./route { Pose, Route, Shift }
 import ./trip { nearest }
 
-expect costliest_moment([0, 7, 3, 9, 9, 2]) == 3
-expect costliest_moment([0, 0]) == 0
-
 fn round_the_corner(poses: List<Pose>) -> Sofa {
   carve_sofa(Plan { corridor: :corner, route: Route { poses } })
 }
@@ -27,7 +24,7 @@ test "turning on the spot leaves the cells that lie wholly in both halls at ever
 
 test "a trip through the wall leaves nothing" {
   sofa = round_the_corner([Pose(100, 400, 0)])
-  expect sofa.score == 0 and sofa.offcut_count() == 0 and sofa.losses().sum() == 8500
+  expect sofa.score == 0 and sofa.offcut_count() == 0 and sofa.shaved_count() == 8500
 }
 
 test "when the corner cuts the block in two, only one half counts" {
@@ -43,7 +40,7 @@ fn sofa_of(code: Str) -> Sofa {
 
 test "an arm that's hooked over The Squeeze's inner corner is shaved off" {
   sofa = sofa_of("squeeze_453.100.0_470.175.35_480.228.90")
-  expect sofa.score == 3207 and sofa.losses().sum() == 5293
+  expect sofa.score == 3207 and sofa.shaved_count() == 5293
   expect sofa_of("squeeze_439.123.10_453.164.33_464.198.57_480.222.90").score == 3269
 }
 
@@ -107,7 +104,7 @@ test "cells are lost at the walls and nowhere else" (
 ) {
   plan = wobbled(corridor, wobbles)
   (sofa, trip, walls) = (carve_sofa(plan), Trip(plan), corridor.walls())
-  expect sofa.score + sofa.offcut_count() + sofa.losses().sum() == cell_count
+  expect sofa.score + sofa.offcut_count() + sofa.shaved_count() == cell_count
 
   // A cell's middle is 1 cm from its sides, and 1.42 cm from its corners.
   for cell in Int(offset)..cell_count by 257 {
@@ -221,7 +218,7 @@ test "however wild the plan, its last step ends at the finish" (plan: Plan) {
 
 test "however wild the plan, every cell is accounted for" (plan: Plan) {
   sofa = carve_sofa(plan)
-  expect sofa.score + sofa.offcut_count() + sofa.losses().sum() == cell_count
+  expect sofa.score + sofa.offcut_count() + sofa.shaved_count() == cell_count
 
   // Every corridor has a corner, and Gerver's sofa is the largest that gets round one.
   expect sofa.score <= 5548

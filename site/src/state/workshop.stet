@@ -1,11 +1,12 @@
 // The plan that's being worked on, and the sofa that it makes.
 import storage
 import extra/undo { History }
+import ../rules/bill { bill_for, costliest_moment }
 import ../rules/corridor { Corridor, Plan }
 import ../rules/grip { Grip, Point }
 import ../rules/progress { Attempt, Progress }
 import ../rules/route { Route }
-import ../rules/sofa { carve_sofa, costliest_moment, score }
+import ../rules/sofa { score }
 import ../rules/trip { Trip }
 import ../upholstery/fabric { Fabric }
 
@@ -63,8 +64,9 @@ pub live is_from_link = @attempt.origin is :link
 pub live trip = Trip(@plan)
 
 // No foam is ever stored. All that the page shows of it follows from the plan.
-pub live sofa = carve_sofa(@plan)
-pub live losses = @sofa.losses()
+pub live bill = bill_for(@plan)
+pub live sofa = @bill.sofa
+pub live losses = @bill.losses
 pub live costliest = costliest_moment(@losses)
 
 pub live fresh_start = Attempt { plan: @corridor.first_plan(), origin: :own }

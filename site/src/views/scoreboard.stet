@@ -17,7 +17,7 @@ pub view Scoreboard() {
       <strong class="score" aria-live="polite">{words.cells(score)}</strong>
       <span class="area">"{square_meters(score).to_fixed(3)} m²"</span>
       <small class="muted waste">
-        "{workshop.losses.sum().with_commas()} shaved off"
+        "{workshop.sofa.shaved_count().with_commas()} shaved off"
         offcuts = workshop.sofa.offcut_count()
         if offcuts > 0 { ", {offcuts.with_commas()} broken off" }
       </small>
