@@ -14,16 +14,13 @@ It's written in Stet, whose pages are experimental. It has only been tried in Ch
     stet prove          # proves the claims
     stet release        # writes the site to site/dist
 
-## Questions for the owner
-
-- **Should foam that breaks off count toward the costliest moment?** Today only shaved cells do. On `corner_330.100.0_390.190.45_480.250.90` the page names a moment that takes 313 cells, but a later one cuts the block in two and takes 2,350 off its largest piece. Counting that would point at the break, and would change the chart and its red cells.
-- **Is the millimeter's margin at the walls fine?** The score is an exact count of what's carved, but the carving can take a cell that would just have missed. A finer test would rescore saves and links by a cell or so.
-
 ## The rules
 
 The block is 170 by 50 cells, each 2 cm square. From one pose to the next it slides and turns at a steady rate, over 20 moments. That glide is carved as a chain of short, straight steps. The walls err toward shaving, so now and then a turning block loses a cell that would have missed them by under a millimeter.
 
 **Only foam that gets all the way through counts.** A sofa has got through when it could slide straight on down the last hall from its finish, as far as you like, without losing a cell. Every finish is far enough along for that, and has the whole block in view. The Squeeze's last hall is narrower than the block, so its trip has one more fixed stop after your poses, the *lineup*. From there the block slides 25 cm straight on to the finish, and the wall shaves off any arm that's hooked over the inner corner, like any other foam.
+
+**Each cell outside the sofa is charged to one moment:** the first at whose end it has been shaved off, or is no longer joined to the final sofa's cells by foam that's still there. So a cell that breaks away and is shaved later is charged only to the break. If no sofa is left, each cell is charged to the moment that shaves it. The chart's bars are these charges. The costliest moment's cells are red until it ends, and if any of them broke away, its note gives both parts. The figures beside the score go by how each cell ends up instead, so their "broken off" is only the loose foam that reaches the finish.
 
 Saves and links hold poses and never scores, so they're always scored by these rules. Your best is the route that was saved as your best, until a change of yours beats what it scores today. So an older save's best may score less than its current route. Tabs share your routes, so an edit in one ends the others' steps to undo in that corridor.
 
@@ -40,7 +37,7 @@ Saves and links hold poses and never scores, so they're always scored by these r
 | The score is the cell count of the largest connected piece. Cells connect by their sides. | The sofa is one whole piece of what's left, the score is its exact size, and no piece is larger. A tie goes to the piece that begins first, row by row. Nudges and bests are judged by that same score. The sofa, what breaks off and what's shaved off add up to the whole block. | The figures on the screen. |
 | Only the sofa is upholstered. | The cells to upholster are exactly those that are scored, so they leave out any piece that breaks off. | That the showroom paints those cells, however thin the piece. |
 | A nudge is suggested only after it has been tried and has raised the score. | Every nudge moves one pose by its stated shift, and raises the score of the plan that it was found for by exactly its stated gain. No listed shift that keeps a pose in bounds gains more, and if any of them gains, there's a nudge. | That the list has the right 78 shifts, that a nudge's words are right, and that it's withdrawn and sought again when the plan changes. |
-| The costliest moment is the one that shaves the most cells, or the earliest of several. Pieces that break off are counted apart. | A cut belongs to the moment of the first step in which its cell meets a wall, and the steps' moments run in order with none skipped. The count for each moment, and the choice among them, are right. | That the block really is at that step in that moment. |
+| Every lost cell is charged to exactly one moment, and the costliest has the most, or is the earliest of several. | A cut belongs to the moment of the first step in which its cell meets a wall, and the steps' moments run in order with none skipped. Each cell outside the sofa is charged as above, and none inside it is. Each moment's count is right, and the counts and the score add up to 8,500. The choice among the moments is right. | That the block really is at that step in that moment, the note's two parts, the bars as they're drawn, and which cells are red. |
 | Your best sofa is kept, and a route from a link can't touch it. | Neither record ever goes down. Recording a change to your own route makes it your best exactly when it beats your best. Recording any step from a link's route leaves all your bests alone. Switching to a route, as undo and redo do, sets neither record. The route is kept with its origin, and no other corridor is touched. | Which origin a route has on the page, whether each control records or switches, that opening a link does neither, the tab's stars, and saving and loading. |
 | The best from a link is kept apart. | Recording a change to a link's route sets that record exactly when there's none or the change beats it. No other step that's recorded does. | The same, and that it's hidden until there is one. |
 | An edit is to one pose. | Replacing, adding, removing or dragging a pose leaves the others as they were, in order. | That a press takes the handle that shows under it, and where a drag puts the pose. |
@@ -53,7 +50,7 @@ A pose's bounds and a route's one to nine poses are checked at run time, wheneve
 
 | In site/src | What's there |
 |-|-|
-| rules/ | The rules and their claims, with no vars or views. Begin at sofa.stet. |
+| rules/ | The rules and their claims, with no vars or views. Begin at sofa.stet, and see bill.stet for the charges. |
 | upholstery/ | Turns a piece of foam into a picture of a velvet sofa. |
 | state/ | The plan, the playhead, the edits and the search for a nudge. |
 | drawing/, views/ | The floor plan's canvas, and the markup. |

@@ -1,5 +1,6 @@
 // Draws the block from above, as it is at one time in its trip.
 import browser
+import ../rules/bill { Bill }
 import ../rules/block { cell_cm, columns, rows }
 import ../rules/sofa { Fate }
 import ../rules/trip { Placement, Trip }
@@ -18,28 +19,28 @@ fn enter_block(pen: CanvasRenderingContext2D, at: Placement) {
   pen.translate(-length / 2, -width / 2)
 }
 
-// Each cell that's still there is colored by what will become of it.
+// Each cell that's still there is colored by what will become of it. Those that are charged to the
+// costliest moment are red until it ends.
 pub fn draw_foam(
   pen: CanvasRenderingContext2D,
   at: Placement,
-  fates: [Fate],
+  bill: Bill,
   time: F64,
   costliest: Int,
   sofa_color: Str,
 ) {
+  fates = bill.sofa.fates
   pen.save()
   enter_block(pen, at)
   pen.shadow_color = "rgb(60 35 0 / 0.45)"
   pen.shadow_blur = 14
   fill_cells(pen, fates, foam_color, fate => is_there(fate, time))
   pen.shadow_color = "transparent"
-  fill_cells(
-    pen,
-    fates,
-    costliest_color,
-    fate => fate == :shaved(costliest) and is_there(fate, time),
-  )
   fill_cells(pen, fates, offcut_color, fate => fate is :offcut)
+  if time < F64(costliest + 1) {
+    fill_cells(pen, bill.charges, costliest_color, charge => charge == costliest)
+  }
+
   fill_cells(pen, fates, sofa_color, fate => fate is :kept)
   pen.restore()
 }
@@ -49,17 +50,12 @@ fn is_there(fate: Fate, time: F64) -> Bool {
 }
 
 // The cells go in one path, a run at a time, so that no seams show between them.
-fn fill_cells(
-  pen: CanvasRenderingContext2D,
-  fates: [Fate],
-  color: Str,
-  is_wanted: fn(Fate) -> Bool,
-) {
+fn fill_cells<T>(pen: CanvasRenderingContext2D, cells: [T], color: Str, is_wanted: fn(T) -> Bool) {
   pen.begin_path()
   for row in 0..rows {
     var start = 0
     for column in 0..=columns {
-      if column < columns and is_wanted(fates[row * columns + column]) { continue }
+      if column < columns and is_wanted(cells[row * columns + column]) { continue }
       if column > start {
         pen.rect(start * cell_cm, row * cell_cm, (column - start) * cell_cm, cell_cm)
       }

@@ -1,7 +1,7 @@
 // Charges each cell that the sofa lacks to one moment of the trip.
 import ./block { cell_count }
 import ./corridor { Plan }
-import ./pieces { are_joined }
+import ./pieces { are_joined, moments_joined, outlasting }
 import ./sofa { Fate, Sofa, carve_sofa }
 import ./trip { Trip }
 
@@ -39,8 +39,48 @@ pub fn bill_for(plan: Plan) -> Bill {
   claim result.losses.sum() + result.sofa.score == cell_count
 
   sofa = carve_sofa(plan)
-  charges = sofa.fates.map(fate => if fate is :shaved(moment) { some(moment) } else { none })
-  Bill { sofa, charges, losses: tally(charges, Trip(plan).moment_count()) }
+  end = Trip(plan).moment_count()
+  prove foam_after(end - 1, sofa.fates) == sofa.fates.map(fate => fate is not :shaved(_))
+  charges = charges_for(sofa.fates, end)
+  prove charges.map(it => it is none) == sofa.cells()
+  Bill { sofa, charges, losses: tally(charges, end) }
+}
+
+fn charges_for(fates: [Fate], end: Int) -> List<Int?> {
+  proved require fates.size == cell_count, end > 0
+  proved require every fate in fates {
+    if fate is :shaved(moment) { 0 <= moment < end }
+  }
+
+  proved require is_one_piece(fates, end)
+  claim result.size == cell_count
+  claim every cell, charge in result {
+    every moment in 0..end {
+      is_lost_by(moment, fates, cell) == (charge is some(first) and first <= moment)
+    }
+  }
+
+  claim every cell, charge in result { (charge is none) == (fates[cell] is :kept) }
+
+  lifetimes = fates.map(fate => if fate is :shaved(moment) { moment } else { end })
+  prove every moment in 0..end { foam_after(moment, fates) == outlasting(moment, lifetimes) }
+  held = match fates.find(:kept) {
+    some(own) => moments_joined(lifetimes, own, end)
+    none => lifetimes
+  }
+
+  held.map(moments => if moments < end { some(moments) } else { none })
+}
+
+// Whether the sofa is one whole piece of what gets through, or else nothing does.
+spec fn is_one_piece(fates: [Fate], end: Int) -> Bool {
+  (fates.has(:kept) or not fates.has(:offcut)) and every own, fate in fates {
+    every cell, other in fates {
+      if fate is :kept {
+        are_joined(foam_after(end - 1, fates), own, cell) == (other is :kept)
+      }
+    }
+  }
 }
 
 fn tally(charges: [Int?], moment_count: Int) -> List<Int> {
@@ -54,6 +94,16 @@ fn tally(charges: [Int?], moment_count: Int) -> List<Int> {
   }
 
   losses
+}
+
+// How many of a moment's charges are for cells that it breaks away, and doesn't shave off.
+pub fn Bill.broken_away(self, moment: Int) -> Int {
+  var broken = 0
+  for cell, charge in @charges {
+    if charge == moment and @sofa.fates[cell] != :shaved(moment) { broken += 1 }
+  }
+
+  broken
 }
 
 // The earliest of the moments that lose the most.

@@ -49,6 +49,7 @@ fn expect_a_fair_bill(plan: Plan) {
     }
 
     expect bill.losses[moment] == shaved + broken
+    expect bill.broken_away(moment) == broken
   }
 
   expect bill.charges == charges and bill.losses.sum() + bill.sofa.score == 8500

@@ -162,3 +162,103 @@ fn neighbors(cell: Cell) -> [Cell; 4] {
     if cell < cell_count - columns { cell + columns } else { cell },
   ]
 }
+
+// The foam that's there at the end of a moment, if each cell lasts for so many whole moments.
+pub spec fn outlasting(moment: Int, lifetimes: [Int]) -> List<Bool> {
+  lifetimes.map(lifetime => moment < lifetime)
+}
+
+// For how many whole moments each cell stays joined to `anchor`, which lasts for all of them.
+// Filling afresh for each moment would be too slow for a drag. So this is one fill that runs back
+// from the end of the trip, and waits at each missing cell until it's there again.
+pub fn moments_joined(lifetimes: [Int], anchor: Cell, end: Int) -> List<Int> {
+  require lifetimes.size == cell_count, lifetimes[anchor] == end
+  proved require every lifetime in lifetimes { 0 <= lifetime <= end }
+  claim result.size == cell_count
+  claim every cell, moments in result { 0 <= moments <= lifetimes[cell] }
+  claim every cell in 0..cell_count {
+    every moment in 0..end {
+      are_joined(outlasting(moment, lifetimes), anchor, cell) == (moment < result[cell])
+    }
+  }
+
+  var joined = List.filled(cell_count, 0)
+  var waiting = List.filled(end + 1, List<Cell>())
+  joined[anchor] = end
+  waiting[end].push(anchor)
+  for moments in reverse 1..end + 1 {
+    invariant is_sound(lifetimes, anchor, joined, waiting)
+    invariant every a in 0..cell_count {
+      has_spread(lifetimes, joined, a) or (joined[a] < moments and waiting[joined[a]].has(a))
+    }
+
+    while waiting[moments].pop() is some(cell) {
+      invariant is_sound(lifetimes, anchor, joined, waiting)
+      invariant every a in 0..cell_count {
+        has_spread(lifetimes, joined, a) or (joined[a] <= moments and waiting[joined[a]].has(a))
+      }
+
+      for done, next in neighbors(cell) {
+        invariant is_sound(lifetimes, anchor, joined, waiting) and joined[cell] >= moments
+        invariant every a in 0..cell_count {
+          has_spread(lifetimes, joined, a)
+            or (joined[a] <= moments and (a == cell or waiting[joined[a]].has(a)))
+        }
+
+        invariant every b in neighbors(cell)[..done] { joined[b] >= min(moments, lifetimes[b]) }
+
+        reach = min(moments, lifetimes[next])
+        if reach > joined[next] {
+          prove every moment in 0..reach {
+            are_joined(outlasting(moment, lifetimes), anchor, next)
+          } by {
+            joins_a_neighbor(outlasting(moment, lifetimes), anchor, cell, next)
+          }
+
+          joined[next] = reach
+          waiting[reach].push(next)
+        }
+      }
+    }
+  }
+
+  prove every moment in 0..end {
+    every cell in 0..cell_count {
+      if are_joined(outlasting(moment, lifetimes), anchor, cell) { moment < joined[cell] }
+    }
+  } by {
+    prove lifts_off(outlasting(moment, lifetimes), outlasting(moment, joined))
+  }
+
+  joined
+}
+
+proof fn joins_a_neighbor(foam: [Bool], anchor: Int, a: Int, b: Int) {
+  require are_joined(foam, anchor, a), 0 <= b < cell_count, foam[b], share_a_side(a, b)
+  claim are_joined(foam, anchor, b)
+}
+
+// Whether each cell is joined for at least as long as it has been given, or is waiting with.
+spec fn is_sound(lifetimes: [Int], anchor: Int, joined: [Int], waiting: [List<Cell>]) -> Bool {
+  lifetimes.size == cell_count
+    and joined.size == cell_count
+    and 0 <= anchor < cell_count
+    and joined[anchor] == lifetimes[anchor]
+    and waiting.size == lifetimes[anchor] + 1
+    and every a in 0..cell_count { 0 <= joined[a] <= lifetimes[a] }
+    and every a in 0..cell_count {
+      every moment in 0..joined[a] { are_joined(outlasting(moment, lifetimes), anchor, a) }
+    }
+    and every moments, cells in waiting {
+      every a in cells { joined[a] >= moments }
+    }
+}
+
+// Whether a cell's neighbors are joined for as long as it is, while they last.
+spec fn has_spread(lifetimes: [Int], joined: [Int], a: Int) -> Bool {
+  require lifetimes.size == cell_count, joined.size == cell_count, 0 <= a < cell_count
+
+  every b in 0..cell_count {
+    if share_a_side(a, b) { joined[b] >= min(joined[a], lifetimes[b]) }
+  }
+}

@@ -2,6 +2,10 @@
 p { display: grid; margin: 0; line-height: 1.35 }
 small { color: var(--muted-foreground) }
 
+/* The note is as tall without its parts, so that the buttons below don't move as they come and go. */
+.parts { line-height: 1.1rem }
+#costliest:not(:has(.parts)) { padding-block: 0.55rem }
+
 .sign { display: grid; place-content: center; width: 2rem; height: 2rem; border-radius: 50%; background: #7ef0b4; color: #14202f }
 .costliest { background: var(--costliest); color: white }
 

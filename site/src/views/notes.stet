@@ -8,12 +8,7 @@ import ./words
 pub view Notes() {
   <section class="panel notes" aria-label="The movers' notes">
     <span class="sign costliest"><Icon name={icons.scissors}/></span>
-    <p id="costliest">
-      <strong>
-        "The costliest moment takes {words.cells(workshop.losses[workshop.costliest])}"
-      </strong>
-      <small>"The block is {words.whereabouts(workshop.trip, workshop.costliest)}."</small>
-    </p>
+    <Costliest/>
     <button on.click={advice.show_costliest()}>"Show me"</button>
 
     <span class="sign"><Icon name={icons.lightbulb}/></span>
@@ -25,6 +20,21 @@ pub view Notes() {
       "Nudge it"
     </button>
   </section>
+}
+
+view Costliest() {
+  loss = workshop.losses[workshop.costliest]
+  broken = workshop.bill.broken_away(workshop.costliest)
+
+  <p id="costliest">
+    <strong>"The costliest moment takes {words.cells(loss)}"</strong>
+    if broken > 0 {
+      <small class="parts">
+        "{(loss - broken).with_commas()} shaved off, {broken.with_commas()} broken away"
+      </small>
+    }
+    <small>"The block is {words.whereabouts(workshop.trip, workshop.costliest)}."</small>
+  </p>
 }
 
 view Offer(offer: Nudge) {

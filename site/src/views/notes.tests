@@ -1,6 +1,7 @@
 import test_tabs { css, open_tab, wait }
 import ../helpers {
-  color_at, enter, point_at, pose, score, slide_a_square, teal, two_halves, yellow,
+  color_at, enter, piece_shaved_later, point_at, pose, score, slide_a_square, teal, two_halves,
+  two_uneven_pieces, yellow,
 }
 
 with test_tabs
@@ -18,10 +19,63 @@ test "the costliest moment is named, and shown with its cells in red" {
 }
 
 test "the moment that cuts the block in two is the costliest" {
-  tab = open_tab(two_halves)
-  expect tab.texts(css("#costliest > strong")) == ["The costliest moment takes 2,350 cells"]
+  (address, cells, parts, percent, figures) = each(
+    (
+      two_halves,
+      "2,350",
+      "145 shaved off, 2,205 broken away",
+      75,
+      "4,238 shaved off, 2,131 broken off",
+    ),
+    (
+      two_uneven_pieces,
+      "2,874",
+      "147 shaved off, 2,727 broken away",
+      75,
+      "4,362 shaved off, 1,742 broken off",
+    ),
+    (piece_shaved_later, "816", "201 shaved off, 615 broken away", 55, "6,199 shaved off"),
+  )
+  tab = open_tab(address)
+  expect tab.texts(css("#costliest > *")) == [
+    "The costliest moment takes {cells} cells",
+    parts,
+    "The block is {percent}% of the way from pose 1 to pose 2.",
+  ]
+  expect tab.texts(css(".waste")) == [figures]
   tab.click("Show me")
-  expect tab.value("Moment of the trip") == "35"
+  expect tab.value("Moment of the trip") == "{20 + percent / 5}"
+}
+
+test "a piece that the costliest moment breaks away is red until that moment ends" {
+  (address, x, y, next_moment, color_after) = each(
+    (two_halves, 480.0, 210.0, "36", "#9a958c"),
+    (piece_shaved_later, 205.0, 130.0, "32", yellow),
+  )
+  tab = open_tab(address)
+  tab.click("Show me")
+  expect color_at(tab, x, y) == "#e8432b"
+  tab.type("Moment of the trip", next_moment)
+  expect color_at(tab, x, y) == color_after
+}
+
+test "a note has no parts when nothing breaks away, or no sofa is left" {
+  (address, cells, place) = each(
+    ("/", "300", "70% of the way from the start to pose 1"),
+    ("/?plan=corner_0.0.-270", "1,754", "leaving the start"),
+  )
+  expect open_tab(address).texts(css("#costliest > *"))
+    == ["The costliest moment takes {cells} cells", "The block is {place}."]
+}
+
+test "the buttons stay put when the note gains its parts" {
+  tab = open_tab("/?plan=corner_330.100.0_410.170.45_480.250.90")
+  before = tab.bounding_box("Nudge it").y
+  expect not tab.has_text(css("#costliest"), "broken away")
+  enter(tab, "Across", "390")
+  enter(tab, "Down", "190")
+  expect tab.has_text(css("#costliest"), "broken away")
+  expect (tab.bounding_box("Nudge it").y - before).abs() < 0.1
 }
 
 test "a nudge does what it says, and gains what it promised, once" {

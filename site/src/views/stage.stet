@@ -48,7 +48,7 @@ fn paint(pen: CanvasRenderingContext2D) {
   time = playhead.time
   at = workshop.trip.placement_at(time)
   floor_plan.draw_floor(pen)
-  foam.draw_foam(pen, at, workshop.sofa.fates, time, workshop.costliest, workshop.fabric.color)
+  foam.draw_foam(pen, at, workshop.bill, time, workshop.costliest, workshop.fabric.color)
   floor_plan.draw_walls(pen, workshop.corridor.walls())
   foam.draw_crumbs(pen, workshop.trip, workshop.sofa.fates, time)
   foam.draw_outline(pen, at, "#c99a2e")

@@ -1,5 +1,7 @@
 import test_tabs { BrowserTab, css, open_tab, wait }
-import ../helpers { color_at, score, slide_a_square, teal, yellow }
+import ../helpers {
+  color_at, piece_shaved_later, score, slide_a_square, teal, two_halves, two_uneven_pieces, yellow,
+}
 
 with test_tabs
 
@@ -55,6 +57,19 @@ test "each bar is as tall as its moment's loss" {
   expect tab.attribute(css("rect.costliest"), "x") == "20"
   expect tab.attribute(css(".track svg"), "viewBox") == "0 0 60 420"
   expect tab.attribute(css(".track rect:nth-child(3)"), "y") == "270"
+}
+
+test "the bars count what breaks away, and add up to all that the sofa lacks" {
+  (address, cells, total, costliest, tallest) = each(
+    (two_halves, 2131, 6369, 35, 2350),
+    (two_uneven_pieces, 2396, 6104, 35, 2874),
+    (piece_shaved_later, 2301, 6199, 31, 816),
+  )
+  tab = open_tab(address)
+  bars = List.filled_by(80, i => tab.attribute(css(".track rect:nth-child({i + 1})"), "height"))
+  heights = bars.filter_map(bar => bar?.to_int())
+  expect score(tab) == cells and heights.sum() == total and heights[costliest] == tallest
+  expect tab.attribute(css("rect.costliest"), "x") == "{costliest}"
 }
 
 test "a hook goes on the way from the lineup to the finish, and is in the chart and the figures" {
