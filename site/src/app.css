@@ -26,9 +26,10 @@ hgroup p { margin: 0 }
 .column { display: grid; grid-template-columns: minmax(0, 1fr); gap: 0.75rem }
 .result { padding: 0 }
 
-/* In their usual corner, the toasts would cover the pose's fields and "Start over". */
+/* In their usual corner, the toasts would cover the pose's fields and "Start over". Here they stay
+   clear of the corridors' tabs too. */
 @media (min-width: 56.01rem) {
-  .notices { --toasts-inset: 0.6rem 50% auto auto }
+  .notices { --toasts-inset: 0.6rem max(50%, 31rem) auto auto }
 }
 
 @media (max-width: 56rem) {
