@@ -5,7 +5,7 @@ Steer an oversized block of foam round a bend while the walls shave it down, and
 - **Drag a numbered pose** to slide it, or a white knob to turn it. The fields and the keys (see Help) make finer moves. A route has from one to nine poses, between a fixed start and finish.
 - **Play** the trip, or drag along the chart of what each moment costs. **Show me** goes to the costliest moment, with its cells in red.
 - **Nudge it** takes the movers' suggestion. Nudges are small, and can get stuck short of the third star.
-- What's left is upholstered as you go. Your routes and best sofas are saved in the browser, and **Share** copies a link. Opening one shows its route in that tab alone, and **Undo** goes back to yours, even after a reload. Once you change it, it takes your route's place, but counts only toward **Best from a link**.
+- What's left is upholstered as you go. Your routes and best sofas are saved in the browser, and **Share** copies a link. Opening one shows its route in that tab alone, and **Undo** goes back to the one you had, even after a reload. Once you change it, it's saved as your current route, in every tab, but counts only toward **Best from a link**.
 
 It's written in Stet, whose pages are experimental. It has only been tried in Chromium. These commands need Node 22.15 or later, and some tests need Chromium.
 
@@ -39,7 +39,7 @@ Saves and links hold poses and never scores, so they're always scored by these r
 | A nudge is suggested only after it has been tried and has raised the score. | Every nudge moves one pose by its stated shift, and raises the score of the plan that it was found for by exactly its stated gain. No listed shift that keeps a pose in bounds gains more, and if any of them gains, there's a nudge. | That the list has the right 78 shifts, that a nudge's words are right, and that it's withdrawn and sought again when the plan changes. |
 | Every lost cell is charged to exactly one moment, and the costliest has the most, or is the earliest of several. | A cut belongs to the moment of the first step in which its cell meets a wall, and the steps' moments run in order with none skipped. Each cell outside the sofa is charged as above, and none inside it is. Each moment's count is right, and the counts and the score add up to 8,500. The choice among the moments is right. | That the block really is at that step in that moment, the note's two parts, the bars as they're drawn, and which cells are red. |
 | Your best sofa is kept, and a route from a link can't touch it. | Neither record ever goes down. Recording a change to your own route makes it your best exactly when it beats your best. Recording any step from a link's route leaves all your bests alone. Switching to a route, as undo and redo do, sets neither record. The route is kept with its origin, and no other corridor is touched. | Which origin a route has on the page, whether each control records or switches, that opening a link does neither, the tab's stars, and saving and loading. |
-| The best from a link is kept apart. | Recording a change to a link's route sets that record exactly when there's none or the change beats it. No other step that's recorded does. | The same, and that it's hidden until there is one. |
+| The best from a link is kept apart. | Recording a change to a link's route sets that record exactly when there's none or the change beats it. No other step that's recorded does. | Which steps the page records as such changes, and that the record is hidden until there is one. |
 | An edit is to one pose. | Replacing, adding, removing or dragging a pose leaves the others as they were, in order. | That a press takes the handle that shows under it, and where a drag puts the pose. |
 
 The proofs are about calls that return, so they don't rule out a panic. They stop where floats turn poses into steps, and at the screen. Everything there is only tested: the drawings, the figures, the controls, undo and links. So are the stars: that each can be earned, that a first route earns none, and that only taking nudges from The Squeeze's first route doesn't earn its third. The upholstered picture smooths the sofa's outline, while the floor plan shows its exact cells.
