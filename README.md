@@ -1,10 +1,11 @@
 # The Biggest Possible Sofa
 
-Steer an oversized block of foam round a bend while the walls shave it down, and keep the largest sofa you can. It's the moving sofa problem as a puzzle, with four corridors and three stars to earn in each.
+Steer an oversized block of foam round a bend while the walls shave it down, and keep the largest sofa you can. It's the moving sofa problem as a puzzle, with four corridors and three stars to earn in each, and a hallway that you build yourself.
 
 - **Drag a numbered pose** to slide it, or a white knob to turn it. The fields and the keys (see Help) make finer moves. A route has from one to nine poses, between a fixed start and finish.
 - **Play** the trip, or drag along the chart of what each moment costs. **Show me** goes to the costliest moment, with its cells in red.
 - **Nudge it** takes the movers' suggestion. Nudges are small, and can get stuck short of the third star.
+- In **Your Hallway**, type or step a width, or drag an inner wall or the door's edge, to see what would get round your own corner and through your own door.
 - What's left is upholstered as you go. Your routes and best sofas are saved in the browser, and **Share** copies a link. Opening one shows its route in that tab alone, and **Undo** goes back to the one you had, even after a reload. Once you change it, it's saved as your current route, in every tab, but counts only toward **Best from a link**.
 
 It's written in Stet, whose pages are experimental. It has only been tried in Chromium. These commands need Node 22.15 or later, and some tests need Chromium.
@@ -20,13 +21,27 @@ The block is 170 by 50 cells, each 2 cm square. From one pose to the next it sli
 
 **Only foam that gets all the way through counts.** A sofa has got through when it could slide straight on down the last hall from its finish, as far as you like, without losing a cell. Every finish is far enough along for that, and has the whole block in view. The Squeeze's last hall is narrower than the block, so its trip has one more fixed stop after your poses, the *lineup*. From there the block slides 25 cm straight on to the finish, and the wall shaves off any arm that's hooked over the inner corner, like any other foam.
 
-**Each cell outside the sofa is charged to one moment:** the first at whose end it has been shaved off, or is no longer joined to the final sofa's cells by foam that's still there. So a cell that breaks away and is shaved later is charged only to the break. If no sofa is left, each cell is charged to the moment that shaves it. The chart's bars are these charges. The costliest moment's cells are red until it ends, and if any of them broke away, its note gives both parts. The figures beside the score go by how each cell ends up instead, so their "broken off" is only the loose foam that reaches the finish.
+**Each cell outside the sofa is charged to one moment,** unless it was trimmed before the trip: the first at whose end it has been shaved off, or is no longer joined to the final sofa's cells by foam that's still there. So a cell that breaks away and is shaved later is charged only to the break. If no sofa is left, each cell is charged to the moment that shaves it. The chart's bars are these charges. The costliest moment's cells are red until it ends, and if any of them broke away, its note gives both parts. The figures beside the score go by how each cell ends up instead, so their "broken off" is only the loose foam that reaches the finish.
 
 Saves and links hold poses and never scores, so they're always scored by these rules. Your best is the route that was saved as your best, until a change of yours beats what it scores today. So an older save's best may score less than its current route. Tabs share your routes, so an edit in one ends the others' steps to undo in that corridor.
 
 **A route from a link stays from a link,** through every change, nudge and reload, and the floor plan says so. It never becomes your best, or earns stars on the corridor's tab. A change to it sets the corridor's second record, "Best from a link", if there's none or the change scores more. Opening a link, Undo and Redo set no record, and neither record ever goes down.
 
 "Start over" and bringing back your best return to a route of your own. The best from a link comes back still from a link, and Undo and Redo restore a route as it was. A link to the very route that's on show changes nothing. The routes and bests in saves from before this rule are your own. The page can't tell a friend's link from one of yours, or notice numbers that you copy by hand.
+
+### Your Hallway
+
+It has three widths, "First hall", "Door" and "Last hall", which are at first 100, 80 and 120 cm. Its outer walls, start and first route are The Corner's, and each width is measured from an outer wall. The first hall's inner wall runs on, 10 cm thick, across the mouth of the last hall, and the door is the gap at its end. The finish is 480 across and 230 plus the first hall's width down, where the block's tail has just cleared the door. There's no lineup.
+
+**A width is rounded down to an even number, and held within 60 to 150.** The door is held to the last hall's width, and narrows with it. Text that's no number changes nothing. A drag counts once it's let go, so a door that narrowed on the way widens again if the wall comes back, and Escape cancels it. Changing a width keeps the poses, and whether they're from a link. It's a change like any other, and can set a record in the new hallway. Nudges never move a wall, and "Start over" keeps the widths.
+
+**Rows that don't fit the first hall at the start are trimmed** before the trip. No route could save them, so they're charged to no moment, and the figures give them apart. The bars, the trimmed cells and the score add up to 8,500. In place of stars there's the sofa's length and depth: the smallest box, along the block's rows and columns, that holds it.
+
+**Each set of widths has its own two records.** Only a route carved in those widths can set them, and they never go down. The scoreboard shows those of the widths on show, even during a drag. "Recent hallways" lists the last six in which you moved, added or removed a pose, or took a nudge, newest first and each once. That counts changes to a link's route too, and Undo leaves the list alone. Choosing one shows your own best there, as one step to undo. Dropping off the list loses no record.
+
+A link carries the widths, as in `/?plan=hallway-100-80-120_430.100.0_470.110.45_480.150.90`, and they show in that tab alone until you change something. A link whose widths couldn't be set is damaged.
+
+### What's proved
 
 | Rule | Proved | Only tested |
 |-|-|-|
