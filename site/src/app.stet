@@ -2,7 +2,7 @@
 import site
 import widgets/tabs
 import widgets/toasts
-import ./rules/corridor { Corridor }
+import ./rules/corridor { Level, fixed_corridors }
 import ./rules/goals
 import ./state/commands
 import ./state/editing
@@ -28,11 +28,11 @@ view Page() {
         id="corridors"
         class="corridors"
         aria-label="Corridors"
-        items={Corridor.all}
-        selected={workshop.corridor}
+        items={Level.all}
+        selected={workshop.level}
         on.select={editing.enter(value)}
       >
-        view label(corridor) { <CorridorLabel corridor={corridor}/> }
+        view label(level) { <LevelLabel level={level}/> }
       </tabs.Tabs>
       <Help/>
     </header>
@@ -48,11 +48,12 @@ view Page() {
   </main>
 }
 
-view CorridorLabel(corridor: Corridor) {
-  stars = goals.stars(corridor, workshop.best_scores[Int(corridor)])
-
+view LevelLabel(level: Level) {
   <span class="corridor">
-    {corridor.title}
-    <small aria-hidden="true">"{"★".repeat(stars)}{"☆".repeat(3 - stars)}"</small>
+    {level.title}
+    if fixed_corridors.get(Int(level)) is some(corridor) {
+      stars = goals.stars(corridor, workshop.best_scores[Int(level)])
+      <small aria-hidden="true">"{"★".repeat(stars)}{"☆".repeat(3 - stars)}"</small>
+    }
   </span>
 }

@@ -46,7 +46,7 @@ pub fn draw_foam(
 }
 
 fn is_there(fate: Fate, time: F64) -> Bool {
-  if fate is :shaved(moment) { time < F64(moment + 1) } else { true }
+  if fate is :shaved(moment) { time < F64(moment + 1) } else { fate is not :trimmed }
 }
 
 // The cells go in one path, a run at a time, so that no seams show between them.

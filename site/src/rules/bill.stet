@@ -1,4 +1,4 @@
-// Charges each cell that the sofa lacks to one moment of the trip.
+// Charges each cell that the sofa lacks to one moment of the trip, unless it was trimmed before it.
 import ./block { cell_count }
 import ./corridor { Plan }
 import ./pieces { are_joined, moments_joined, outlasting }
@@ -9,15 +9,18 @@ import ./trip { Trip }
 pub data Bill { sofa: Sofa, charges: List<Int?>, losses: List<Int> }
 
 spec fn foam_after(moment: Int, fates: [Fate]) -> List<Bool> {
-  fates.map(fate => if fate is :shaved(cut) { moment < cut } else { true })
+  fates.map(fate => if fate is :shaved(cut) { moment < cut } else { fate is not :trimmed })
 }
 
-// Whether a cell has been shaved off as a moment ends, or is no longer joined to the sofa's cells.
+// Whether a cell that set out has been shaved off as a moment ends, or is no longer joined to the
+// sofa's cells.
 spec fn is_lost_by(moment: Int, fates: [Fate], cell: Int) -> Bool {
   require 0 <= cell < fates.size
 
   foam = foam_after(moment, fates)
-  not foam[cell] or any own, fate in fates { fate is :kept and not are_joined(foam, own, cell) }
+  fates[cell] is not :trimmed
+    and (not foam[cell]
+      or any own, fate in fates { fate is :kept and not are_joined(foam, own, cell) })
 }
 
 pub fn bill_for(plan: Plan) -> Bill {
@@ -34,15 +37,19 @@ pub fn bill_for(plan: Plan) -> Bill {
 
   claim every moment, loss in result.losses { loss == result.charges.count(it => it == moment) }
 
-  // No lost cell is left off the chart or is on it twice, and none of the sofa is on it.
-  claim every cell, charge in result.charges { (charge is none) == (fates[cell] is :kept) }
-  claim result.losses.sum() + result.sofa.score == cell_count
+  // No lost cell is left off the chart or is on it twice, and nothing that's kept or trimmed is on
+  // it.
+  claim every cell, charge in result.charges {
+    (charge is none) == (fates[cell] is :kept | :trimmed)
+  }
+
+  claim result.losses.sum() + result.sofa.trimmed_count() + result.sofa.score == cell_count
 
   sofa = carve_sofa(plan)
   end = Trip(plan).moment_count()
-  prove foam_after(end - 1, sofa.fates) == sofa.fates.map(fate => fate is not :shaved(_))
+  prove foam_after(end - 1, sofa.fates) == sofa.fates.map(fate => fate.gets_through())
   charges = charges_for(sofa.fates, end)
-  prove charges.map(it => it is none) == sofa.cells()
+  prove charges.map(it => it is none) == sofa.fates.map(fate => fate is :kept | :trimmed)
   Bill { sofa, charges, losses: tally(charges, end) }
 }
 
@@ -60,16 +67,25 @@ fn charges_for(fates: [Fate], end: Int) -> List<Int?> {
     }
   }
 
-  claim every cell, charge in result { (charge is none) == (fates[cell] is :kept) }
+  claim every cell, charge in result { (charge is none) == (fates[cell] is :kept | :trimmed) }
 
-  lifetimes = fates.map(fate => if fate is :shaved(moment) { moment } else { end })
+  lifetimes = fates.map(fate => match fate {
+    :kept | :offcut => end
+    :shaved(moment) => moment
+    :trimmed => 0
+  })
+
   prove every moment in 0..end { foam_after(moment, fates) == outlasting(moment, lifetimes) }
   held = match fates.find(:kept) {
     some(own) => moments_joined(lifetimes, own, end)
     none => lifetimes
   }
 
-  held.map(moments => if moments < end { some(moments) } else { none })
+  List.filled_by(cell_count, cell => if held[cell] < end and fates[cell] is not :trimmed {
+    some(held[cell])
+  } else {
+    none
+  })
 }
 
 // Whether the sofa is one whole piece of what gets through, or else nothing does.

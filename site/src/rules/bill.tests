@@ -1,5 +1,5 @@
 import ./block { columns, rows }
-import ./corridor { Corridor }
+import ./corridor { fixed_corridors }
 import ./link
 import ./route { Shift }
 
@@ -7,7 +7,7 @@ expect costliest_moment([0, 7, 3, 9, 9, 2]) == 3
 expect costliest_moment([0, 0]) == 0
 
 fn is_there(fate: Fate, moment: Int) -> Bool {
-  if fate is :shaved(cut) { cut > moment } else { true }
+  if fate is :shaved(cut) { cut > moment } else { fate != :trimmed }
 }
 
 // The cells that can be reached from the sofa's as a moment ends, by way of foam that's still
@@ -38,7 +38,7 @@ fn expect_a_fair_bill(plan: Plan) {
     is_reached = reached(fates, moment)
     var shaved = 0, broken = 0
     for cell, fate in fates {
-      if charges[cell] is not none { continue }
+      if charges[cell] is not none or fate is :trimmed { continue }
       if not is_there(fate, moment) {
         shaved += 1
         charges[cell] = moment
@@ -52,18 +52,21 @@ fn expect_a_fair_bill(plan: Plan) {
     expect bill.broken_away(moment) == broken
   }
 
-  expect bill.charges == charges and bill.losses.sum() + bill.sofa.score == 8500
+  expect bill.charges == charges
+    and bill.losses.sum() + bill.sofa.trimmed_count() + bill.sofa.score == 8500
 }
 
 fn plan_of(code: Str) -> Plan { link.decode(code) else panic("the code is mistyped") }
 
 // The back piece is the sofa, the front one is, a piece is shaved after it breaks, and none is
-// left.
+// left. The last two are trimmed first.
 const rough_trips: List<Text> = [
   "corner_330.100.0_390.190.45_480.250.90",
   "corner_350.100.0_404.204.45_480.270.90",
   "dogleg_290.100.0_320.350.70_350.380.0",
   "corner_0.0.-270",
+  "hallway-90-76-120_330.100.0_390.190.45_480.250.90",
+  "hallway-90-76-120_0.0.-270",
 ]
 
 type Wobble = Int where -20 <= it <= 20
@@ -88,5 +91,5 @@ test "however wild the plan, its bill is as fair" (plan: Plan) {
 
 test "a first route's bill is fair" {
   set_time_limit(120s)
-  expect_a_fair_bill(each(Corridor.all).first_plan())
+  expect_a_fair_bill(each(fixed_corridors).first_plan())
 }

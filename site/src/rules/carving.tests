@@ -1,4 +1,4 @@
-import ./corridor { Corridor }
+import ./corridor { Corridor, fixed_corridors }
 import ./route { Pose }
 import ./trip { Trip }
 
@@ -13,8 +13,8 @@ test "sliding along a straight hallway costs nothing" {
 }
 
 test "the whole block fits at every start" {
-  corridor = each(Corridor.all)
-  expect carved(corridor, [corridor.start, corridor.start]).all(cut => cut is none)
+  corridor = each(fixed_corridors)
+  expect carved(corridor, [corridor.start(), corridor.start()]).all(cut => cut is none)
 }
 
 test "pushing 40 cm into the end wall takes one column in each of 20 steps" {

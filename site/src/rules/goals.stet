@@ -1,11 +1,12 @@
-// The scores that earn a corridor's three stars.
+// The scores that earn a corridor's three stars. Your Hallway has none.
 import ./corridor { Corridor }
 
-pub table goals(corridor: Corridor) -> [Int; 3] {
-  :corner  => [4500, 5200, 5385]
-  :squeeze => [2800, 3200, 3265]
-  :dogleg  => [3400, 3800, 3885]
-  :landing => [3900, 4500, 4850]
+pub table goals(corridor: Corridor) -> List<Int> {
+  :corner     => [4500, 5200, 5385]
+  :squeeze    => [2800, 3200, 3265]
+  :dogleg     => [3400, 3800, 3885]
+  :landing    => [3900, 4500, 4850]
+  :hallway(_) => []
 }
 
 pub fn stars(corridor: Corridor, score: Int) -> Int { goals(corridor).count(goal => score >= goal) }

@@ -1,3 +1,4 @@
+import ./corridor { fixed_corridors }
 import ./link
 import ./nudge { best_nudge }
 import ./sofa
@@ -7,7 +8,7 @@ expect next_goal(:corner, 5200) == 5385 and next_goal(:corner, 5385) is none
 expect [0, 1, 2].map(star => percent_toward(:corner, star, 4850)) == [100, 50, 0]
 
 test "each goal earns one more star, from its very score" {
-  corridor = each(Corridor.all)
+  corridor = each(fixed_corridors)
   for earned, goal in goals(corridor) {
     expect stars(corridor, goal - 1) == earned and next_goal(corridor, goal - 1) == goal
     expect stars(corridor, goal) == earned + 1
@@ -15,7 +16,7 @@ test "each goal earns one more star, from its very score" {
 }
 
 test "each first route makes a sofa, but earns no star" {
-  corridor = each(Corridor.all)
+  corridor = each(fixed_corridors)
   expect 2000 < sofa.score(corridor.first_plan()) < goals(corridor)[0]
 }
 

@@ -104,8 +104,8 @@ fn Grip.slid_to(self, point: Point) -> Pose {
   (right, down) = (nearest(point.x - @from.x), nearest(point.y - @from.y))
   if right == 0 and down == 0 { return @original }
   x = @original.x + right
-  y = snapped(@original.y + down, @plan.corridor.start.y)
-  finish = @plan.corridor.finish
+  y = snapped(@original.y + down, @plan.corridor.start().y)
+  finish = @plan.corridor.finish()
   if finish.angle == 90 {
     Pose(snapped(x, finish.x), y, @original.angle)
   } else {

@@ -65,7 +65,7 @@ test "a drag that ends where it began changes nothing" (
   offset: Offset,
   stray: i8,
 ) {
-  (start, finish) = (corridor.start, corridor.finish)
+  (start, finish) = (corridor.start(), corridor.finish())
   poses = [start, finish].map(it => Pose(it.x + offset, it.y + offset, it.angle + offset))
   plan = Plan { corridor, route: Route { poses } }
   for index, pose in poses {

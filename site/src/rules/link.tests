@@ -10,6 +10,10 @@ test "a damaged code is refused" {
     "corner_1.2.3.4",
     "corner_641.2.3",
     "corner_1.2.x",
+    "corner-100-80-120_1.2.3",
+    "hallway_1.2.3",
+    "hallway-100-80-120-60_1.2.3",
+    "hallway-100-x-120_1.2.3",
   )
   expect decode(code) is none
 }

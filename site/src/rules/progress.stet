@@ -1,19 +1,23 @@
 // What's saved between visits. It holds routes and never scores, which are carved afresh.
 import json { Json }
-import ./corridor { Corridor, Plan }
+import ./corridor { Corridor, Level, Plan }
 import ./route { Route }
 import ./sofa { score }
+import ./widths { Widths, first_widths }
 
 // A route that was opened from a link stays from a link, however it's changed.
 pub type Origin = own | link
 
 pub data Attempt { plan: Plan, origin: Origin }
 
+// A level has one latest route, which in Your Hallway goes with `widths`. A corridor has two
+// records.
 pub type Progress {
-  latest: Map<Corridor, Route> = Map(),
+  latest: Map<Level, Route> = Map(),
   best: Map<Corridor, Route> = Map(),
-  latest_from_link: Set<Corridor> = Set(),
+  latest_from_link: Set<Level> = Set(),
   link_best: Map<Corridor, Route> = Map(),
+  widths: Widths = first_widths,
 }
   // No experiment can cost a player their best sofa.
   claim every method {
@@ -33,19 +37,25 @@ pub type Progress {
 pub Progress is Json
 
 pub fn Progress.new() -> Progress {
+  claim every level: Level {
+    result.latest_attempt(level)
+      == Attempt { plan: level.corridor(first_widths).first_plan(), origin: :own }
+  }
+
   claim every corridor: Corridor {
-    result.latest_attempt(corridor) == Attempt { plan: corridor.first_plan(), origin: :own }
-      and result.best_plan(corridor) == corridor.first_plan()
-      and result.link_best_plan(corridor) is none
+    result.best_plan(corridor) == corridor.first_plan() and result.link_best_plan(corridor) is none
   }
 
   Progress {}
 }
 
-pub fn Progress.latest_attempt(self, corridor: Corridor) -> Attempt {
+pub fn Progress.latest_attempt(self, level: Level) -> Attempt {
+  claim result.plan.corridor.level() == level
+
+  corridor = level.corridor(@widths)
   Attempt {
-    plan: Plan { corridor, route: @latest.get(corridor) else corridor.first_route() },
-    origin: if @latest_from_link.has(corridor) { :link } else { :own },
+    plan: Plan { corridor, route: @latest.get(level) else corridor.first_route() },
+    origin: if @latest_from_link.has(level) { :link } else { :own },
   }
 }
 
@@ -66,7 +76,7 @@ pub fn Progress.record(edit self, from: Origin, to: Attempt) {
   spec is_own_change = from is :own and to.origin is :own
   spec is_link_change = from is :link and to.origin is :link
   spec beats_link_best = if link_best_before is some(best) { score(to.plan) > score(best) }
-  claim @latest_attempt(corridor) == to
+  claim @latest_attempt(corridor.level()) == to
   claim if is_own_change { score(@best_plan(corridor)) >= score(to.plan) }
   claim @best_plan(corridor)
     == if is_own_change and score(to.plan) > score(best_before) { to.plan } else { best_before }
@@ -97,25 +107,31 @@ pub fn Progress.record(edit self, from: Origin, to: Attempt) {
 // For an undo or a redo, which sets no record.
 pub fn Progress.switch_to(edit self, attempt: Attempt) {
   spec corridor = attempt.plan.corridor
-  claim @latest_attempt(corridor) == attempt
+  claim @latest_attempt(corridor.level()) == attempt
   claim @best_plan(corridor) == (old self).best_plan(corridor)
   claim @link_best_plan(corridor) == (old self).link_best_plan(corridor)
   claim are_alike_elsewhere(self, old self, corridor)
 
   plan = attempt.plan
-  @latest[plan.corridor] = plan.route
+  level = plan.corridor.level()
+  @latest[level] = plan.route
+  if plan.corridor is :hallway(widths) { @widths = widths }
   match attempt.origin {
-    :own => _ = @latest_from_link.swap_remove(plan.corridor)
-    :link => @latest_from_link.add(plan.corridor)
+    :own => _ = @latest_from_link.swap_remove(level)
+    :link => @latest_from_link.add(level)
   }
 }
 
+// Whether they have the same route in every other level, and the same records in every other
+// corridor, which includes Your Hallway at any other widths.
 spec fn are_alike_elsewhere(a: Progress, b: Progress, corridor: Corridor) -> Bool {
-  every other: Corridor {
-    if other != corridor {
-      a.latest_attempt(other) == b.latest_attempt(other)
-        and a.best_plan(other) == b.best_plan(other)
-        and a.link_best_plan(other) == b.link_best_plan(other)
-    }
+  every level: Level {
+    if level != corridor.level() { a.latest_attempt(level) == b.latest_attempt(level) }
   }
+    and every other: Corridor {
+      if other != corridor {
+        a.best_plan(other) == b.best_plan(other)
+          and a.link_best_plan(other) == b.link_best_plan(other)
+      }
+    }
 }

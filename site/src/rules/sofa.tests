@@ -1,9 +1,10 @@
 import ./block { columns }
 import ./contact { Wall, units_per_cm }
-import ./corridor { Corridor }
+import ./corridor { Corridor, fixed_corridors }
 import ./link
 import ./route { Pose, Route, Shift }
 import ./trip { nearest }
+import ./widths { first_widths }
 
 fn round_the_corner(poses: List<Pose>) -> Sofa {
   carve_sofa(Plan { corridor: :corner, route: Route { poses } })
@@ -54,7 +55,7 @@ test "a sofa that's still turning on its last leg ends no deeper than the last h
 }
 
 test "a route with no hook loses nothing in the last hall" {
-  expect Corridor.all.map(it => score(it.first_plan())) == [3732, 2303, 2920, 3696]
+  expect fixed_corridors.map(it => score(it.first_plan())) == [3732, 2303, 2920, 3696]
   expect sofa_of("squeeze_404.116.8_435.156.45_480.184.90").score == 3261
   expect sofa_of("squeeze_404.116.8_435.156.45_476.184.86").score == 3111
   expect sofa_of("corner_367.100.0_410.153.40_441.182.64_480.209.90").score == 5389
@@ -104,10 +105,12 @@ test "cells are lost at the walls and nowhere else" (
 ) {
   plan = wobbled(corridor, wobbles)
   (sofa, trip, walls) = (carve_sofa(plan), Trip(plan), corridor.walls())
-  expect sofa.score + sofa.offcut_count() + sofa.shaved_count() == cell_count
+  expect sofa.score + sofa.offcut_count() + sofa.shaved_count() + sofa.trimmed_count() == cell_count
 
   // A cell's middle is 1 cm from its sides, and 1.42 cm from its corners.
   for cell in Int(offset)..cell_count by 257 {
+    expect (sofa.fates[cell] is :trimmed) == (depth_at(trip, walls, cell, 0.0) > 0.0)
+    if sofa.fates[cell] is :trimmed { continue }
     lost_at = if sofa.fates[cell] is :shaved(moment) { moment } else { trip.moment_count() }
     for tick in 0..=lost_at * 7 { expect depth_at(trip, walls, cell, F64(tick) / 7.0) < -0.69 }
     if lost_at < trip.moment_count() {
@@ -160,6 +163,11 @@ fn comes_within(cm: F64, trip: Trip, walls: [Wall], cell: Int, moment: Int) -> B
 fn expect_a_close_shave(plan: Plan, first: Int, stride: Int) {
   (sofa, trip, walls) = (carve_sofa(plan), Trip(plan), plan.corridor.walls())
   for cell in first..cell_count by stride {
+    if sofa.fates[cell] is :trimmed {
+      expect clearance(trip.placement_at(0.0), walls, cell) < -1.99
+      continue
+    }
+
     lost_at = if sofa.fates[cell] is :shaved(moment) { moment } else { trip.moment_count() }
     for tick in 0..=lost_at * 3 {
       expect clearance(trip.placement_at(F64(tick) / 3.0), walls, cell) > -0.02
@@ -171,7 +179,7 @@ fn expect_a_close_shave(plan: Plan, first: Int, stride: Int) {
 
 test "on a first route, each cell lasts until it's within a millimeter of a wall, and no longer" {
   set_time_limit(5m)
-  expect_a_close_shave(each(Corridor.all).first_plan(), 0, 1)
+  expect_a_close_shave(each(Level.all).corridor(first_widths).first_plan(), 0, 1)
 }
 
 test "however wild the plan, the shave is as close" (plan: Plan, first: u8) {
@@ -208,18 +216,46 @@ test "the sofa could slide straight on from its finish" (
 }
 
 test "each finish has the frame that the proof of sliding on takes it to have" {
-  corridor = each(Corridor.all)
-  expect Placement(corridor.finish).frame() == finish_frames[Int(corridor)]
+  for level in Level.all {
+    for first_hall in 60..=150 by 2 {
+      corridor = level.corridor(first_widths.setting(:first_hall, first_hall))
+      expect Placement(corridor.finish()).frame() == finish_frame(corridor)
+    }
+  }
 }
 
 test "however wild the plan, its last step ends at the finish" (plan: Plan) {
-  expect Trip(plan).motion().steps.last()?.to == finish_frames[Int(plan.corridor)]
+  expect Trip(plan).motion().steps.last()?.to == finish_frame(plan.corridor)
 }
 
 test "however wild the plan, every cell is accounted for" (plan: Plan) {
   sofa = carve_sofa(plan)
-  expect sofa.score + sofa.offcut_count() + sofa.shaved_count() == cell_count
+  expect sofa.score + sofa.offcut_count() + sofa.shaved_count() + sofa.trimmed_count() == cell_count
 
-  // Every corridor has a corner, and Gerver's sofa is the largest that gets round one.
-  expect sofa.score <= 5548
+  // Every corridor has a corner, and Gerver's sofa is the largest that gets round one whose halls
+  // are a meter wide.
+  is_roomier = plan.corridor is :hallway(widths) and max(widths.first_hall, widths.last_hall) > 100
+  expect is_roomier or sofa.score <= 5548
+}
+
+test "the first route's sofa follows Your Hallway's widths" {
+  (widths, cells) = each(
+    ("100-80-120", 3148),
+    ("90-76-120", 2830),
+    ("100-76-120", 3014),
+    ("100-120-120", 3746),
+    ("100-70-70", 2285),
+    ("150-70-70", 2292),
+    ("100-100-102", 3733),
+    ("100-100-100", 3732),
+    ("60-60-60", 1598),
+  )
+  expect sofa_of("hallway-{widths}_430.100.0_470.110.45_480.150.90").score == cells
+}
+
+test "whatever the route, just the rows that don't fit the first hall are trimmed" (plan: Plan) {
+  first_hall = if plan.corridor is :hallway(widths) { widths.first_hall } else { 100 }
+  for cell, fate in carve_sofa(plan).fates {
+    expect (fate is :trimmed) == ((cell / columns + 1) * 2 > first_hall)
+  }
 }

@@ -5,6 +5,7 @@ proof fn each_cell_has_one_fate(fates: [Fate]) {
     == fates.count(fate => fate is :kept)
       + fates.count(fate => fate is :offcut)
       + fates.count(fate => fate is :shaved(_))
+      + fates.count(fate => fate is :trimmed)
 
   if fates.size > 0 { each_cell_has_one_fate(fates[..fates.size - 1]) }
 }
@@ -15,7 +16,7 @@ pub proof fn fits_the_whole_trip(plan: Plan, step: Step, wall: Wall, it: Speck) 
 
   require Trip(plan).motion().steps.has(step), plan.corridor.walls().has(wall)
   require step.meets(wall, it.column, it.row) returns _
-  require it.column < columns, it.row < rows, carve_sofa(plan).fates[cell] is not :shaved(_)
+  require it.column < columns, it.row < rows, carve_sofa(plan).fates[cell].gets_through()
 
   claim not is_in_wall(step, wall, it)
 
@@ -23,7 +24,18 @@ pub proof fn fits_the_whole_trip(plan: Plan, step: Step, wall: Wall, it: Speck) 
   stays_out_of_the_wall(step, wall, it)
 }
 
-const finish_frames: List<Frame> = Corridor.all.map(it => Placement(it.finish).frame())
+const first_finish_frames: List<Frame> =
+  Level.all.map(it => Placement(it.corridor(first_widths).finish()).frame())
+
+// Where the block lies at a finish. Your Hallway's moves down as its first hall widens.
+fn finish_frame(corridor: Corridor) -> Frame {
+  var frame = first_finish_frames[Int(corridor.level())]
+  if corridor is :hallway(widths) {
+    frame.origin.y += (widths.first_hall - first_widths.first_hall) * units_per_cm
+  }
+
+  frame
+}
 
 // Whether a step slides the block straight ahead, by any distance.
 spec fn is_straight_on(step: Step) -> Bool {
@@ -40,13 +52,13 @@ pub proof fn slides_on_from_the_finish(plan: Plan, wall: Wall, onward: Step, col
   spec steps = Trip(plan).motion().steps
   spec last = steps[steps.size - 1]
 
-  // The prover can't work out a cosine, so the build does that, for each of the four finishes.
-  require Placement(plan.corridor.finish).frame() == finish_frames[Int(plan.corridor)]
+  // The prover can't work out a cosine, so the build does that, and a test checks every finish.
+  require Placement(plan.corridor.finish()).frame() == finish_frame(plan.corridor)
   require Trip(plan).motion() returns _
   require last.meets(wall, column, row) returns _
 
   require plan.corridor.walls().has(wall), column < columns, row < rows
-  require carve_sofa(plan).fates[Int(row) * columns + column] is not :shaved(_)
+  require carve_sofa(plan).fates[Int(row) * columns + column].gets_through()
   require onward.from == last.to, is_straight_on(onward)
 
   claim not onward.meets(wall, column, row)
@@ -67,7 +79,7 @@ proof fn stays_clear(
   row: u8,
 ) {
   require corridor.walls().has(wall), column < columns, row < rows
-  require last.to == finish_frames[Int(corridor)], not last.meets(wall, column, row)
+  require last.to == finish_frame(corridor), not last.meets(wall, column, row)
   require onward.from == last.to, is_straight_on(onward)
   claim any face in wall_faces { onward.stays_beyond(wall, face, column, row) }
 

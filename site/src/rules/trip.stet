@@ -52,14 +52,15 @@ pub fn Trip.new(plan: Plan) -> Trip {
   spec poses = plan.route.poses
   claim result.has_lineup == (plan.corridor.lineup() is not none)
   claim result.stops.size == poses.size + if result.has_lineup { 3 } else { 2 }
-  claim result.stops.first() == plan.corridor.start and result.stops.last() == plan.corridor.finish
+  claim result.stops.first() == plan.corridor.start()
+    and result.stops.last() == plan.corridor.finish()
   claim every index, pose in poses { result.stops[index + 1] == pose }
   claim if result.has_lineup { result.stops[poses.size + 1] == plan.corridor.lineup() }
 
   lineup = plan.corridor.lineup()
-  var stops = [plan.corridor.start] + plan.route.poses
+  var stops = [plan.corridor.start()] + plan.route.poses
   if lineup is some(pose) { stops.push(pose) }
-  stops.push(plan.corridor.finish)
+  stops.push(plan.corridor.finish())
   Trip { stops, has_lineup: lineup is not none }
 }
 

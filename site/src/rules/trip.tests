@@ -6,10 +6,10 @@ const corner = Trip(Plan { corridor: :corner, route: three_poses })
 
 test "the block glides from the start, through each pose, to the finish" {
   expect corner.moment_count() == 80
-  expect corner.placement_at(0.0) == Placement(Corridor.corner.start)
+  expect corner.placement_at(0.0) == Placement(Corridor.corner.start())
   expect corner.placement_at(time_of_pose(1)) == Placement(Pose(450, 130, 45))
   expect corner.placement_at(25.0) == Placement { x: 412.5, y: 107.5, angle: 11.25 }
-  expect corner.placement_at(80.0) == Placement(Corridor.corner.finish)
+  expect corner.placement_at(80.0) == Placement(Corridor.corner.finish())
 }
 
 test "the steps join up, and cover the whole trip" (first: Pose, second: Pose, third: Pose) {

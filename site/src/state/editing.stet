@@ -1,5 +1,5 @@
 // The player's edits. Each one also moves the playhead to where its effect can be seen.
-import ../rules/corridor { Corridor, Plan }
+import ../rules/corridor { Level, Plan }
 import ../rules/progress { Attempt }
 import ../rules/route { Pose }
 import ../rules/trip { moments_per_leg }
@@ -8,14 +8,14 @@ import ./workshop
 
 pub live pose = workshop.plan.route.poses[playhead.pose_index]
 
-pub fn enter(corridor: Corridor) {
-  workshop.enter(corridor)
+pub fn enter(level: Level) {
+  workshop.enter(level)
   playhead.go_to_pose(workshop.plan.route.poses.size / 2)
 }
 
 pub fn open(shared: Plan) {
-  workshop.enter(shared.corridor)
-  workshop.borrow(shared.route)
+  workshop.enter(shared.corridor.level())
+  workshop.borrow(shared)
   playhead.go_to_pose(shared.route.poses.size / 2)
 }
 

@@ -83,7 +83,7 @@ fn Room.records(self) -> List<Text> {
 // Only this room's steps are forgotten, since undoing them would erase the other tab's work.
 fn Room.edit_in_another_tab(edit self) {
   other = open_tab("/")
-  other.click(@friends.corridor.title)
+  other.click(@friends.corridor.level().title)
   expect helpers.is_from_link(other) == @desk.saved.is_from_link
   other.click("Pose 1")
   other.press("down")
@@ -145,7 +145,7 @@ fn make(move: Move, tab: BrowserTab, edit rooms: List<Room>) {
       }
     }
     :open_link_to_shown => tab.visit(link_to(room.shown().plan))
-    :next_door => tab.click(corridor.title)
+    :next_door => tab.click(corridor.level().title)
     :reload => tab.reload()
     :other_tab_here | :other_tab_next_door => room.edit_in_another_tab()
     :other_tab_opens_link => open_tab(link_to(room.friends)).close()
@@ -172,7 +172,7 @@ fn play(moves: [Move]) {
     expect helpers.score(tab) == score(shown.plan)
     expect helpers.records(tab) == room.records()
     expect helpers.is_from_link(tab) == shown.is_from_link
-    tab_stars = tab.texts(css(".corridor small"))[Int(corridor)].replace("☆", "")
+    tab_stars = tab.texts(css(".corridor small"))[Int(corridor.level())].replace("☆", "")
     expect tab_stars == "★".repeat(stars(corridor, score(room.best)))
     expect tab.is_disabled("Start over") == (shown == Work { plan: corridor.first_plan() })
     expect tab.is_disabled("Bring it back") == (shown == Work { plan: room.best })
@@ -187,7 +187,8 @@ fn play(moves: [Move]) {
     // Whatever is on show, closing the tab now would leave the player the routes that they last
     // changed.
     for it in rooms {
-      expect saved_progress(tab).latest_attempt(it.friends.corridor).plan == it.desk.saved.plan
+      expect saved_progress(tab).latest_attempt(it.friends.corridor.level()).plan
+        == it.desk.saved.plan
     }
   }
 }

@@ -2,7 +2,7 @@
 import storage
 import extra/undo { History }
 import ../rules/bill { bill_for, costliest_moment }
-import ../rules/corridor { Corridor, Plan }
+import ../rules/corridor { Corridor, Level, Plan, fixed_corridors }
 import ../rules/grip { Grip, Point }
 import ../rules/progress { Attempt, Progress }
 import ../rules/route { Route }
@@ -10,56 +10,78 @@ import ../rules/sofa { score }
 import ../rules/trip { Trip }
 import ../upholstery/fabric { Fabric }
 
-live progress = storage.slot("progress", Progress(), on.outside_change: catch_up())
+// Your Hallway is saved apart. A tab that still runs a page from before it would take its records
+// for damage, and save over everything that's with them.
+live fixed_progress = storage.slot("progress", Progress(), on.outside_change: catch_up())
+live hallway_progress = storage.slot("hallway", Progress(), on.outside_change: catch_up())
 live saved_fabric = storage.slot("fabric", Fabric.teal)
 
-// Each tab stays in its own corridor, and keeps the links that it has opened to itself.
-live saved_corridor = storage.slot("corridor", Corridor.corner, area: :session)
+// Each tab stays in its own level, and keeps the links that it has opened to itself, one to a
+// level.
+live saved_level = storage.slot("corridor", Level.corner, area: :session)
 live borrowed_routes = storage.slot("borrowed", Map<Corridor, Route>(), area: :session)
 
-pub live corridor = @saved_corridor.value
+pub live level = @saved_level.value
 pub live fabric = @saved_fabric.value
 
 // The route that's saved, and any link's that lies on top of it, unchanged.
-data Draft { saved: Attempt, borrowed: Route? = none }
+data Draft { saved: Attempt, borrowed: Plan? = none }
 
-// A corridor's steps to undo and redo, and the saved route that they lead to.
+// A level's steps to undo and redo, and the saved route that they lead to.
 data Trail { history: History<Draft>, saved: Attempt }
 
-var trails = Corridor.all.map(it => new_trail(it))
+var trails = Level.all.map(it => new_trail(it))
 
-fn saved_attempt(of: Corridor) -> Attempt { @progress.value.latest_attempt(of) }
+fn progress(of: Level) -> Progress {
+  if of is :hallway { @hallway_progress.value } else { @fixed_progress.value }
+}
+
+fn save(make_change: pure fn(edit Progress)) {
+  if @level is :hallway {
+    @hallway_progress.change(make_change)
+  } else {
+    @fixed_progress.change(make_change)
+  }
+}
+
+fn saved_attempt(of: Level) -> Attempt { progress(of).latest_attempt(of) }
+
+fn borrowed_plan(of: Level) -> Plan? {
+  for corridor, route in @borrowed_routes.value {
+    if corridor.level() == of { return Plan { corridor, route } }
+  }
+
+  none
+}
 
 // Even after a reload, there's a step back from a link's route to the saved one.
-fn new_trail(of: Corridor) -> Trail {
+fn new_trail(of: Level) -> Trail {
   var history = History<Draft>.new()
-  if @borrowed_routes.value.has(of) { history.record(Draft { saved: saved_attempt(of) }) }
+  if borrowed_plan(of) is not none { history.record(Draft { saved: saved_attempt(of) }) }
   Trail { history, saved: saved_attempt(of) }
 }
 
 // Where another tab has changed a route, an undo or a drag from before would erase its work.
 fn catch_up() {
-  for it in Corridor.all {
+  for it in Level.all {
     if @trails[Int(it)].saved == saved_attempt(it) { continue }
     @trails[Int(it)] = new_trail(it)
-    if it == @corridor { cancel_drag() }
+    if it == @level { cancel_drag() }
   }
 }
 
 // A drag is shown as it goes, but doesn't change the route until it's let go.
 pub var held: Grip? = none
 
-live draft = Draft {
-  saved: saved_attempt(@corridor),
-  borrowed: @borrowed_routes.value.get(@corridor),
-}
+live draft = Draft { saved: saved_attempt(@level), borrowed: borrowed_plan(@level) }
 
 live attempt = match @draft.borrowed {
-  some(route) => Attempt { plan: Plan { corridor: @corridor, route }, origin: :link }
+  some(borrowed) => Attempt { plan: borrowed, origin: :link }
   none => @draft.saved
 }
 
 pub live plan = @held?.plan else @attempt.plan
+pub live corridor = @plan.corridor
 pub live is_from_link = @attempt.origin is :link
 pub live trip = Trip(@plan)
 
@@ -70,21 +92,21 @@ pub live losses = @bill.losses
 pub live costliest = costliest_moment(@losses)
 
 pub live fresh_start = Attempt { plan: @corridor.first_plan(), origin: :own }
-pub live best = Attempt { plan: @progress.value.best_plan(@corridor), origin: :own }
-pub live best_scores = Corridor.all.map(it => score(@progress.value.best_plan(it)))
-pub live best_score = @best_scores[Int(@corridor)]
+pub live best = Attempt { plan: progress(@level).best_plan(@corridor), origin: :own }
+pub live best_scores = fixed_corridors.map(it => score(@fixed_progress.value.best_plan(it)))
+pub live best_score = if @level is :hallway { score(@best.plan) } else { @best_scores[Int(@level)] }
 
 pub live link_best =
-  @progress.value.link_best_plan(@corridor).map(it => Attempt { plan: it, origin: :link })
+  progress(@level).link_best_plan(@corridor).map(it => Attempt { plan: it, origin: :link })
 
 pub fn is_on_show(it: Attempt) -> Bool { it.plan == @plan and it.origin == @attempt.origin }
 
-pub live can_undo = @trails[Int(@corridor)].history.can_undo()
-pub live can_redo = @trails[Int(@corridor)].history.can_redo()
+pub live can_undo = @trails[Int(@level)].history.can_undo()
+pub live can_redo = @trails[Int(@level)].history.can_redo()
 
-pub fn enter(chosen: Corridor) {
+pub fn enter(chosen: Level) {
   cancel_drag()
-  @saved_corridor.set(chosen)
+  @saved_level.set(chosen)
 }
 
 pub fn upholster(chosen: Fabric) { @saved_fabric.set(chosen) }
@@ -107,49 +129,45 @@ pub fn change(changed: Route) {
 pub fn step_to(next: Attempt) {
   cancel_drag()
   if next == @attempt { return }
-  @trails[Int(@corridor)].history.record(@draft)
+  @trails[Int(@level)].history.record(@draft)
   from = @attempt.origin
-  @progress.change(it => it.record(from, next))
-  @trails[Int(@corridor)].saved = next
+  save(it => it.record(from, next))
+  @trails[Int(@level)].saved = next
   lay_on_top(none)
 }
 
 // Opening a link can be undone too, but its route isn't saved until it's changed.
-pub fn borrow(borrowed: Route) {
-  if borrowed == @attempt.plan.route { return }
-  @trails[Int(@corridor)].history.record(@draft)
+pub fn borrow(borrowed: Plan) {
+  if borrowed == @attempt.plan { return }
+  @trails[Int(@level)].history.record(@draft)
   lay_on_top(copy borrowed)
 }
 
 pub fn step_back() {
   cancel_drag()
   var restored = copy @draft
-  if @trails[Int(@corridor)].history.undo(edit restored) { restore(restored) }
+  if @trails[Int(@level)].history.undo(edit restored) { restore(restored) }
 }
 
 pub fn step_forward() {
   cancel_drag()
   var restored = copy @draft
-  if @trails[Int(@corridor)].history.redo(edit restored) { restore(restored) }
+  if @trails[Int(@level)].history.redo(edit restored) { restore(restored) }
 }
 
 fn restore(restored: Draft) {
   if restored.saved != @draft.saved {
-    @progress.change(it => it.switch_to(restored.saved))
-    @trails[Int(@corridor)].saved = restored.saved
+    save(it => it.switch_to(restored.saved))
+    @trails[Int(@level)].saved = restored.saved
   }
 
   lay_on_top(restored.borrowed)
 }
 
-fn lay_on_top(borrowed: Route?) {
+fn lay_on_top(borrowed: Plan?) {
   if borrowed == @draft.borrowed { return }
   var routes = copy @borrowed_routes.value
-  if borrowed is some(route) {
-    routes[@corridor] = route
-  } else {
-    _ = routes.swap_remove(@corridor)
-  }
-
+  routes.retain((it, _) => it.level() != @level)
+  if borrowed is some(it) { routes[it.corridor] = it.route }
   @borrowed_routes.set(routes)
 }

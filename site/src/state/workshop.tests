@@ -1,5 +1,5 @@
-import test_tabs { open_tab }
-import ../helpers { point_at, pose }
+import test_tabs { open_blank_tab, open_tab }
+import ../helpers { is_from_link, point_at, pose }
 
 with test_tabs
 
@@ -32,4 +32,22 @@ test "another tab's edit that's only found while saving ends just that corridor'
   expect tab.is_enabled("Undo")
   tab.click("The Corner")
   expect pose(tab) == "400 100 0" and tab.is_disabled("Undo")
+}
+
+test "work in Your Hallway is saved apart, where an older page can't save over it" {
+  tab = open_tab("/")
+  tab.click("Your Hallway")
+  tab.click("Across: one less")
+  expect tab.stored(:local, "progress") is none
+  tab.store(:local, "progress", `{"latest":[],"best":[]}`)
+  tab.reload()
+  expect pose(tab) == "469 110 45" and tab.is_disabled("Bring it back")
+}
+
+test "a tab's corridor and link from before Your Hallway still open" {
+  tab = open_blank_tab()
+  tab.store(:session, "corridor", `"dogleg"`)
+  tab.store(:session, "borrowed", `[["dogleg",{"poses":[{"x":320,"y":100,"angle":0}]}]]`)
+  tab.visit("/")
+  expect pose(tab) == "320 100 0" and is_from_link(tab)
 }

@@ -1,7 +1,7 @@
 import test_tabs { css, open_tab, wait }
 import ../helpers {
-  color_at, enter, piece_shaved_later, point_at, pose, score, slide_a_square, teal, two_halves,
-  two_uneven_pieces, yellow,
+  bars, color_at, enter, piece_shaved_later, point_at, pose, score, slide_a_square, teal,
+  two_halves, two_uneven_pieces, yellow,
 }
 
 with test_tabs
@@ -144,4 +144,26 @@ test "the page says so when no nudge helps" {
   wait(1s)
   expect score(tab) == 0
   expect tab.is_visible("No nudge that we tried helps") and tab.is_disabled("Nudge it")
+}
+
+test "trimmed rows are in the figures, and in no bar or note" {
+  (code, cells, figures, total) = each(
+    (
+      "90-76-120_330.100.0_390.190.45_480.250.90",
+      1304,
+      "850 trimmed, 5,082 shaved off, 1,264 broken off",
+      6346,
+    ),
+    ("90-76-120_0.0.-270", 0, "850 trimmed, 7,650 shaved off", 7650),
+    ("60-60-60_430.100.0_470.110.45_480.150.90", 1598, "3,400 trimmed, 3,502 shaved off", 3502),
+  )
+  tab = open_tab("/?plan=hallway-{code}")
+  expect score(tab) == cells and tab.texts(css(".waste")) == [figures] and bars(tab).sum() == total
+  if cells == 1304 {
+    expect tab.texts(css("#costliest > *")) == [
+      "The costliest moment takes 1,567 cells",
+      "214 shaved off, 1,353 broken away",
+      "The block is 55% of the way from pose 1 to pose 2.",
+    ]
+  }
 }

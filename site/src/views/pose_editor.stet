@@ -23,7 +23,7 @@ pub view PoseEditor() {
         <Icon name={icons.trash}/> "Remove"
       </button>
     </div>
-    <div class="fields" key={(workshop.corridor, playhead.pose_index)}>
+    <div class="fields" key={(workshop.level, playhead.pose_index)}>
       <Stepper
         label="Across"
         unit="cm"

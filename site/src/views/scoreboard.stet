@@ -17,12 +17,14 @@ pub view Scoreboard() {
       <strong class="score" aria-live="polite">{words.cells(score)}</strong>
       <span class="area">"{square_meters(score).to_fixed(3)} m²"</span>
       <small class="muted waste">
+        trimmed = workshop.sofa.trimmed_count()
+        if trimmed > 0 { "{trimmed.with_commas()} trimmed, " }
         "{workshop.sofa.shaved_count().with_commas()} shaved off"
         offcuts = workshop.sofa.offcut_count()
         if offcuts > 0 { ", {offcuts.with_commas()} broken off" }
       </small>
     </div>
-    <Goals score={score}/>
+    if workshop.level is not :hallway { <Goals score={score}/> }
     <Records/>
   </div>
 }

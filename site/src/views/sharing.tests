@@ -175,3 +175,33 @@ test "the controls stay put when the best from a link first appears" {
   tab.press("right")
   expect records(tab).size == 2 and tab.bounding_box("Undo") == before
 }
+
+test "Your Hallway begins at 100, 80 and 120 with no stars, and its link carries the widths" {
+  tab = open_tab("/")
+  tab.click("Your Hallway")
+  expect score(tab) == 3148 and records(tab) == ["Your best: 3,148 cells"]
+  expect tab.texts(css(".waste")) == ["5,352 shaved off"] and tab.count(css(".goals")) == 0
+  tab.click("Share")
+  expect (tab.copied() else "").ends_with(
+    "/?plan=hallway-100-80-120_430.100.0_470.110.45_480.150.90"
+  )
+}
+
+test "a link with the poses on show but other widths is from a link, in that tab alone" {
+  tab = open_tab("/?plan=hallway-60-60-60_430.100.0_470.110.45_480.150.90")
+  other = open_tab("/")
+  other.click("Your Hallway")
+  tab.reload()
+  expect is_from_link(tab) and score(tab) == 1598
+  expect not is_from_link(other) and score(other) == 3148
+  tab.click("Undo")
+  expect not is_from_link(tab) and score(tab) == 3148
+}
+
+test "a link whose widths couldn't be set is damaged, and changes nothing" {
+  widths = each("91-80-120", "58-60-60", "100-122-120", "100-80-152", "100-80")
+  tab = open_tab("/?plan=hallway-{widths}_430.100.0_470.110.45_480.150.90")
+  expect tab.has_text(css(".toast"), "That link is damaged") and score(tab) == 3732
+  tab.click("Your Hallway")
+  expect score(tab) == 3148 and not is_from_link(tab) and tab.is_disabled("Undo")
+}

@@ -14,7 +14,7 @@ import ./words
 
 // The canvas has more pixels than it's shown with, so that it's sharp on a dense screen.
 const canvas_width = 1600
-const canvas_height = canvas_width * floor_plan.drawn_height / floor_width
+live floor_height = floor_plan.drawn_height(workshop.level)
 
 // On a phone the plan is small, so the handles are drawn larger on it.
 fn fitting_radius() -> F64 {
@@ -47,9 +47,9 @@ fn paint(pen: CanvasRenderingContext2D) {
   pen.set_transform(scale, 0, 0, scale, 0, 0)
   time = playhead.time
   at = workshop.trip.placement_at(time)
-  floor_plan.draw_floor(pen)
+  floor_plan.draw_floor(pen, @floor_height)
   foam.draw_foam(pen, at, workshop.bill, time, workshop.costliest, workshop.fabric.color)
-  floor_plan.draw_walls(pen, workshop.corridor.walls())
+  floor_plan.draw_walls(pen, workshop.corridor.walls(), @floor_height)
   foam.draw_crumbs(pen, workshop.trip, workshop.sofa.fates, time)
   foam.draw_outline(pen, at, "#c99a2e")
   if @nudged_pose is some(pose) { foam.draw_outline(pen, Placement(pose), nudge_color) }
@@ -110,7 +110,7 @@ pub view Stage() {
     <canvas
       id="stage"
       width={canvas_width}
-      height={canvas_height}
+      height={canvas_width * @floor_height / floor_width}
       role="img"
       aria-label="The corridor and the foam block, from above"
       tabindex="-1"

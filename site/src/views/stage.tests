@@ -23,12 +23,12 @@ test "a piece that breaks off is gray, and only then has a place in the legend" 
   expect not tab.is_visible("Breaks off")
 }
 
-test "the whole block is on the canvas at every finish" {
-  finish = each(Corridor.all).finish
+test "the whole block is on the canvas at every finish" (corridor: Corridor) {
+  finish = corridor.finish()
   expect finish.angle % 90 == 0
   (across, down) = if finish.angle % 180 == 0 { (170, 50) } else { (50, 170) }
   expect across <= finish.x <= floor_width - across
-  expect down <= finish.y <= canvas_height * floor_width / canvas_width - down
+  expect down <= finish.y <= floor_plan.drawn_height(corridor.level()) - down
 }
 
 test "a sofa that's carved from the block's very front is in view at The Squeeze's finish" {
