@@ -2,6 +2,12 @@
 .figures { display: flex; flex-wrap: wrap; align-items: baseline; gap: 0 0.7rem }
 .score { font: 700 2rem/1.15 var(--font-heading); font-variant-numeric: lining-nums tabular-nums }
 .waste { margin-inline-start: auto }
+
+/* Your Hallway's figures have a line to themselves, and its size keeps its place when there's no
+   sofa, so that the controls below don't move. */
+.roomy .waste { flex-basis: 100% }
+.extent { min-height: 1lh; margin: 0 }
+
 .records { display: grid; grid-auto-rows: 1fr }
 .best { --gap: 0 0.4rem; font-size: 0.85rem }
 

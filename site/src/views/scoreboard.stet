@@ -1,6 +1,7 @@
-// The score, the stars that it earns, and the corridor's two records.
+// The score, the stars that it earns or else the sofa's size, and the corridor's two records.
 import icons { Icon }
 import ../rules/block { square_meters }
+import ../rules/extent { extent_of }
 import ../rules/goals { goals, next_goal, percent_toward }
 import ../rules/progress { Attempt }
 import ../rules/sofa
@@ -13,7 +14,7 @@ pub view Scoreboard() {
   score = workshop.sofa.score
 
   <div class="scoreboard">
-    <div class="figures">
+    <div class="figures" class.roomy={workshop.level is :hallway}>
       <strong class="score" aria-live="polite">{words.cells(score)}</strong>
       <span class="area">"{square_meters(score).to_fixed(3)} m²"</span>
       <small class="muted waste">
@@ -24,7 +25,7 @@ pub view Scoreboard() {
         if offcuts > 0 { ", {offcuts.with_commas()} broken off" }
       </small>
     </div>
-    if workshop.level is not :hallway { <Goals score={score}/> }
+    if workshop.level is :hallway { <SofaSize/> } else { <Goals score={score}/> }
     <Records/>
   </div>
 }
@@ -65,6 +66,17 @@ view BringBack(record: Attempt, ...button) {
   >
     "Bring it back"
   </button>
+}
+
+view SofaSize() {
+  live extent = extent_of(workshop.sofa.cells())
+
+  <p class="extent">
+    if @extent is some(it) {
+      <strong>"{it.length} × {it.depth} cm"</strong>
+      <small class="muted">" length by depth"</small>
+    }
+  </p>
 }
 
 view Goals(score: Int) {
