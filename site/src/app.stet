@@ -7,6 +7,7 @@ import ./rules/goals
 import ./state/commands
 import ./state/editing
 import ./state/workshop
+import ./views/hallway_editor { HallwayEditor }
 import ./views/help { Help }
 import ./views/notes { Notes }
 import ./views/pose_editor { PoseEditor }
@@ -39,6 +40,8 @@ view Page() {
     <tabs.Panel id="corridors" class="workshop">
       <div class="column"><Stage/><Timeline/></div>
       <div class="column">
+        // This comes first, so that nothing above it can move a button that's being clicked.
+        if workshop.corridor is :hallway(widths) { <HallwayEditor widths={widths}/> }
         <section class="panel result" aria-label="Your sofa"><Showroom/><Scoreboard/></section>
         <Notes/>
         <PoseEditor/>

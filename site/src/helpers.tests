@@ -1,4 +1,4 @@
-import test_tabs { BrowserTab, css }
+import test_tabs { BrowserTab, css, open_tab }
 
 pub const teal = "#1f8a85"
 pub const yellow = "#f7c948"
@@ -47,6 +47,16 @@ pub fn bars(tab: BrowserTab) -> List<Int> {
 // The chosen pose, as its fields show it.
 pub fn pose(tab: BrowserTab) -> Text {
   ["Across", "Down", "Turn"].map(field => tab.value(field)).join(" ")
+}
+
+pub fn open_hallway() -> BrowserTab {
+  tab = open_tab("/")
+  tab.click("Your Hallway")
+  tab
+}
+
+pub fn widths(tab: BrowserTab) -> Text {
+  ["First hall", "Door", "Last hall"].map(field => tab.value(field)).join("/")
 }
 
 pub fn is_from_link(tab: BrowserTab) -> Bool { tab.is_visible("This route is from a link") }

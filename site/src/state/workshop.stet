@@ -8,6 +8,7 @@ import ../rules/progress { Attempt, Progress }
 import ../rules/route { Route }
 import ../rules/sofa { score }
 import ../rules/trip { Trip }
+import ../rules/widths { Widths }
 import ../upholstery/fabric { Fabric }
 
 // Your Hallway is saved apart. A tab that still runs a page from before it would take its records
@@ -123,6 +124,11 @@ pub fn finish_drag() { change(@plan.route) }
 // Edits the route on show, which keeps its origin.
 pub fn change(changed: Route) {
   step_to(Attempt { plan: Plan { corridor: @corridor, route: changed }, origin: @attempt.origin })
+}
+
+// Moves Your Hallway's walls around the route on show, which keeps its origin too.
+pub fn resize(widths: Widths) {
+  step_to(Attempt { ..@attempt, plan: Plan { ..@plan, corridor: :hallway(widths) } })
 }
 
 // Makes one step that can be undone.

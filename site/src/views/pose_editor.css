@@ -4,7 +4,3 @@
 h2 { margin: 0; font-size: 1.1rem }
 
 .fields { display: grid; grid-template-columns: repeat(3, minmax(0, 1fr)); gap: 0.6rem }
-.stepper { display: grid; grid-template-columns: 1fr 1.5fr 1fr; gap: 2px }
-.stepper small { grid-column: span 3 }
-.stepper button, .stepper input { width: 100%; min-width: 0; padding-inline: 0 }
-.stepper input { text-align: center; font-variant-numeric: tabular-nums }

@@ -4,6 +4,7 @@ import ../rules/route { Pose }
 import ../state/editing
 import ../state/playhead
 import ../state/workshop
+import ./stepper { Stepper }
 
 pub view PoseEditor() {
   pose = editing.pose
@@ -24,19 +25,19 @@ pub view PoseEditor() {
       </button>
     </div>
     <div class="fields" key={(workshop.level, playhead.pose_index)}>
-      <Stepper
+      <PoseField
         label="Across"
         unit="cm"
         number={pose.x}
         on.set={editing.set_pose(Pose(value, pose.y, pose.angle))}
       />
-      <Stepper
+      <PoseField
         label="Down"
         unit="cm"
         number={pose.y}
         on.set={editing.set_pose(Pose(pose.x, value, pose.angle))}
       />
-      <Stepper
+      <PoseField
         label="Turn"
         unit="degrees"
         number={pose.angle}
@@ -65,31 +66,13 @@ pub view PoseEditor() {
   </section>
 }
 
-view Stepper(label: Str, unit: Str, number: Int, on.set: Int) {
-  // What's being typed. Once that's entered, the field shows the pose's own number again.
-  var typed: Text? = none
-
-  fn enter(text: Str) {
-    @typed = none
-    if text.trim().to_float()?.round().to_int() is some(entered) { on.set(entered) }
-  }
-
-  <div class="stepper">
-    <small class="muted">"{label} ({unit})"</small>
-    <button class="icon" aria-label="{label}: one less" on.click={on.set(number - 1)}>
-      <Icon name={icons.minus}/>
-    </button>
-    <input
-      aria-label={label}
-      autocomplete="off"
-      value={@typed else "{number}"}
-      on.focus={if playhead.is_playing { playhead.go_to_pose(playhead.pose_index) }}
-      on.input={@typed = value}
-      on.change={enter(value)}
-      on.blur={@typed = none}
-    />
-    <button class="icon" aria-label="{label}: one more" on.click={on.set(number + 1)}>
-      <Icon name={icons.plus}/>
-    </button>
-  </div>
+view PoseField(label: Str, unit: Str, number: Int, on.set: Int) {
+  <Stepper
+    kind={:pose}
+    label={label}
+    unit={unit}
+    number={number}
+    on.set={on.set(value)}
+    on.focus={if playhead.is_playing { playhead.go_to_pose(playhead.pose_index) }}
+  />
 }

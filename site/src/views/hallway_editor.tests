@@ -1,0 +1,133 @@
+import test_tabs { css, open_tab, wait }
+import ../helpers {
+  bars, blueprint, color_at, enter, extent, is_from_link, open_hallway, pose, records, score,
+  widths,
+}
+
+with test_tabs
+
+test "only Your Hallway has widths to set" {
+  tab = open_hallway()
+  expect widths(tab) == "100/80/120" and extent(tab) == ["194 × 100 cm"] and tab.is_visible("Door")
+  tab.click("The Corner")
+  expect not tab.is_visible("Door")
+}
+
+test "a narrow first hall trims the block, after a reload and in a second tab too" {
+  set_time_limit(120s)
+  (tab, other) = (open_hallway(), open_hallway())
+  enter(tab, "First hall", "90")
+  enter(tab, "Door", "76")
+  if each(false, true) { tab.reload() }
+  for it in [tab, other, open_hallway()] {
+    expect widths(it) == "90/76/120" and score(it) == 2830 and extent(it) == ["194 × 90 cm"]
+    expect it.texts(css(".waste")) == ["850 trimmed, 4,820 shaved off"] and bars(it).sum() == 4820
+    expect it.texts(css("#costliest > *")) == [
+      "The costliest moment takes 270 cells",
+      "The block is 70% of the way from the start to pose 1.",
+    ]
+  }
+}
+
+test "each set of widths has its own best, and starting over keeps the widths" {
+  tab = open_hallway()
+  enter(tab, "Across", "450")
+  expect score(tab) == 3384 and records(tab) == ["Your best: 3,384 cells"]
+  enter(tab, "Door", "76")
+  expect pose(tab) == "450 110 45"
+  expect score(tab) == 3238 and records(tab) == ["Your best: 3,238 cells"]
+  tab.click("Start over")
+  expect widths(tab) == "100/76/120"
+  expect score(tab) == 3014 and records(tab) == ["Your best: 3,238 cells"]
+  enter(tab, "Door", "80")
+  expect score(tab) == 3148 and records(tab) == ["Your best: 3,384 cells"]
+  tab.click("Undo")
+  expect widths(tab) == "100/76/120" and score(tab) == 3014
+}
+
+test "a typed width is rounded down and held in range, and the door narrows with its hall" {
+  tab = open_hallway()
+  for (field, typed, shown, cells) in [
+    ("Door", "77.9", "100/76/120", 3014),
+    ("Door", "140", "100/120/120", 3746),
+    ("Last hall", "70", "100/70/70", 2285),
+  ] {
+    enter(tab, field, typed)
+    expect widths(tab) == shown and score(tab) == cells
+  }
+
+  tab.click("Undo")
+  expect widths(tab) == "100/120/120"
+  tab.click("Redo")
+  for typed in ["999", "wide", "", "NaN"] {
+    enter(tab, "First hall", typed)
+    expect widths(tab) == "150/70/70" and score(tab) == 2292
+  }
+
+  tab.click("Undo")
+  expect widths(tab) == "100/70/70"
+}
+
+test "any number is held in range, however far out it is" {
+  (typed, shown) = each(("1e99", "150"), ("-1e99", "60"), ("0", "60"), (" 99.99 ", "98"))
+  tab = open_hallway()
+  enter(tab, "First hall", typed)
+  expect tab.value("First hall") == shown
+}
+
+test "a width steps by 2, and a step that can't be taken leaves nothing to undo" {
+  tab = open_hallway()
+  for button in ["First hall: two less", "Door: two more", "Last hall: two less"] {
+    tab.click(button)
+  }
+
+  expect widths(tab) == "98/82/118"
+  enter(tab, "Door", "118")
+  tab.click("Door: two more")
+  tab.click("Undo")
+  expect widths(tab) == "98/82/118"
+}
+
+test "the floor plan shows the walls, and the whole block at the furthest finish" {
+  tab = open_hallway()
+  enter(tab, "First hall", "150")
+  tab.type("Moment of the trip", "80")
+  expect color_at(tab, 100.0, 195.0) != blueprint and color_at(tab, 100.0, 220.0) == blueprint
+  expect color_at(tab, 420.0, 205.0) == "#7f9cc0" and color_at(tab, 420.0, 215.0) != "#7f9cc0"
+
+  // The block's front is at 550.
+  expect color_at(tab, 600.0, 557.0) == blueprint
+}
+
+test "changing a width keeps a route from a link, and sets that record in the new hallway" {
+  tab = open_tab("/?plan=hallway-100-100-100_367.100.0_410.153.40_441.182.64_480.209.90")
+  expect is_from_link(tab) and score(tab) == 5389 and extent(tab) == ["320 × 100 cm"]
+  expect records(tab) == ["Your best: 3,732 cells"]
+  other = open_hallway()
+  expect widths(other) == "100/80/120"
+  enter(tab, "Last hall", "102")
+  expect score(tab) == 5400 and widths(other) == "100/100/102" and is_from_link(other)
+  expect records(tab) == ["Your best: 3,733 cells", "Best from a link: 5,400 cells"]
+  enter(tab, "Last hall", "100")
+  expect score(tab) == 5389
+  expect records(tab) == ["Your best: 3,732 cells", "Best from a link: 5,389 cells"]
+
+  tab.click("The Corner")
+  expect records(tab) == ["Your best: 3,732 cells"]
+    and tab.texts(css(".corridor small"))[0] == "☆☆☆"
+  tab.click("Your Hallway")
+  for _ in 0..3 { tab.click("Undo") }
+  expect widths(tab) == "100/80/120" and not is_from_link(tab) and score(tab) == 3148
+}
+
+test "a nudge is sought again for new widths, and moves no wall" {
+  set_time_limit(120s)
+  tab = open_hallway()
+  wait(1s)
+  enter(tab, "Door", "76")
+  expect tab.is_disabled("Nudge it")
+  wait(1s)
+  promise = tab.texts(css("#nudge > strong"))[0]
+  tab.click("Nudge it")
+  expect widths(tab) == "100/76/120" and promise.ends_with(" gains {score(tab) - 3014} cells")
+}

@@ -1,0 +1,44 @@
+// A field for a whole number, between buttons that step it.
+import icons { Icon }
+
+pub table Kind | step: Int | step_name: Str {
+  pose         | 1         | "one"
+  width        | 2         | "two"
+}
+
+fn Kind.read(self, text: Str) -> Int? {
+  number = try text.trim().to_float()
+  match self {
+    :pose => number.round().to_int()
+    :width => number.floor().to_int_clamped()
+  }
+}
+
+pub view Stepper(kind: Kind, label: Str, unit: Str, number: Int, on.set: Int, ...input) {
+  // What's being typed. Once that's entered, the field shows the plan's own number again.
+  var typed: Text? = none
+
+  fn enter(text: Str) {
+    @typed = none
+    if kind.read(text) is some(entered) { on.set(entered) }
+  }
+
+  <div class="stepper">
+    <small class="muted">"{label} ({unit})"</small>
+    <button class="icon" aria-label="{label}: {kind.step_name} less" on.click={on.set(number - kind.step)}>
+      <Icon name={icons.minus}/>
+    </button>
+    <input
+      aria-label={label}
+      autocomplete="off"
+      value={@typed else "{number}"}
+      on.input={@typed = value}
+      on.change={enter(value)}
+      on.blur={@typed = none}
+      ...
+    />
+    <button class="icon" aria-label="{label}: {kind.step_name} more" on.click={on.set(number + kind.step)}>
+      <Icon name={icons.plus}/>
+    </button>
+  </div>
+}
