@@ -3,9 +3,11 @@ import browser
 import math { tau }
 import ../rules/grip { Handle, Point }
 import ../rules/route { Pose }
+import ../rules/widths { Opening }
 
 const ink = "#14202f"
 const paper = "#ffffff"
+const wall_color = "#b9d7ff"
 
 pub fn draw_path(pen: CanvasRenderingContext2D, stops: [Pose]) {
   pen.begin_path()
@@ -28,6 +30,7 @@ pub fn draw_handles(pen: CanvasRenderingContext2D, handles: [Handle], chosen: In
         draw_disk(pen, handle.at.x, handle.at.y, handle.radius, paper, ink)
         draw_turn_arrow(pen, handle.at, handle.radius)
       }
+      :wall(opening) => draw_wall_grip(pen, handle, opening)
     }
   }
 }
@@ -51,6 +54,25 @@ fn draw_turn_arrow(pen: CanvasRenderingContext2D, at: Point, radius: F64) {
   pen.line_to(5, -2)
   pen.line_to(1.5, -2)
   pen.stroke()
+  pen.restore()
+}
+
+// Two arrowheads show which way the wall moves.
+fn draw_wall_grip(pen: CanvasRenderingContext2D, grip: Handle, opening: Opening) {
+  draw_disk(pen, grip.at.x, grip.at.y, grip.radius, wall_color, ink)
+  pen.save()
+  pen.translate(grip.at.x, grip.at.y)
+  pen.scale(grip.radius / 10.0, grip.radius / 10.0)
+  if opening is :first_hall { pen.rotate(tau / 4.0) }
+  pen.begin_path()
+  for side in [-1, 1] {
+    pen.move_to(side * 7, 0)
+    pen.line_to(side * 2, -4)
+    pen.line_to(side * 2, 4)
+  }
+
+  pen.fill_style = ink
+  pen.fill()
   pen.restore()
 }
 

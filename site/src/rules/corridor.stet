@@ -3,7 +3,7 @@ import json { Json }
 import ./block { cell_cm, rows }
 import ./contact { Wall, units_per_cm }
 import ./route { Pose, Route }
-import ./widths { Widths }
+import ./widths { Opening, Widths }
 
 // The page's tabs. Each has one route on show, and its own steps to undo.
 pub table Level | title: Str {
@@ -86,6 +86,13 @@ fn wall(left: Int = -far, top: Int = -far, right: Int = far, bottom: Int = far) 
   }
 }
 
+pub const door_thickness = 10
+
+// Where one of Your Hallway's openings ends: how far down for the first hall, and otherwise across.
+pub fn edge_of(widths: Widths, opening: Opening) -> Int {
+  if opening is :first_hall { 50 + widths.first_hall } else { 530 - widths.at(opening) }
+}
+
 pub fn Corridor.walls(self) -> List<Wall> {
   match self {
     :corner => [wall(bottom: 50), wall(left: 530), wall(top: 150, right: 430)]
@@ -102,12 +109,15 @@ pub fn Corridor.walls(self) -> List<Wall> {
       wall(top: 220, right: 430, bottom: 260),
       wall(top: 360),
     ]
-    :hallway(widths) => [
-      wall(bottom: 50),
-      wall(left: 530),
-      wall(top: 50 + widths.first_hall, right: 530 - widths.last_hall),
-      wall(top: 50 + widths.first_hall, right: 530 - widths.door, bottom: 60 + widths.first_hall),
-    ]
+    :hallway(widths) => {
+      inner = edge_of(widths, :first_hall)
+      [
+        wall(bottom: 50),
+        wall(left: 530),
+        wall(top: inner, right: edge_of(widths, :last_hall)),
+        wall(top: inner, right: edge_of(widths, :door), bottom: inner + door_thickness),
+      ]
+    }
   }
 }
 

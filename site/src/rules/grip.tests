@@ -1,4 +1,5 @@
 import ./route { Route }
+import ./widths { exact_widths, first_widths }
 
 const on_the_spot = Plan {
   corridor: :corner,
@@ -105,5 +106,46 @@ test "a press on a handle takes the one that's painted on top there" (
       taken = grip_at(point, 22.0, shown, plan, chosen, Placement(poses[chosen]))
       expect taken.map(grip => (grip.index, grip.hold)) == painted
     }
+  }
+}
+
+// The block is at the start, where it lies along the first hall's inner wall.
+fn grab_in(corridor: Corridor, x: F64, y: F64, reach: F64 = 13.0) -> Grip? {
+  plan = corridor.first_plan()
+  shown = wall_handles(corridor, 1, 10.0) + handles_of(plan.route.poses, 1, true, 10.0)
+  grip_at(Point { x, y }, reach, shown, plan, 1, Placement(corridor.start()))
+}
+
+test "an inner wall is taken anywhere along it, and the door by its edge" {
+  (x, y, opening) = each(
+    (20.0, 150.0, Opening.first_hall),
+    (300.0, 145.0, Opening.first_hall),
+    (430.0, 151.0, Opening.first_hall),
+    (450.0, 150.0, Opening.door),
+    (453.0, 160.0, Opening.door),
+    (410.0, 170.0, Opening.last_hall),
+    (405.0, 550.0, Opening.last_hall),
+  )
+  expect grab_in(:hallway(first_widths), x, y)?.hold == :wall(opening)
+  expect grab_in(:corner, x, y)?.hold != :wall(opening)
+}
+
+test "no wall is taken from the block's middle, an outer wall, or where its line runs on" {
+  hallway = Corridor.hallway(first_widths)
+  expect grab_in(hallway, 300.0, 140.0)?.hold == :slide
+  (x, y) = each((530.0, 300.0), (400.0, 50.0), (515.0, 150.0), (410.0, 70.0), (450.0, 300.0))
+  expect grab_in(hallway, x, y) is none
+}
+
+test "a finger takes the nearer of the door's edge and a marker beside it" {
+  expect grab_in(:hallway(first_widths), 460.0, 155.0, reach: 35.0)?.hold == :wall(:door)
+  expect grab_in(:hallway(first_widths), 468.0, 155.0, reach: 35.0)?.index == 2
+}
+
+test "a door that narrows with its hall comes back, if the wall does before it's let go" {
+  var grip = grab_in(:hallway(first_widths), 408.0, 300.0) else panic("there's a wall here")
+  for (x, door, last_hall) in [(459.0, 68, 68), (640.0, 60, 60), (418.0, 80, 110), (0.0, 80, 150)] {
+    grip.drag_to(Point { x, y: 20.0 })
+    expect grip.plan.corridor is :hallway(it) and it == exact_widths(100, door, last_hall)
   }
 }

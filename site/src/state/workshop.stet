@@ -71,7 +71,7 @@ fn catch_up() {
   }
 }
 
-// A drag is shown as it goes, but doesn't change the route until it's let go.
+// A drag is shown as it goes, but doesn't change the plan until it's let go.
 pub var held: Grip? = none
 
 live draft = Draft { saved: saved_attempt(@level), borrowed: borrowed_plan(@level) }
@@ -119,7 +119,9 @@ pub fn drag_to(point: Point) {
   if edit @held is some(held) { held.drag_to(point) }
 }
 
-pub fn finish_drag() { change(@plan.route) }
+pub fn finish_drag() {
+  if @held?.hold is some(:wall(_)) and @corridor is :hallway(widths) { resize(widths) } else { change(@plan.route) }
+}
 
 // Edits the route on show, which keeps its origin.
 pub fn change(changed: Route) {

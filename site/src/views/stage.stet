@@ -4,9 +4,10 @@ import ../drawing/floor_plan
 import ../drawing/foam
 import ../drawing/handles
 import ../rules/corridor { Corridor }
-import ../rules/grip { Grip, Point, grip_at, handles_of }
+import ../rules/grip { Grip, Point, grip_at, handles_of, wall_handles }
 import ../rules/route { floor_width }
 import ../rules/trip { Placement }
+import ../rules/widths { first_widths }
 import ../state/advice
 import ../state/playhead
 import ../state/workshop
@@ -30,8 +31,8 @@ task fit_handles {
   }
 }
 
-live shown_handles =
-  handles_of(workshop.plan.route.poses, playhead.pose_index, playhead.is_at_pose, @handle_radius)
+live shown_handles = wall_handles(workshop.corridor, playhead.pose_index, @handle_radius)
+  + handles_of(workshop.plan.route.poses, playhead.pose_index, playhead.is_at_pose, @handle_radius)
 
 const nudge_color: Literal = "#4fe39a"
 
@@ -86,7 +87,7 @@ fn press(event: PointerEvent) {
 
   taken = grip_under(event) else return
   @dragging_pointer = event.id
-  playhead.go_to_pose(taken.index)
+  if taken.hold is not :wall(_) { playhead.go_to_pose(taken.index) }
   workshop.start_drag(taken)
 }
 
@@ -122,6 +123,7 @@ pub view Stage() {
       on.pointercancel={if is_dragging(event) { workshop.cancel_drag() }}
     ></canvas>
     if workshop.plan == Corridor.corner.first_plan() { <Welcome/> }
+    if workshop.plan == Corridor.hallway(first_widths).first_plan() { <HallwayWelcome/> }
     <p class="tally" aria-hidden="true">{words.cells(workshop.sofa.score)}</p>
     if workshop.is_from_link { <p class="origin">"This route is from a link"</p> }
     <Legend/>
@@ -133,6 +135,13 @@ view Welcome() {
     <strong>"Drag a numbered pose,"</strong>
     " or turn it by a white knob. Every change carves a fresh block, "
     "so a better pose brings the foam back."
+  </p>
+}
+
+view HallwayWelcome() {
+  <p class="hint">
+    <strong>"Drag an inner wall or the door's edge,"</strong>
+    " or type the widths of your own hallway, and see what gets through."
   </p>
 }
 

@@ -1,6 +1,7 @@
 import test_tabs { open_tab }
 import ../helpers {
-  blueprint, color_at, pixels_per_cm, point_at, pose, score, stage, teal, two_uneven_pieces,
+  blueprint, color_at, open_hallway, pixels_per_cm, point_at, pose, records, score, stage, teal,
+  two_uneven_pieces, widths,
 }
 
 with test_tabs
@@ -125,4 +126,63 @@ test "of two markers in one place, a click takes the one whose number shows" {
   tab.pointer_down()
   tab.pointer_up()
   expect tab.is_visible("Pose 2 of 3")
+}
+
+test "a drag of the door's edge carves as it goes, and only counts once it's let go" {
+  tab = open_hallway()
+  point_at(tab, 450.0, 155.0)
+  tab.pointer_down()
+  point_at(tab, 454.0, 155.0)
+  expect tab.value("Door") == "76" and score(tab) == 3014
+  tab.press("escape")
+  tab.pointer_up()
+  expect tab.value("Door") == "80" and score(tab) == 3148 and tab.is_disabled("Undo")
+  expect tab.stored(:local, "hallway") is none
+
+  point_at(tab, 450.0, 155.0)
+  tab.pointer_down()
+  point_at(tab, 470.0, 155.0)
+  point_at(tab, 454.0, 155.0)
+  tab.pointer_up()
+  expect tab.value("Door") == "76" and pose(tab) == "470 110 45"
+  tab.click("Undo")
+  expect tab.value("Door") == "80" and tab.is_disabled("Undo")
+}
+
+test "a finger drags either inner wall, and the trip stays at its moment" {
+  tab = open_hallway()
+  tab.resize(360, 740)
+  tab.type("Moment of the trip", "7")
+  cm = pixels_per_cm(tab)
+  for (from_x, from_y, x, y) in [(60.0, 150.0, 90.0, 180.0), (410.0, 320.0, 460.0, 300.0)] {
+    tab.finger_down(stage(), from_x * cm, from_y * cm)
+    tab.finger_move(stage(), x * cm, y * cm)
+    tab.finger_up()
+  }
+
+  expect widths(tab) == "130/70/70" and tab.value("Moment of the trip") == "7"
+}
+
+test "a wall's drag sets a record where it's let go, and none on the way" {
+  tab = open_hallway()
+  tab.type("Across", "450")
+  point_at(tab, 450.0, 155.0)
+  tab.pointer_down()
+  point_at(tab, 452.0, 155.0)
+  point_at(tab, 454.0, 155.0)
+  tab.pointer_up()
+  tab.click("Start over")
+  expect records(tab) == ["Your best: 3,238 cells"]
+  tab.click("Door: two more")
+  expect tab.is_disabled("Bring it back")
+}
+
+test "letting go of a wall doesn't put back a hallway that another tab has changed" {
+  (one, other) = (open_hallway(), open_hallway())
+  point_at(one, 450.0, 155.0)
+  one.pointer_down()
+  point_at(one, 460.0, 155.0)
+  other.click("First hall: two more")
+  one.pointer_up()
+  expect widths(one) == "102/80/120" and widths(other) == "102/80/120"
 }
