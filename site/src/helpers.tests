@@ -59,6 +59,19 @@ pub fn widths(tab: BrowserTab) -> Text {
   ["First hall", "Door", "Last hall"].map(field => tab.value(field)).join("/")
 }
 
+// The hallways that the list offers.
+pub fn recent(tab: BrowserTab) -> List<Text> {
+  tab.click("Recent hallways")
+  listed = tab.texts(css("[role=menuitem]")).filter(it => it.has('/'))
+  tab.press("escape")
+  listed
+}
+
+pub fn choose_recent(tab: BrowserTab, hallway: Str) {
+  tab.click("Recent hallways")
+  tab.click(hallway)
+}
+
 pub fn is_from_link(tab: BrowserTab) -> Bool { tab.is_visible("This route is from a link") }
 
 // The corridor's records, as the scoreboard words them.

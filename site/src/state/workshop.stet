@@ -5,6 +5,7 @@ import ../rules/bill { bill_for, costliest_moment }
 import ../rules/corridor { Corridor, Level, Plan, fixed_corridors }
 import ../rules/grip { Grip, Point }
 import ../rules/progress { Attempt, Progress }
+import ../rules/recent { Recent }
 import ../rules/route { Route }
 import ../rules/sofa { score }
 import ../rules/trip { Trip }
@@ -15,6 +16,7 @@ import ../upholstery/fabric { Fabric }
 // for damage, and save over everything that's with them.
 live fixed_progress = storage.slot("progress", Progress(), on.outside_change: catch_up())
 live hallway_progress = storage.slot("hallway", Progress(), on.outside_change: catch_up())
+live saved_recent = storage.slot("recent", Recent())
 live saved_fabric = storage.slot("fabric", Fabric.teal)
 
 // Each tab stays in its own level, and keeps the links that it has opened to itself, one to a
@@ -23,6 +25,7 @@ live saved_level = storage.slot("corridor", Level.corner, area: :session)
 live borrowed_routes = storage.slot("borrowed", Map<Corridor, Route>(), area: :session)
 
 pub live level = @saved_level.value
+pub live recent = @saved_recent.value.newest_first
 pub live fabric = @saved_fabric.value
 
 // The route that's saved, and any link's that lies on top of it, unchanged.
@@ -93,12 +96,14 @@ pub live losses = @bill.losses
 pub live costliest = costliest_moment(@losses)
 
 pub live fresh_start = Attempt { plan: @corridor.first_plan(), origin: :own }
-pub live best = Attempt { plan: progress(@level).best_plan(@corridor), origin: :own }
+pub live best = best_in(@corridor)
 pub live best_scores = fixed_corridors.map(it => score(@fixed_progress.value.best_plan(it)))
 pub live best_score = if @level is :hallway { score(@best.plan) } else { @best_scores[Int(@level)] }
 
 pub live link_best =
   progress(@level).link_best_plan(@corridor).map(it => Attempt { plan: it, origin: :link })
+
+pub fn best_in(of: Corridor) -> Attempt { Attempt { plan: progress(of.level()).best_plan(of), origin: :own } }
 
 pub fn is_on_show(it: Attempt) -> Bool { it.plan == @plan and it.origin == @attempt.origin }
 
@@ -123,8 +128,12 @@ pub fn finish_drag() {
   if @held?.hold is some(:wall(_)) and @corridor is :hallway(widths) { resize(widths) } else { change(@plan.route) }
 }
 
-// Edits the route on show, which keeps its origin.
+// Edits the route on show, which keeps its origin. Nothing else puts a hallway on the recent list.
 pub fn change(changed: Route) {
+  if changed != @attempt.plan.route and @corridor is :hallway(widths) {
+    @saved_recent.change(it => it.put_first(widths))
+  }
+
   step_to(Attempt { plan: Plan { corridor: @corridor, route: changed }, origin: @attempt.origin })
 }
 

@@ -1,11 +1,20 @@
-// Your Hallway's widths in numbers.
+// Your Hallway's widths in numbers, and the way back to earlier ones.
+import browser
+import icons { Icon }
+import widgets/menus
 import ../rules/widths { Opening, Widths }
+import ../state/editing
 import ../state/workshop
 import ./stepper { Stepper }
 
+// An open menu passes on the keys that it has no use for, and they would edit the route.
+fn keep_menu_keys(key: KeyEvent) {
+  if document.active_element?.closest("[role=menu]") is not none { key.stop_propagation() }
+}
+
 pub view HallwayEditor(widths: Widths) {
   <section class="panel widths">
-    <div class="row"><h2>"Widths"</h2></div>
+    <div class="row" on.keydown={keep_menu_keys(event)}><h2>"Widths"</h2><RecentHallways/></div>
     <div class="fields">
       for opening in Opening.all {
         <Stepper
@@ -18,4 +27,20 @@ pub view HallwayEditor(widths: Widths) {
       }
     </div>
   </section>
+}
+
+view RecentHallways() {
+  <menus.Menu class="ghost small end">
+    view label() { "Recent hallways" <Icon name={icons.chevron_down}/> }
+    for it in workshop.recent key (it.first_hall, it.door, it.last_hall) {
+      <menus.MenuItem on.click={editing.go_back_to(workshop.best_in(:hallway(it)))}>
+        "{it.first_hall}/{it.door}/{it.last_hall}"
+      </menus.MenuItem>
+    }
+    if workshop.recent.is_empty() {
+      <menus.MenuItem disabled={true} on.click={}>
+        "Move a pose, and its hallway is listed here."
+      </menus.MenuItem>
+    }
+  </menus.Menu>
 }

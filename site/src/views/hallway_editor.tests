@@ -1,7 +1,7 @@
-import test_tabs { css, open_tab, wait }
+import test_tabs { BrowserTab, css, open_tab, wait }
 import ../helpers {
-  bars, blueprint, color_at, enter, extent, is_from_link, open_hallway, pose, records, score,
-  widths,
+  bars, blueprint, choose_recent, color_at, enter, extent, is_from_link, open_hallway, point_at,
+  pose, recent, records, score, widths,
 }
 
 with test_tabs
@@ -41,6 +41,11 @@ test "each set of widths has its own best, and starting over keeps the widths" {
   expect score(tab) == 3014 and records(tab) == ["Your best: 3,238 cells"]
   enter(tab, "Door", "80")
   expect score(tab) == 3148 and records(tab) == ["Your best: 3,384 cells"]
+  tab.click("Undo")
+  expect widths(tab) == "100/76/120" and score(tab) == 3014
+  expect recent(tab) == ["100/80/120"]
+  choose_recent(tab, "100/80/120")
+  expect widths(tab) == "100/80/120" and score(tab) == 3384
   tab.click("Undo")
   expect widths(tab) == "100/76/120" and score(tab) == 3014
 }
@@ -130,4 +135,79 @@ test "a nudge is sought again for new widths, and moves no wall" {
   promise = tab.texts(css("#nudge > strong"))[0]
   tab.click("Nudge it")
   expect widths(tab) == "100/76/120" and promise.ends_with(" gains {score(tab) - 3014} cells")
+}
+
+fn drag(tab: BrowserTab, x: F64, y: F64, right: F64) {
+  point_at(tab, x, y)
+  tab.pointer_down()
+  point_at(tab, x + right, y)
+  tab.pointer_up()
+}
+
+test "each way to work on a pose lists its hallway, in every tab" {
+  set_time_limit(5m)
+  (tab, other) = (open_hallway(), open_hallway())
+  match each("field", "key", "drag", "add", "remove", "nudge") {
+    "field" => enter(tab, "Turn", "46")
+    "key" => tab.press_in(css("#stage"), "left")
+    "drag" => drag(tab, 470.0, 110.0, -9.0)
+    "add" => tab.click("Add pose")
+    "remove" => tab.click("Remove")
+    else => {
+      wait(1s)
+      tab.click("Nudge it")
+    }
+  }
+
+  expect recent(tab) == ["100/80/120"] and recent(other) == ["100/80/120"]
+}
+
+test "nothing else lists a hallway" {
+  set_time_limit(120s)
+  tab = open_tab("/")
+  tab.click("Remove")
+  tab.visit("/?plan=hallway-90-76-120_450.100.0_470.110.45_480.150.90")
+  drag(tab, 470.0, 110.0, 0.0)
+  enter(tab, "Turn", "45.0")
+  drag(tab, 100.0, 140.0, 0.0)
+  drag(tab, 410.0, 300.0, 10.0)
+  expect widths(tab) == "90/76/110"
+  for button in ["Door: two less", "Start over", "Undo", "Bring it back"] { tab.click(button) }
+  expect recent(tab).is_empty()
+  tab.click("Recent hallways")
+  expect tab.is_visible("Move a pose, and its hallway is listed here.")
+}
+
+test "a hallway that drops off the list keeps its record" {
+  set_time_limit(120s)
+  tab = open_hallway()
+  enter(tab, "Across", "450")
+  for _ in 0..6 {
+    tab.click("Door: two more")
+    tab.click("Turn: one more")
+  }
+
+  tab.reload()
+  expect recent(tab) == [92, 90, 88, 86, 84, 82].map(door => "100/{door}/120")
+  enter(tab, "Door", "80")
+  tab.click("Bring it back")
+  expect score(tab) == 3384
+}
+
+test "a hallway where only a link's route was changed offers the player's own best" {
+  tab = open_tab("/?plan=hallway-100-100-100_367.100.0_410.153.40_441.182.64_480.209.90")
+  tab.click("Turn: one more")
+  choose_recent(tab, "100/100/100")
+  expect score(tab) == 3732 and not is_from_link(tab)
+}
+
+test "the keys that work the list leave the route alone" {
+  tab = open_hallway()
+  tab.click("Turn: one more")
+  tab.press_in("Recent hallways", "down")
+  expect tab.is_visible("100/80/120")
+  for key in ["down", "up", "left", "right", "a", "delete", "escape"] { tab.press(key) }
+  expect pose(tab) == "470 110 46" and tab.is_visible("Pose 2 of 3")
+  tab.press("ctrl+z")
+  expect pose(tab) == "470 110 45" and recent(tab) == ["100/80/120"]
 }
