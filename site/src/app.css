@@ -8,11 +8,12 @@ main {
 }
 
 header { display: flex; flex-wrap: wrap; align-items: center; gap: 0.5rem 1.25rem }
-hgroup { flex: 1 1 20rem }
+hgroup { flex: 1 1 16rem }
 h1 { margin: 0; font-size: 1.7rem; line-height: 1.15 }
 hgroup p { margin: 0 }
 
-.corridor { display: grid; line-height: 1.15; text-align: center }
+/* A tab with no stars keeps room for them, so that the titles line up. */
+.corridor { display: grid; grid-template-rows: auto 0.9rem; line-height: 1.15; text-align: center }
 .corridor small { color: light-dark(#a87400, var(--foam)) }
 
 .workshop {
@@ -29,7 +30,7 @@ hgroup p { margin: 0 }
 /* In their usual corner, the toasts would cover the pose's fields and "Start over". Here they stay
    clear of the corridors' tabs too. */
 @media (min-width: 56.01rem) {
-  .notices { --toasts-inset: 0.6rem max(50%, 31rem) auto auto }
+  .notices { --toasts-inset: 0.6rem max(50%, 37rem) auto auto; max-width: calc(100vw - 37.6rem) }
 }
 
 @media (max-width: 56rem) {
@@ -42,4 +43,9 @@ hgroup p { margin: 0 }
   /* The controls stay next to the floor plan, and the finished sofa comes last. */
   .workshop { grid-template-columns: minmax(0, 1fr); gap: 0.75rem }
   .result { order: 1 }
+}
+
+/* Five titles only fit across a phone with a word to a line. */
+@media (max-width: 34rem) {
+  .corridor { width: min-content; padding-inline: 0.15rem; white-space: normal }
 }

@@ -1,5 +1,5 @@
-import test_tabs { css, open_tab }
-import ./helpers { color_at, teal }
+import test_tabs { BrowserTab, css, open_blank_tab, open_tab }
+import ./helpers { color_at, fine_sofa, teal }
 
 with test_tabs
 
@@ -11,6 +11,54 @@ test "the page fits a phone, with larger handles and the score in sight" {
   expect tab.texts(css(".tally")) == tab.texts(css(".score"))
   for _ in 0..6 { tab.click("Add pose") }
   expect not tab.overflows_horizontally(css("html"))
+}
+
+fn open_phone(address: Str) -> BrowserTab {
+  tab = open_blank_tab()
+  if each(false, true) { tab.add_touch_screen() }
+  tab.visit(address)
+  tab.resize(360, 740)
+  tab
+}
+
+// The controls are on a phone's screen from left to right, each clear of the one before.
+fn expect_side_by_side(tab: BrowserTab, controls: [Text]) {
+  var edge = 0.0
+  for control in controls {
+    box = tab.bounding_box(control)
+    expect box.x >= edge and box.width >= 24.0
+    edge = box.x + box.width
+  }
+
+  expect edge <= 360.0 and not tab.overflows_horizontally(css("html"))
+}
+
+test "nine pose buttons don't overlap on a phone, even beside a lineup" {
+  set_time_limit(120s)
+  tab = open_phone("/?plan={each("corner", "squeeze")}" + "_470.110.45".repeat(9))
+  expect_side_by_side(tab, List.filled_by(9, index => "Pose {index + 1}"))
+  tab.click("Play")
+  expect tab.is_visible("Pause")
+}
+
+test "the five tabs and Your Hallway's controls fit a phone" {
+  set_time_limit(120s)
+  tab = open_phone("/?plan=hallway-150-150-150_430.100.0")
+  expect_side_by_side(tab, Level.all.map(it => "{it.title}"))
+  expect not tab.overflows_horizontally(css(".corridors"))
+  fields = ["First hall", "Door", "Last hall"]
+  expect_side_by_side(tab, fields.flat_map(it => ["{it}: two less", "{it}", "{it}: two more"]))
+  tab.click("Turn: one more")
+  tab.click("Recent hallways")
+  expect_side_by_side(tab, ["150/150/150"])
+}
+
+test "in two columns, a toast stays clear of the five tabs" {
+  tab = open_tab(fine_sofa)
+  tab.resize(each(900, 1280), 800)
+  (toast, first) = (tab.bounding_box(css(".toast")), tab.bounding_box("The Corner"))
+  expect 0.0 <= toast.x and toast.x + toast.width <= first.x
+  expect tab.bounding_box("Help").y < first.y + first.height
 }
 
 test "nothing that's clicked or typed breaks the page" {

@@ -49,8 +49,14 @@
   .lineup { display: none }
 }
 
+/* On a phone, nine poses need the panel's whole width, so Play goes above the chart. */
 @media (max-width: 34rem) {
-  .timeline { column-gap: 0.7rem; padding-inline: 0.7rem }
-  .play { width: 3rem }
+  .timeline { grid-template-columns: minmax(0, 1fr); padding: 0.5rem 0.6rem 0.75rem }
+  .play { grid-area: 1 / 1; justify-self: end; flex-direction: row; width: 5.5rem; height: 2.25rem; min-height: 0 }
+  .track { grid-area: 1 / 1; pointer-events: none }
+  .track small { display: block; line-height: 2.5rem }
+  .track input { top: 2.5rem; height: calc(100% - 2.5rem); pointer-events: auto }
+  .needle { top: 2.5rem }
+  .stops button { width: min(1.75rem, 7.7vw); height: min(1.75rem, 7.7vw); min-width: 0 }
   .stops small { display: none }
 }
