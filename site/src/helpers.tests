@@ -40,7 +40,10 @@ pub fn score(tab: BrowserTab) -> Int {
 pub fn extent(tab: BrowserTab) -> List<Text> { tab.texts(css(".extent strong")) }
 
 pub fn bars(tab: BrowserTab) -> List<Int> {
-  heights = List.filled_by(tab.count(css(".track rect")), i => tab.attribute(css(".track rect:nth-child({i + 1})"), "height"))
+  heights = List.filled_by(
+    tab.count(css(".track rect")),
+    i => tab.attribute(css(".track rect:nth-child({i + 1})"), "height"),
+  )
   heights.filter_map(height => height?.to_int())
 }
 

@@ -2,10 +2,12 @@ import json
 import random
 import test_tabs { BrowserTab, css, open_tab }
 import ../helpers
+import ../rules/corridor { Corridor }
 import ../rules/goals { stars }
 import ../rules/link
 import ../rules/progress { Progress }
 import ../rules/sofa { score }
+import ../rules/widths { Widths }
 
 with test_tabs
 
@@ -24,17 +26,26 @@ type Move =
   | other_tab_here
   | other_tab_next_door
   | other_tab_opens_link
+  | narrow_door
+  | widen_door
+  | choose_oldest
+  | other_tab_narrows_door
+
+fn Move.needs_hallway(self) -> Bool {
+  self is :narrow_door | :widen_door | :choose_oldest | :other_tab_narrows_door
+}
 
 data Work { plan: Plan, is_from_link: Bool = false }
 
 // The work that's saved, and whether the friend's plan lies on top of it, just as it was sent.
 data Desk { saved: Work, shows_friends: Bool = false }
 
-// What the page should remember of one corridor.
+// What the page should remember of one level. `changes` has the work after each change that was
+// made, and `worked_in` the widths at each change to a pose, from the oldest.
 data Room {
   desk: Desk,
-  best: Plan,
-  link_best: Plan? = none,
+  changes: List<Work> = [],
+  worked_in: List<Widths> = [],
   friends: Plan,
   past: List<Desk> = [],
   future: List<Desk> = [],
@@ -42,8 +53,9 @@ data Room {
 
 fn Room.new(friends_code: Str) -> Room {
   friends = link.decode(friends_code) else panic("the code is mistyped")
-  first = friends.corridor.first_plan()
-  Room { desk: Desk { saved: Work { plan: first } }, best: first, friends }
+  widths = Widths { first_hall: 100, door: 80, last_hall: 120 }
+  first = friends.corridor.level().corridor(widths).first_plan()
+  Room { desk: Desk { saved: Work { plan: first } }, friends }
 }
 
 fn Room.shown(self) -> Work {
@@ -59,21 +71,55 @@ fn Room.step_to(edit self, take desk: Desk) {
 
 fn Room.go_back_to(edit self, take saved: Work) { @step_to(Desk { saved }) }
 
-// The only move that sets a record.
+// Only these two moves can set a record.
 fn Room.lower(edit self, take work: Work, cm: Int) {
   work.plan.route.poses[0].y += cm
-  if work.is_from_link {
-    if score(work.plan) > (@link_best.map(it => score(it)) else -1) { @link_best = work.plan }
-  } else if score(work.plan) > score(@best) {
-    @best = work.plan
-  }
-
+  if work.plan.corridor is :hallway(widths) { @worked_in.push(widths) }
+  @changes.push(work)
   @step_to(Desk { saved: work })
 }
 
+fn Room.widen_door(edit self, take work: Work, cm: Int) {
+  :hallway(widths) = work.plan.corridor else panic("only Your Hallway has a door")
+  door = widths.door + cm
+  if not (60 <= door <= widths.last_hall) { return }
+  work.plan.corridor = :hallway(Widths { ..widths, door })
+  @changes.push(work)
+  @step_to(Desk { saved: work })
+}
+
+// The earliest of the largest, among the changes that were carved in this very corridor.
+fn Room.record(self, corridor: Corridor, is_from_link: Bool) -> Plan? {
+  var record = if is_from_link { none } else { some(corridor.first_plan()) }
+  for it in @changes {
+    if it.plan.corridor != corridor or it.is_from_link != is_from_link { continue }
+    if score(it.plan) > (record.map(plan => score(plan)) else -1) { record = it.plan }
+  }
+
+  record
+}
+
+fn Room.best_in(self, corridor: Corridor) -> Plan {
+  @record(corridor, false) else panic("there's always a best")
+}
+
+fn Room.best(self) -> Plan { @best_in(@shown().plan.corridor) }
+fn Room.link_best(self) -> Plan? { @record(@shown().plan.corridor, true) }
+
+fn Room.recent(self) -> List<Widths> {
+  var listed = List<Widths>()
+  for widths in @worked_in.reversed() {
+    if listed.size < 6 and not listed.has(widths) { listed.push(widths) }
+  }
+
+  listed
+}
+
+fn name_of(widths: Widths) -> Text { "{widths.first_hall}/{widths.door}/{widths.last_hall}" }
+
 fn Room.records(self) -> List<Text> {
-  var records: List<Text> = ["Your best: {score(@best).with_commas()} cells"]
-  if @link_best is some(plan) {
+  var records: List<Text> = ["Your best: {score(@best()).with_commas()} cells"]
+  if @link_best() is some(plan) {
     records.push("Best from a link: {score(plan).with_commas()} cells")
   }
 
@@ -81,15 +127,21 @@ fn Room.records(self) -> List<Text> {
 }
 
 // Only this room's steps are forgotten, since undoing them would erase the other tab's work.
-fn Room.edit_in_another_tab(edit self) {
+fn Room.edit_in_another_tab(edit self, narrows_door: Bool) {
   other = open_tab("/")
   other.click(@friends.corridor.level().title)
   expect helpers.is_from_link(other) == @desk.saved.is_from_link
-  other.click("Pose 1")
-  other.press("down")
-  other.close()
   shows_friends = @desk.shows_friends
-  @lower(copy @desk.saved, 1)
+  if narrows_door {
+    other.click("Door: two less")
+    @widen_door(copy @desk.saved, -2)
+  } else {
+    other.click("Pose 1")
+    other.press("down")
+    @lower(copy @desk.saved, 1)
+  }
+
+  other.close()
   @desk.shows_friends = shows_friends
   @forget_steps()
 }
@@ -108,7 +160,7 @@ fn make(move: Move, tab: BrowserTab, edit rooms: List<Room>) {
   }
 
   edit room = rooms[if move is :other_tab_next_door { 1 } else { 0 }]
-  corridor = room.friends.corridor
+  corridor = room.shown().plan.corridor
   match move {
     :up | :down => {
       tab.click("Pose 1")
@@ -127,11 +179,11 @@ fn make(move: Move, tab: BrowserTab, edit rooms: List<Room>) {
       tab.click("Start over")
       room.go_back_to(Work { plan: corridor.first_plan() })
     }
-    :bring_back => if room.shown() != (Work { plan: room.best }) {
+    :bring_back => if room.shown() != (Work { plan: room.best() }) {
       tab.click("Bring it back")
-      room.go_back_to(Work { plan: room.best })
+      room.go_back_to(Work { plan: room.best() })
     }
-    :bring_back_link => if room.link_best is some(plan) {
+    :bring_back_link => if room.link_best() is some(plan) {
       work = Work { plan, is_from_link: true }
       if room.shown() != work {
         tab.click(helpers.bring_back_link)
@@ -147,36 +199,54 @@ fn make(move: Move, tab: BrowserTab, edit rooms: List<Room>) {
     :open_link_to_shown => tab.visit(link_to(room.shown().plan))
     :next_door => tab.click(corridor.level().title)
     :reload => tab.reload()
-    :other_tab_here | :other_tab_next_door => room.edit_in_another_tab()
+    :other_tab_here | :other_tab_next_door | :other_tab_narrows_door =>
+      room.edit_in_another_tab(move is :other_tab_narrows_door)
     :other_tab_opens_link => open_tab(link_to(room.friends)).close()
+    :narrow_door | :widen_door => {
+      tab.click(if move is :narrow_door { "Door: two less" } else { "Door: two more" })
+      room.widen_door(room.shown(), if move is :narrow_door { -2 } else { 2 })
+    }
+    :choose_oldest => if room.recent().last() is some(widths) {
+      helpers.choose_recent(tab, name_of(widths))
+      work = Work { plan: room.best_in(:hallway(widths)) }
+      if room.shown() != work { room.go_back_to(work) }
+    }
   }
 }
 
-fn saved_progress(tab: BrowserTab) -> Progress {
-  text = tab.stored(:local, "progress") else return Progress()
+fn saved_progress(tab: BrowserTab, level: Level) -> Progress {
+  text = tab.stored(:local, if level is :hallway { "hallway" } else { "progress" })
+    else return Progress()
   json.try_decode<Progress>(text) else panic("the save can't be read")
 }
 
-fn play(moves: [Move]) {
+const hallway_friend = "hallway-100-78-120_372.100.0_422.158.45_480.208.90"
+
+fn play(moves: [Move], friend: Str = "corner_372.100.0_422.158.45_480.208.90") {
   tab = open_tab("/")
-  var rooms: List<Room> = [
-    Room("corner_372.100.0_422.158.45_480.208.90"),
-    Room("squeeze_404.116.8_435.156.45_480.184.90"),
-  ]
+  var rooms: List<Room> = [Room(friend), Room("squeeze_404.116.8_435.156.45_480.184.90")]
+  tab.click(rooms[0].friends.corridor.level().title)
   for move in moves {
+    if move.needs_hallway() and rooms[0].friends.corridor is not :hallway(_) { continue }
     make(move, tab, edit rooms)
     room = rooms[0]
-    (shown, corridor) = (room.shown(), room.friends.corridor)
+    (shown, corridor) = (room.shown(), room.shown().plan.corridor)
     tab.click("Share")
     expect (tab.copied() else "").ends_with("?plan={link.encode(shown.plan)}")
     expect helpers.score(tab) == score(shown.plan)
     expect helpers.records(tab) == room.records()
     expect helpers.is_from_link(tab) == shown.is_from_link
-    tab_stars = tab.texts(css(".corridor small"))[Int(corridor.level())].replace("☆", "")
-    expect tab_stars == "★".repeat(stars(corridor, score(room.best)))
+    if corridor is :hallway(widths) {
+      expect helpers.widths(tab) == name_of(widths)
+      expect helpers.recent(tab) == room.recent().map(name_of)
+    } else {
+      tab_stars = tab.texts(css(".corridor small"))[Int(corridor.level())].replace("☆", "")
+      expect tab_stars == "★".repeat(stars(corridor, score(room.best())))
+    }
+
     expect tab.is_disabled("Start over") == (shown == Work { plan: corridor.first_plan() })
-    expect tab.is_disabled("Bring it back") == (shown == Work { plan: room.best })
-    if room.link_best is some(plan) {
+    expect tab.is_disabled("Bring it back") == (shown == Work { plan: room.best() })
+    if room.link_best() is some(plan) {
       expect tab.is_disabled(helpers.bring_back_link)
         == (shown == Work { plan, is_from_link: true })
     }
@@ -187,8 +257,8 @@ fn play(moves: [Move]) {
     // Whatever is on show, closing the tab now would leave the player the routes that they last
     // changed.
     for it in rooms {
-      expect saved_progress(tab).latest_attempt(it.friends.corridor.level()).plan
-        == it.desk.saved.plan
+      level = it.friends.corridor.level()
+      expect saved_progress(tab, level).latest_attempt(level).plan == it.desk.saved.plan
     }
   }
 }
@@ -227,5 +297,25 @@ test "each record's route comes back as whose it was, and Undo and Redo keep tha
 test "the page agrees with a plain model of routes, bests and undo" {
   set_time_limit(5m)
   var dice = random.new(each(1, 2, 3))
-  play(List.filled_by(25, _ => Move.all[dice.below(Move.all.size)]))
+  moves = Move.all.filter(it => not it.needs_hallway())
+  play(List.filled_by(25, _ => moves[dice.below(moves.size)]))
+}
+
+test "a hallway's records are there on returning to its widths, whichever tab or link left them" {
+  set_time_limit(5m)
+  play(
+    [
+      :down, :up, :open_link, :other_tab_narrows_door, :widen_door, :down, :narrow_door, :undo,
+      :start_over, :bring_back_link, :reload, :narrow_door, :choose_oldest, :undo, :open_link,
+      :bring_back, :other_tab_narrows_door, :up, :choose_oldest,
+    ],
+    friend: hallway_friend,
+  )
+}
+
+test "Your Hallway agrees with the same model, as its door changes" {
+  set_time_limit(5m)
+  var dice = random.new(each(1, 2, 3))
+  moves = Move.all.filter(it => it is not :next_door) + Move.all.filter(it => it.needs_hallway())
+  play(List.filled_by(25, _ => moves[dice.below(moves.size)]), friend: hallway_friend)
 }

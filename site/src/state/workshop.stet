@@ -103,7 +103,9 @@ pub live best_score = if @level is :hallway { score(@best.plan) } else { @best_s
 pub live link_best =
   progress(@level).link_best_plan(@corridor).map(it => Attempt { plan: it, origin: :link })
 
-pub fn best_in(of: Corridor) -> Attempt { Attempt { plan: progress(of.level()).best_plan(of), origin: :own } }
+pub fn best_in(of: Corridor) -> Attempt {
+  Attempt { plan: progress(of.level()).best_plan(of), origin: :own }
+}
 
 pub fn is_on_show(it: Attempt) -> Bool { it.plan == @plan and it.origin == @attempt.origin }
 
@@ -125,7 +127,11 @@ pub fn drag_to(point: Point) {
 }
 
 pub fn finish_drag() {
-  if @held?.hold is some(:wall(_)) and @corridor is :hallway(widths) { resize(widths) } else { change(@plan.route) }
+  if @held?.hold is some(:wall(_)) and @corridor is :hallway(widths) {
+    resize(widths)
+  } else {
+    change(@plan.route)
+  }
 }
 
 // Edits the route on show, which keeps its origin. Nothing else puts a hallway on the recent list.

@@ -25,7 +25,11 @@ pub view Stepper(kind: Kind, label: Str, unit: Str, number: Int, on.set: Int, ..
 
   <div class="stepper">
     <small class="muted">"{label} ({unit})"</small>
-    <button class="icon" aria-label="{label}: {kind.step_name} less" on.click={on.set(number - kind.step)}>
+    <button
+      class="icon"
+      aria-label="{label}: {kind.step_name} less"
+      on.click={on.set(number - kind.step)}
+    >
       <Icon name={icons.minus}/>
     </button>
     <input
@@ -37,7 +41,11 @@ pub view Stepper(kind: Kind, label: Str, unit: Str, number: Int, on.set: Int, ..
       on.blur={@typed = none}
       ...
     />
-    <button class="icon" aria-label="{label}: {kind.step_name} more" on.click={on.set(number + kind.step)}>
+    <button
+      class="icon"
+      aria-label="{label}: {kind.step_name} more"
+      on.click={on.set(number + kind.step)}
+    >
       <Icon name={icons.plus}/>
     </button>
   </div>
