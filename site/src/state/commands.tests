@@ -1,4 +1,4 @@
-import test_tabs { open_tab, wait }
+import test_tabs { css, open_tab, wait }
 import ../helpers { point_at, pose, score }
 
 with test_tabs
@@ -59,7 +59,7 @@ test "during a drag, Escape puts the pose back and other keys do nothing" {
 test "the help lists the keys, and they rest while it's open" {
   tab = open_tab("/")
   tab.click("Help")
-  expect tab.is_visible("Take the nudge")
+  expect tab.is_visible("Take the nudge") and tab.has_text(css(".help"), "each set of widths")
   tab.press("down")
   tab.click("Close")
   expect not tab.is_visible("Take the nudge") and tab.is_disabled("Undo")

@@ -26,6 +26,19 @@ pub view Help() {
         "and add a pose there if you like. The movers only suggest a nudge after they've carved it "
         "and counted more cells, but they don't think big."
       </p>
+      <h3>"Your Hallway"</h3>
+      <p>
+        "Build your own corner, with a door between its two halls. Type or step each width, or drag "
+        "an inner wall or the door's edge. A width is an even number from 60 to 150 cm, and the door "
+        "is never wider than the last hall. Rows of foam that don't fit the first hall are trimmed "
+        "before the trip, so they aren't in the chart. In place of stars, you get the sofa's length "
+        "and depth."
+      </p>
+      <p>
+        "Changing a width keeps your poses, and each set of widths has its own records. "
+        "“Recent hallways” lists the last six in which you worked on a pose, as first hall / door / "
+        "last hall, and brings back your best in the one that you choose."
+      </p>
       <h3>"How big can it be?"</h3>
       <p>
         "Leo Moser asked that of The Corner in 1966. A square gets round with 1 m², and a half disk with "
