@@ -40,6 +40,11 @@ fn span(cells: [Bool], axis: Axis) -> Int? {
   var first = try cells.find(true)
   var last = first
   for cell, is_in in cells {
+    invariant 0 <= first < cells.size and cells[first] and 0 <= last < cells.size and cells[last]
+    invariant every seen in 0..cell {
+      if cells[seen] { axis.place(first) <= axis.place(seen) <= axis.place(last) }
+    }
+
     if not is_in { continue }
     if axis.place(cell) < axis.place(first) { first = cell }
     if axis.place(cell) > axis.place(last) { last = cell }

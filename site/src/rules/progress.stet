@@ -89,6 +89,12 @@ pub fn Progress.record(edit self, from: Origin, to: Attempt) {
     every it: Corridor { @best_plan(it) == (old self).best_plan(it) }
   }
 
+  // A record is only ever set by the plan that was carved, so never by a route in other widths.
+  claim every it: Corridor {
+    (@best_plan(it) == (old self).best_plan(it) or @best_plan(it) == to.plan)
+      and (@link_best_plan(it) == (old self).link_best_plan(it) or @link_best_plan(it) == to.plan)
+  }
+
   plan = to.plan
   match (from, to.origin) {
     (:own, :own) => if score(plan) > score(@best_plan(plan.corridor)) {

@@ -4,7 +4,7 @@ import ./corridor { Corridor, fixed_corridors }
 import ./link
 import ./route { Pose, Route, Shift }
 import ./trip { nearest }
-import ./widths { first_widths }
+import ./widths { Widths, first_widths }
 
 fn round_the_corner(poses: List<Pose>) -> Sofa {
   carve_sofa(Plan { corridor: :corner, route: Route { poses } })
@@ -258,4 +258,10 @@ test "whatever the route, just the rows that don't fit the first hall are trimme
   for cell, fate in carve_sofa(plan).fates {
     expect (fate is :trimmed) == ((cell / columns + 1) * 2 > first_hall)
   }
+}
+
+test "every hallway's start has the frame that the proof of trimming takes it to have" (
+  widths: Widths,
+) {
+  expect Placement(Corridor.hallway(widths).start()).frame() == hallway_start_frame
 }

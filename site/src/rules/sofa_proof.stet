@@ -24,6 +24,37 @@ pub proof fn fits_the_whole_trip(plan: Plan, step: Step, wall: Wall, it: Speck) 
   stays_out_of_the_wall(step, wall, it)
 }
 
+const hallway_start_frame = Placement(Corridor.hallway(first_widths).start()).frame()
+
+// No route could save a row that doesn't fit the first hall, and no other row is trimmed.
+pub proof fn trims_what_cannot_fit(plan: Plan, column: u8, row: u8) {
+  spec first = Trip(plan).motion().steps[0]
+  spec first_hall = if plan.corridor is :hallway(widths) { Int(widths.first_hall) } else { 100 }
+
+  // The prover can't work out a cosine, so the build does that.
+  require plan.corridor is not :hallway(_)
+    or Placement(plan.corridor.start()).frame() == hallway_start_frame
+  require Trip(plan).motion() returns _
+  require every wall in plan.corridor.walls() { first.meets(wall, column, row) returns _ }
+  require column < columns, row < rows, carve_sofa(plan) returns _
+
+  claim (carve_sofa(plan).fates[Int(row) * columns + column] is :trimmed)
+    == ((Int(row) + 1) * 2 > first_hall)
+
+  cell = Int(row) * columns + column
+  fate = carve_sofa(plan).fates[cell]
+  prove cell / columns == row and cell % columns == column
+  prove (fate is :trimmed) == (not fate.gets_through() and row >= plan.corridor.fitting_rows())
+  prove (row >= plan.corridor.fitting_rows()) == ((Int(row) + 1) * 2 > first_hall)
+  if (Int(row) + 1) * 2 > first_hall {
+    inner_wall = plan.corridor.walls()[2]
+    middle = Speck { column, row, along: 1, across: 1, time: 0, whole: 2 }
+    prove is_in_wall(first, inner_wall, middle)
+    if not first.meets(inner_wall, column, row) { stays_out_of_the_wall(first, inner_wall, middle) }
+    prove is_hit(plan.corridor.walls(), first, cell)
+  }
+}
+
 const first_finish_frames: List<Frame> =
   Level.all.map(it => Placement(it.corridor(first_widths).finish()).frame())
 
