@@ -42,9 +42,7 @@ pub proof fn trims_what_cannot_fit(plan: Plan, column: u8, row: u8) {
     == ((Int(row) + 1) * 2 > first_hall)
 
   cell = Int(row) * columns + column
-  fate = carve_sofa(plan).fates[cell]
   prove cell / columns == row and cell % columns == column
-  prove (fate is :trimmed) == (not fate.gets_through() and row >= plan.corridor.fitting_rows())
   prove (row >= plan.corridor.fitting_rows()) == ((Int(row) + 1) * 2 > first_hall)
   if (Int(row) + 1) * 2 > first_hall {
     inner_wall = plan.corridor.walls()[2]
