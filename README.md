@@ -46,20 +46,25 @@ A link carries the widths, as in `/?plan=hallway-100-80-120_430.100.0_470.110.45
 | Rule | Proved | Only tested |
 |-|-|-|
 | The block goes by way of your poses. | A trip's stops are the start, your poses in order, any lineup, and the finish. Its first step begins at the start, and each other one where the last ended. The steps come to every stop in turn, and end at the finish. | That they stay within 0.2 mm of the true glide, and the floats that put the block at a pose. |
-| What's left fits the whole trip. | No point of a surviving cell is inside a wall at any instant of any step. It may slide along one. | That the walls are where they should be. |
-| Every sofa gets through. | For any route in any corridor, no surviving cell meets a wall as it slides straight on from the finish, given where the block lies there. | Where it lies, which takes a cosine. All four finishes are tested. |
+| What's left fits the whole trip. | In any corridor and at any widths, no point of a surviving cell is inside a wall at any instant of any step. It may slide along one. | That the walls are where they should be. |
+| Every sofa gets through. | For any route in any corridor, with Your Hallway at any widths, no surviving cell meets a wall as it slides straight on from the finish, given where the block lies there. | Where it lies, which takes a cosine. Every finish is tested, at each of the first hall's widths. |
 | The sofa is always carved from the full block. | A cell is lost exactly when the contact test says that it meets a wall on this trip. Nothing else has a say. | That this test takes no cell that stays 1 mm clear of the walls, and that the page carves again after each edit. |
-| The score is the cell count of the largest connected piece. Cells connect by their sides. | The sofa is one whole piece of what's left, the score is its exact size, and no piece is larger. A tie goes to the piece that begins first, row by row. Nudges and bests are judged by that same score. The sofa, what breaks off and what's shaved off add up to the whole block. | The figures on the screen. |
+| The score is the cell count of the largest connected piece. Cells connect by their sides. | The sofa is one whole piece of what's left, the score is its exact size, and no piece is larger. A tie goes to the piece that begins first, row by row. Nudges and bests are judged by that same score. The sofa, what breaks off, what's shaved off and what's trimmed add up to the whole block. | The figures on the screen. |
 | Only the sofa is upholstered. | The cells to upholster are exactly those that are scored, so they leave out any piece that breaks off. | That the showroom paints those cells, however thin the piece. |
-| A nudge is suggested only after it has been tried and has raised the score. | Every nudge moves one pose by its stated shift, and raises the score of the plan that it was found for by exactly its stated gain. No listed shift that keeps a pose in bounds gains more, and if any of them gains, there's a nudge. | That the list has the right 78 shifts, that a nudge's words are right, and that it's withdrawn and sought again when the plan changes. |
-| Every lost cell is charged to exactly one moment, and the costliest has the most, or is the earliest of several. | A cut belongs to the moment of the first step in which its cell meets a wall, and the steps' moments run in order with none skipped. Each cell outside the sofa is charged as above, and none inside it is. Each moment's count is right, and the counts and the score add up to 8,500. The choice among the moments is right. | That the block really is at that step in that moment, the note's two parts, the bars as they're drawn, and which cells are red. |
+| A nudge is suggested only after it has been tried and has raised the score. | Every nudge moves one pose by its stated shift and no wall, and raises the score of the plan that it was found for by exactly its stated gain. No listed shift that keeps a pose in bounds gains more, and if any of them gains, there's a nudge. | That the list has the right 78 shifts, that a nudge's words are right, and that it's withdrawn and sought again when the plan changes. |
+| Every cell that's lost on the trip is charged to exactly one moment, and the costliest has the most, or is the earliest of several. | A cut belongs to the moment of the first step in which its cell meets a wall, and the steps' moments run in order with none skipped. Each cell outside the sofa is charged as above, and none that's inside it or trimmed is. Each moment's count is right, and the counts, the trimmed cells and the score add up to 8,500. The choice among the moments is right. | That the block really is at that step in that moment, the note's two parts, the bars as they're drawn, and which cells are red. |
 | Your best sofa is kept, and a route from a link can't touch it. | Neither record ever goes down. Recording a change to your own route makes it your best exactly when it beats your best. Recording any step from a link's route leaves all your bests alone. Switching to a route, as undo and redo do, sets neither record. The route is kept with its origin, and no other corridor is touched. | Which origin a route has on the page, whether each control records or switches, that opening a link does neither, the tab's stars, and saving and loading. |
 | The best from a link is kept apart. | Recording a change to a link's route sets that record exactly when there's none or the change beats it. No other step that's recorded does. | Which steps the page records as such changes, and that the record is hidden until there is one. |
-| An edit is to one pose. | Replacing, adding, removing or dragging a pose leaves the others as they were, in order. | That a press takes the handle that shows under it, and where a drag puts the pose. |
+| An edit is to one pose, or one wall. | Replacing, adding, removing or dragging a pose leaves the others as they were, in order. Dragging a pose moves no wall, and dragging a wall moves no pose. | That a press takes the handle or the wall that shows under it, and where a drag puts it. |
+| Each record in Your Hallway belongs to one set of widths. | What's proved above of records holds for each set of widths by itself. A record is only ever replaced by the plan that's being recorded, in that plan's widths. | That the page shows the records of the widths on show, and keeps the poses and their origin when a width changes. |
+| Only widths that can be set are ever used. | Setting a width rounds it down and holds it in range, and moves nothing else but a door that would be too wide. Three numbers are taken for widths exactly when they could be set. | Reading the numbers from a field, a drag or a link. |
+| Just the rows that don't fit the first hall are trimmed. | That's so for any route and any widths, given where the block lies at the start, and each of those cells meets a wall. The four corridors trim nothing. | Where it lies, and the figure on the screen. |
+| The size is the smallest box that holds the sofa. | Any two of its cells fit within the length and the depth, and some two need all of each. There's a size exactly when there's a cell. | The words on the screen. |
+| The list has the last six hallways. | It never has more than six, or one twice. Listing a hallway puts it first, and keeps the five newest others in order. | Which changes list one, and what choosing one does. |
 
 The proofs are about calls that return, so they don't rule out a panic. They stop where floats turn poses into steps, and at the screen. Everything there is only tested: the drawings, the figures, the controls, undo and links. So are the stars: that each can be earned, that a first route earns none, and that only taking nudges from The Squeeze's first route doesn't earn its third. The upholstered picture smooths the sofa's outline, while the floor plan shows its exact cells.
 
-A pose's bounds and a route's one to nine poses are checked at run time, whenever a save or a link is read.
+A pose's bounds, a route's one to nine poses and a hallway's widths are checked at run time, whenever a save or a link is read.
 
 ## The code
 
@@ -72,4 +77,6 @@ A pose's bounds and a route's one to nine poses are checked at run time, wheneve
 
 Carving and upholstering run as Wasm. Nudges and portraits are worked out in workers.
 
-The page uses Stet's look, icons, tabs, dialog, toasts, shortcuts and extra/undo. It leaves three parts that might have fitted. extra/zoomable pans on a drag and on the arrow keys, which move a pose here. extra/data_table and extra/sortable would list the poses, but one is edited at a time, and their order is that of the trip.
+Your Hallway's routes and records are saved apart from the four corridors', so that a tab that still runs an older page can't save over them. A browser's 5 MB holds some 25,000 of its records.
+
+The page uses Stet's look, icons, tabs, menus, dialog, toasts, shortcuts and extra/undo. It leaves three parts that might have fitted. extra/zoomable pans on a drag and on the arrow keys, which move a pose here. extra/data_table and extra/sortable would list the poses, but one is edited at a time, and their order is that of the trip.
