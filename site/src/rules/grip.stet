@@ -56,13 +56,16 @@ pub fn handles_of(poses: [Pose], chosen: Int, has_knobs: Bool, radius: F64) -> L
   found
 }
 
+// The walls' grips are as near as they can be to this point, which is far from the usual poses.
+const out_of_the_way = Point { x: 150.0, y: 420.0 }
+
 // These go beneath the poses' handles. Holding one leaves the same pose chosen.
 pub fn wall_handles(corridor: Corridor, chosen: Int, radius: F64) -> List<Handle> {
   :hallway(widths) = corridor else return []
   Opening.all.map(opening => Handle {
     index: chosen,
     hold: :wall(opening),
-    at: nearest_on_edge(widths, opening, Point { x: 150.0, y: 420.0 }),
+    at: nearest_on_edge(widths, opening, out_of_the_way),
     radius: radius * 0.75,
   })
 }

@@ -205,3 +205,13 @@ test "a link whose widths couldn't be set is damaged, and changes nothing" {
   tab.click("Your Hallway")
   expect score(tab) == 3148 and not is_from_link(tab) and tab.is_disabled("Undo")
 }
+
+test "a link to another hallway takes the place of the last one" {
+  tab = open_tab("/?plan=hallway-60-60-60_430.100.0_470.110.45_480.150.90")
+  tab.visit("/?plan=hallway-90-76-120_430.100.0_470.110.45_480.150.90")
+  expect score(tab) == 2830
+  tab.click("Undo")
+  expect score(tab) == 1598 and is_from_link(tab)
+  tab.click("Undo")
+  expect score(tab) == 3148 and not is_from_link(tab)
+}

@@ -170,6 +170,7 @@ test "a wall's drag sets a record where it's let go, and none on the way" {
   tab.pointer_down()
   point_at(tab, 452.0, 155.0)
   point_at(tab, 454.0, 155.0)
+  expect score(tab) == 3238 and records(tab) == ["Your best: 3,014 cells"]
   tab.pointer_up()
   tab.click("Start over")
   expect records(tab) == ["Your best: 3,238 cells"]
