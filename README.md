@@ -6,6 +6,7 @@ Steer an oversized block of foam round a bend while the walls shave it down, and
 - **Play** the trip, or drag along the chart of what each moment costs. **Show me** goes to the costliest moment, with its cells in red.
 - **Nudge it** takes the movers' suggestion. Nudges are small, and can get stuck short of the third star.
 - In **Your Hallway**, type or step a width, or drag an inner wall or the door's edge, to see what would get round your own corner and through your own door.
+- **Try it in…** carries your poses from The Corner, The Squeeze or Your Hallway to either of the other two.
 - What's left is upholstered as you go. Your routes and best sofas are saved in the browser, and **Share** copies a link. Opening one shows its route in that tab alone, and **Undo** goes back to the one you had, even after a reload. Once you change it, it's saved as your current route, in every tab, but counts only toward **Best from a link**.
 
 It's written in Stet, whose pages are experimental. It has only been tried in Chromium. These commands need Node 22.15 or later, and some tests need Chromium.
@@ -37,9 +38,17 @@ It has three widths, "First hall", "Door" and "Last hall", which are at first 10
 
 **Rows that don't fit the first hall at the start are trimmed** before the trip. No route could save them, so they're charged to no moment, and the figures give them apart. The bars, the trimmed cells and the score add up to 8,500. In place of stars there's the sofa's length and depth: the smallest box, along the block's rows and columns, that holds it.
 
-**Each set of widths has its own two records.** Only a route carved in those widths can set them, and they never go down. The scoreboard shows those of the widths on show, even during a drag. "Recent hallways" lists the last six in which you moved, added or removed a pose, or took a nudge, newest first and each once. That counts changes to a link's route too, and Undo leaves the list alone. Choosing one shows your own best there, as one step to undo. Dropping off the list loses no record.
+**Each set of widths has its own two records.** Only a route carved in those widths can set them, and they never go down. The scoreboard shows those of the widths on show, even during a drag. "Recent hallways" lists the last six in which you moved, added or removed a pose, took a nudge or tried a route from another corridor, newest first and each once. That counts changes to a link's route too, and Undo leaves the list alone. Choosing one shows your own best there, as one step to undo. Dropping off the list loses no record.
 
 A link carries the widths, as in `/?plan=hallway-100-80-120_430.100.0_470.110.45_480.150.90`, and they show in that tab alone until you change something. A link whose widths couldn't be set is damaged.
+
+### Trying a route in another corridor
+
+The Corner, The Squeeze and Your Hallway turn the same bend, and in each of them "Try it in…" offers the other two. Choosing one opens it, and replaces its poses with the ones that you were looking at. It keeps its own walls, start, finish and any lineup, and Your Hallway keeps the widths that it shows, even if they're a link's. So the route scores just what it would if you typed it there.
+
+**There it's a change like any other,** even if the sofa comes out smaller: one step to undo, saved, shared between tabs, and able to set a record. Undo stays in that corridor, and brings back the route that was replaced. The corridor that you came from is left as it was, with its steps to undo.
+
+**The route keeps its origin,** whatever it replaces. One from a link stays from a link, and can set only "Best from a link". One of your own stays yours, and can set your best. But if the corridor already shows those very poses, it just opens, and nothing else changes: not its origin, its records or the list of hallways.
 
 ### What's proved
 
