@@ -1,4 +1,5 @@
 // What the keyboard can do.
+import browser
 import widgets/shortcuts { Command }
 import ../rules/route { Shift }
 import ./advice
@@ -38,6 +39,8 @@ pub const all: List<Command<Order>> = [
 var listener = shortcuts.Listener()
 
 pub fn press(key: KeyEvent) {
+  // An open menu passes on the keys that it has no use for, and they would edit the route.
+  if document.active_element?.closest("[role=menu]") is not none { return }
   if @listener.press(key, all) is some(order) { obey(order) }
 }
 

@@ -1,5 +1,4 @@
 // Your Hallway's widths in numbers, and the way back to earlier ones.
-import browser
 import icons { Icon }
 import widgets/menus
 import ../rules/widths { Opening, Widths }
@@ -7,14 +6,9 @@ import ../state/editing
 import ../state/workshop
 import ./stepper { Stepper }
 
-// An open menu passes on the keys that it has no use for, and they would edit the route.
-fn keep_menu_keys(key: KeyEvent) {
-  if document.active_element?.closest("[role=menu]") is not none { key.stop_propagation() }
-}
-
 pub view HallwayEditor(widths: Widths) {
   <section class="panel widths">
-    <div class="row" on.keydown={keep_menu_keys(event)}><h2>"Widths"</h2><RecentHallways/></div>
+    <div class="row"><h2>"Widths"</h2><RecentHallways/></div>
     <div class="fields">
       for opening in Opening.all {
         <Stepper
