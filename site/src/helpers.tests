@@ -1,4 +1,4 @@
-import test_tabs { BrowserTab, css, open_tab }
+import test_tabs { BrowserTab, css, open_tab, role }
 
 pub const teal = "#1f8a85"
 pub const yellow = "#f7c948"
@@ -73,6 +73,12 @@ pub fn recent(tab: BrowserTab) -> List<Text> {
 pub fn choose_recent(tab: BrowserTab, hallway: Str) {
   tab.click("Recent hallways")
   tab.click(hallway)
+}
+
+// A corridor's tab has the same title as its item in the menu.
+pub fn try_in(tab: BrowserTab, corridor: Str) {
+  tab.click("Try it in…")
+  tab.click(role(:menuitem, corridor))
 }
 
 pub fn is_from_link(tab: BrowserTab) -> Bool { tab.is_visible("This route is from a link") }

@@ -67,8 +67,9 @@ pub fn Progress.link_best_plan(self, corridor: Corridor) -> Plan? {
   Plan { corridor, route: try @link_best.get(corridor) }
 }
 
-// For a step from the route on show, whose origin is `from`. It can set that origin's record. A
-// step to the other origin only goes back to an earlier route, and sets neither.
+// For a step from a route whose origin is `from`, which may have been carried from another
+// corridor. It can set that origin's record. A step to the other origin only goes back to an
+// earlier route, and sets neither.
 pub fn Progress.record(edit self, from: Origin, to: Attempt) {
   spec corridor = to.plan.corridor
   spec best_before = (old self).best_plan(corridor)

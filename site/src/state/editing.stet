@@ -13,6 +13,11 @@ pub fn enter(level: Level) {
   playhead.go_to_pose(workshop.plan.route.poses.size / 2)
 }
 
+pub fn try_in(level: Level) {
+  workshop.carry_to(level)
+  playhead.go_to_pose(workshop.plan.route.poses.size / 2)
+}
+
 pub fn open(shared: Plan) {
   workshop.enter(shared.corridor.level())
   workshop.borrow(shared)

@@ -2,9 +2,10 @@
 import storage
 import extra/undo { History }
 import ../rules/bill { bill_for, costliest_moment }
+import ../rules/carrying { carry }
 import ../rules/corridor { Corridor, Level, Plan, fixed_corridors }
 import ../rules/grip { Grip, Point }
-import ../rules/progress { Attempt, Progress }
+import ../rules/progress { Attempt, Origin, Progress }
 import ../rules/recent { Recent }
 import ../rules/route { Route }
 import ../rules/sofa { score }
@@ -134,13 +135,26 @@ pub fn finish_drag() {
   }
 }
 
-// Edits the route on show, which keeps its origin. Nothing else puts a hallway on the recent list.
+// Edits the route on show, which keeps its origin.
 pub fn change(changed: Route) {
-  if changed != @attempt.plan.route and @corridor is :hallway(widths) {
+  set_poses(Attempt { plan: Plan { corridor: @corridor, route: changed }, origin: @attempt.origin })
+}
+
+// Opens another level, and puts the route on show in place of that level's.
+pub fn carry_to(destination: Level) {
+  brought = Attempt { plan: @plan, origin: @attempt.origin }
+  enter(destination)
+  if carry(brought, @plan) is some(next) { set_poses(next) }
+}
+
+// This counts toward the record for the new poses' origin, whatever route they replace. Nothing
+// else puts a hallway on the recent list.
+fn set_poses(next: Attempt) {
+  if next.plan.route != @attempt.plan.route and @corridor is :hallway(widths) {
     @saved_recent.change(it => it.put_first(widths))
   }
 
-  step_to(Attempt { plan: Plan { corridor: @corridor, route: changed }, origin: @attempt.origin })
+  step(next.origin, next)
 }
 
 // Moves Your Hallway's walls around the route on show, which keeps its origin too.
@@ -148,12 +162,13 @@ pub fn resize(widths: Widths) {
   step_to(Attempt { ..@attempt, plan: Plan { ..@plan, corridor: :hallway(widths) } })
 }
 
-// Makes one step that can be undone.
-pub fn step_to(next: Attempt) {
+pub fn step_to(next: Attempt) { step(@attempt.origin, next) }
+
+// Makes one step that can be undone, from a route whose origin is `from`.
+fn step(from: Origin, next: Attempt) {
   cancel_drag()
   if next == @attempt { return }
   @trails[Int(@level)].history.record(@draft)
-  from = @attempt.origin
   save(it => it.record(from, next))
   @trails[Int(@level)].saved = next
   lay_on_top(none)

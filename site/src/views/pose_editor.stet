@@ -1,5 +1,7 @@
 // The chosen pose in numbers, and the buttons that change the route.
 import icons { Icon }
+import widgets/menus
+import ../rules/carrying { destinations }
 import ../rules/route { Pose }
 import ../state/editing
 import ../state/playhead
@@ -55,15 +57,31 @@ pub view PoseEditor() {
       >
         <Icon name={icons.redo_2}/> "Redo"
       </button>
-      <button
-        class="ghost small end"
-        disabled={workshop.is_on_show(workshop.fresh_start)}
-        on.click={editing.go_back_to(workshop.fresh_start)}
-      >
-        "Start over"
-      </button>
+      <div class="end">
+        <TryItIn/>
+        <button
+          class="ghost small"
+          disabled={workshop.is_on_show(workshop.fresh_start)}
+          on.click={editing.go_back_to(workshop.fresh_start)}
+        >
+          "Start over"
+        </button>
+      </div>
     </div>
   </section>
+}
+
+view TryItIn() {
+  live offered = destinations(workshop.level)
+
+  if not @offered.is_empty() {
+    <menus.Menu class="ghost small">
+      view label() { "Try it in…" }
+      for level in @offered {
+        <menus.MenuItem on.click={editing.try_in(level)}>{level.title}</menus.MenuItem>
+      }
+    </menus.Menu>
+  }
 }
 
 view PoseField(label: Str, unit: Str, number: Int, on.set: Int) {

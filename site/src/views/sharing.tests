@@ -1,6 +1,7 @@
 import test_tabs { BrowserTab, css, open_blank_tab, open_tab, wait }
 import ../helpers {
   bring_back_link, enter, fine_sofa, is_from_link, point_at, pose, records, score, slide_a_square,
+  try_in, recent,
 }
 
 with test_tabs
@@ -214,4 +215,46 @@ test "a link to another hallway takes the place of the last one" {
   expect score(tab) == 1598 and is_from_link(tab)
   tab.click("Undo")
   expect score(tab) == 3148 and not is_from_link(tab)
+}
+
+// This route would earn two stars in The Squeeze.
+const good_everywhere = "/?plan=corner_404.116.8_435.156.45_480.184.90"
+
+test "a link's route is still from a link in another corridor, and sets only that record" {
+  tab = open_tab(good_everywhere)
+  try_in(tab, "The Squeeze")
+  tab.reload()
+  expect is_from_link(tab) and score(tab) == 3261
+  expect records(tab) == ["Your best: 2,303 cells", "Best from a link: 3,261 cells"]
+  expect tab.texts(css(".corridor small")).all(it => it == "☆☆☆")
+
+  // In The Corner it's still only a link that has been opened.
+  tab.click("The Corner")
+  expect is_from_link(tab) and score(tab) == 4586 and records(tab) == ["Your best: 3,732 cells"]
+  expect score(open_tab("/")) == 3732
+  tab.click("Undo")
+  expect not is_from_link(tab) and score(tab) == 3732
+}
+
+test "a player's own route sets their best in a link's hallway, and Undo brings the link back" {
+  tab = open_tab("/?plan=hallway-90-76-120_430.100.0_470.110.45_480.150.90")
+  tab.click("The Squeeze")
+  try_in(tab, "Your Hallway")
+  expect not is_from_link(tab) and score(tab) == 2852 and recent(tab) == ["90/76/120"]
+  expect records(tab) == ["Your best: 2,852 cells"]
+  tab.click("Undo")
+  expect is_from_link(tab) and score(tab) == 2830
+  tab.click("Undo")
+  expect not is_from_link(tab) and score(tab) == 3148
+}
+
+test "the same poses from a link don't replace a player's own" {
+  tab = open_tab("/?plan=hallway-90-76-120_430.100.0_470.110.45_480.150.90")
+  try_in(tab, "The Corner")
+  expect not is_from_link(tab) and records(tab) == ["Your best: 3,732 cells"]
+  expect tab.is_disabled("Undo")
+
+  // Nor do their own replace the link's.
+  try_in(tab, "Your Hallway")
+  expect is_from_link(tab) and score(tab) == 2830 and recent(tab).is_empty()
 }
