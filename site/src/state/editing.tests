@@ -22,6 +22,7 @@ type Move =
   | open_link
   | open_link_to_shown
   | next_door
+  | try_next_door
   | reload
   | other_tab_here
   | other_tab_next_door
@@ -71,7 +72,7 @@ fn Room.step_to(edit self, take desk: Desk) {
 
 fn Room.go_back_to(edit self, take saved: Work) { @step_to(Desk { saved }) }
 
-// Only these two moves can set a record.
+// Only these three moves can set a record.
 fn Room.lower(edit self, take work: Work, cm: Int) {
   work.plan.route.poses[0].y += cm
   if work.plan.corridor is :hallway(widths) { @worked_in.push(widths) }
@@ -84,6 +85,16 @@ fn Room.widen_door(edit self, take work: Work, cm: Int) {
   door = widths.door + cm
   if not (60 <= door <= widths.last_hall) { return }
   work.plan.corridor = :hallway(Widths { ..widths, door })
+  @changes.push(work)
+  @step_to(Desk { saved: work })
+}
+
+fn Room.receive(edit self, brought: Work) {
+  var work = @shown()
+  if work.plan.route == brought.plan.route { return }
+  work.plan.route = brought.plan.route
+  work.is_from_link = brought.is_from_link
+  if work.plan.corridor is :hallway(widths) { @worked_in.push(widths) }
   @changes.push(work)
   @step_to(Desk { saved: work })
 }
@@ -154,7 +165,8 @@ fn Room.forget_steps(edit self) {
 
 // Makes a move on the page and in the model, whose first room is the one on show.
 fn make(move: Move, tab: BrowserTab, edit rooms: List<Room>) {
-  if move is :next_door { rooms.reverse() }
+  left_behind = rooms[0].shown()
+  if move is :next_door | :try_next_door { rooms.reverse() }
   if move is :open_link | :open_link_to_shown | :reload {
     for edit room in rooms { room.forget_steps() }
   }
@@ -198,6 +210,10 @@ fn make(move: Move, tab: BrowserTab, edit rooms: List<Room>) {
     }
     :open_link_to_shown => tab.visit(link_to(room.shown().plan))
     :next_door => tab.click(corridor.level().title)
+    :try_next_door => {
+      helpers.try_in(tab, corridor.level().title)
+      room.receive(left_behind)
+    }
     :reload => tab.reload()
     :other_tab_here | :other_tab_next_door | :other_tab_narrows_door =>
       room.edit_in_another_tab(move is :other_tab_narrows_door)
@@ -297,7 +313,7 @@ test "each record's route comes back as whose it was, and Undo and Redo keep tha
 test "the page agrees with a plain model of routes, bests and undo" {
   set_time_limit(5m)
   var dice = random.new(each(1, 2, 3))
-  moves = Move.all.filter(it => not it.needs_hallway())
+  moves = Move.all.filter(it => not it.needs_hallway() and it is not :try_next_door)
   play(List.filled_by(25, _ => moves[dice.below(moves.size)]))
 }
 
@@ -316,6 +332,26 @@ test "a hallway's records are there on returning to its widths, whichever tab or
 test "Your Hallway agrees with the same model, as its door changes" {
   set_time_limit(5m)
   var dice = random.new(each(1, 2, 3))
-  moves = Move.all.filter(it => it is not :next_door) + Move.all.filter(it => it.needs_hallway())
+  moves = Move.all.filter(it => it is not :next_door | :try_next_door)
+    + Move.all.filter(it => it.needs_hallway())
+  play(List.filled_by(25, _ => moves[dice.below(moves.size)]), friend: hallway_friend)
+}
+
+test "a route that's tried next door keeps its origin, and both corridors keep their steps" {
+  set_time_limit(5m)
+  play(
+    [
+      :down, :open_link, :try_next_door, :try_next_door, :undo, :try_next_door, :undo, :undo, :redo,
+      :try_next_door, :undo, :redo, :other_tab_next_door, :start_over, :try_next_door, :next_door,
+      :undo, :reload,
+    ],
+    friend: each("corner_372.100.0_422.158.45_480.208.90", hallway_friend),
+  )
+}
+
+test "the model still agrees when routes are often tried next door" {
+  set_time_limit(5m)
+  var dice = random.new(each(1, 2, 3))
+  moves = Move.all + List.filled(6, Move.try_next_door)
   play(List.filled_by(25, _ => moves[dice.below(moves.size)]), friend: hallway_friend)
 }
