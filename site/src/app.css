@@ -27,6 +27,22 @@ hgroup p { margin: 0 }
 .column { display: grid; grid-template-columns: minmax(0, 1fr); gap: 0.75rem }
 .result { padding: 0 }
 
+/* Your Hallway has a taller floor plan and one more panel. In a low window, the plan and the sofa's
+   picture shrink to keep the controls in view, down to the sizes that fit a height of 50rem. */
+@media (min-width: 56.01rem) {
+  .tall {
+    --window-height: max(100vh, 50rem);
+    --panels-height: 40rem;
+    --plan-width: calc((var(--window-height) - 15rem) * 640 / 560);
+    --portrait-width: calc((var(--window-height) - var(--panels-height)) * 1040 / 540);
+    grid-template-columns: min((100% - 1rem) * 7 / 12, var(--plan-width)) minmax(0, 1fr);
+  }
+}
+
+@media (pointer: coarse) {
+  .tall { --panels-height: 43rem }
+}
+
 /* In their usual corner, the toasts would cover the pose's fields and "Start over". Here they stay
    clear of the corridors' tabs too. */
 @media (min-width: 56.01rem) {

@@ -37,7 +37,7 @@ view Page() {
       </tabs.Tabs>
       <Help/>
     </header>
-    <tabs.Panel id="corridors" class="workshop">
+    <tabs.Panel id="corridors" class="workshop" class.tall={workshop.level is :hallway}>
       <div class="column"><Stage/><Timeline/></div>
       <div class="column">
         // This comes first, so that nothing above it can move a button that's being clicked.

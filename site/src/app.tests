@@ -53,6 +53,51 @@ test "the five tabs and Your Hallway's controls fit a phone" {
   expect_side_by_side(tab, ["150/150/150"])
 }
 
+fn expect_in_view(tab: BrowserTab, target: Str, width: F64, height: F64) {
+  box = tab.bounding_box(target)
+  expect 0.0 <= box.x < box.x + box.width <= width and 0.0 <= box.y < box.y + box.height <= height
+}
+
+test "the menu for trying a route fits a phone, on one line with Undo" {
+  set_time_limit(120s)
+  tab = open_phone("/")
+  tab.click(each("The Corner", "Your Hallway"))
+  expect_side_by_side(tab, ["Undo", "Redo", "Try it in…", "Start over"])
+  expect tab.bounding_box("Undo").y == tab.bounding_box("Start over").y
+  tab.click("Try it in…")
+  expect_in_view(tab, css("[role=menu]"), 360.0, 740.0)
+  expect not tab.overflows_horizontally(css("html"))
+}
+
+test "Your Hallway's plan and controls are in view at 1280 by 800" {
+  set_time_limit(120s)
+  (address, is_touched) = each(
+    ("/", false),
+    ("/", true),
+    ("/?plan=hallway-90-76-120_330.100.0_390.190.45_480.250.90", false),
+  )
+  tab = open_blank_tab()
+  if is_touched { tab.add_touch_screen() }
+  tab.visit(address)
+  tab.resize(1280, 800)
+  tab.click("Your Hallway")
+  for target in [
+    css("h1"), css("#stage"), css(".stops"), css(".widths"), css("#showroom"), css(".score"),
+    css(".editor .fields"), "Undo", "Try it in…",
+  ] {
+    expect_in_view(tab, target, 1280.0, 800.0)
+  }
+}
+
+test "in a window that's high enough, Your Hallway's plan and picture are as wide as any" {
+  tab = open_tab("/")
+  tab.resize(1280, 1000)
+  canvases = [css("#stage"), css("#showroom")]
+  before = canvases.map(it => tab.bounding_box(it).width.round())
+  tab.click("Your Hallway")
+  expect canvases.map(it => tab.bounding_box(it).width.round()) == before
+}
+
 test "in two columns, a toast stays clear of the five tabs" {
   tab = open_tab(fine_sofa)
   tab.resize(each(900, 1280), 800)

@@ -6,7 +6,7 @@
     linear-gradient(#e3b9a0 0 38%, #f6ead9 38% 42%, #cdb08b 42%, #e2cca9);
 }
 
-canvas { display: block; width: 100%; height: auto }
+canvas { display: block; width: 100%; max-width: var(--portrait-width, none); height: auto; margin-inline: auto }
 p { position: absolute; inset: 55% 1rem auto; margin: 0; color: #3b2a18; font-weight: 600; text-align: center }
 
 .swatches { position: absolute; top: 0.6rem; left: 0.7rem; display: flex; gap: 0.4rem }
