@@ -60,6 +60,7 @@ test "the help lists the keys, and they rest while it's open" {
   tab = open_tab("/")
   tab.click("Help")
   expect tab.is_visible("Take the nudge") and tab.has_text(css(".help"), "each set of widths")
+  expect tab.has_text(css(".help"), "“Try it in…” opens")
   tab.press("down")
   tab.click("Close")
   expect not tab.is_visible("Take the nudge") and tab.is_disabled("Undo")

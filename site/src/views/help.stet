@@ -36,8 +36,15 @@ pub view Help() {
       </p>
       <p>
         "Changing a width keeps your poses, and each set of widths has its own records. "
-        "“Recent hallways” lists the last six in which you worked on a pose, as first hall / door / "
-        "last hall, and brings back your best in the one that you choose."
+        "“Recent hallways” lists the last six in which you worked on a pose or tried a route, as "
+        "first hall / door / last hall, and brings back your best in the one that you choose."
+      </p>
+      <h3>"The same route, round another corner"</h3>
+      <p>
+        "The Corner, The Squeeze and Your Hallway turn the same bend. In any of them, “Try it in…” "
+        "opens one of the others with the poses that you're looking at. Undo there brings back the "
+        "route that they replaced, and the corridor that you came from is left as it was. A route "
+        "from a link stays from a link."
       </p>
       <h3>"How big can it be?"</h3>
       <p>
