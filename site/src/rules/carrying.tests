@@ -1,4 +1,3 @@
-import ./corridor { Corridor }
 import ./progress { Origin }
 import ./sofa { score }
 import ./widths { Widths }
