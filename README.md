@@ -40,6 +40,8 @@ It has three widths, "First hall", "Door" and "Last hall", which are at first 10
 
 **Each set of widths has its own two records.** Only a route carved in those widths can set them, and they never go down. The scoreboard shows those of the widths on show, even during a drag. "Recent hallways" lists the last six in which you moved, added or removed a pose, took a nudge or tried a route from another corridor, newest first and each once. That counts changes to a link's route too, and Undo leaves the list alone. Choosing one shows your own best there, as one step to undo. Dropping off the list loses no record.
 
+In a low window, its floor plan and the sofa's picture shrink, so that the controls are in view at 1280 × 800.
+
 A link carries the widths, as in `/?plan=hallway-100-80-120_430.100.0_470.110.45_480.150.90`, and they show in that tab alone until you change something. A link whose widths couldn't be set is damaged.
 
 ### Trying a route in another corridor
@@ -70,6 +72,8 @@ The Corner, The Squeeze and Your Hallway turn the same bend, and in each of them
 | Just the rows that don't fit the first hall are trimmed. | That's so for any route and any widths, given where the block lies at the start, and each of those cells meets a wall. The four corridors trim nothing. | Where it lies, and the figure on the screen. |
 | The size is the smallest box that holds the sofa. | Any two of its cells fit within the length and the depth, and some two need all of each. There's a size exactly when there's a cell. | The words on the screen. |
 | The list has the last six hallways. | It never has more than six, or one twice. Listing a hallway puts it first, and keeps the five newest others in order. | Which changes list one, and what choosing one does. |
+| A route that's tried elsewhere is the same route. | Just the three corridors with the same bend offer each other. The carried plan has the very same poses and origin, and the other corridor's walls and widths, which is all that a score goes by. Nothing is carried exactly when the poses are there already. | That the menu shows those corridors, and carries the route on show onto the plan on show. The one step to undo, and the keys. |
+| Trying a route leaves its own corridor alone. | Recording a carried route under its own origin leaves the saved route and both records of the corridor that it came from as they were. If it's from a link, it changes none of your bests. | That the page records it so, and keeps that corridor's steps to undo and any link that's open there. |
 
 The proofs are about calls that return, so they don't rule out a panic. They stop where floats turn poses into steps, and at the screen. Everything there is only tested: the drawings, the figures, the controls, undo and links. So are the stars: that each can be earned, that a first route earns none, and that only taking nudges from The Squeeze's first route doesn't earn its third. The upholstered picture smooths the sofa's outline, while the floor plan shows its exact cells.
 
