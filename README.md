@@ -18,7 +18,7 @@ It's written in Stet, whose pages are experimental. It has only been tried in Ch
 
 ## The rules
 
-The block is 170 by 50 cells, each 2 cm square. From one pose to the next it slides and turns at a steady rate, over 20 moments. That glide is carved as a chain of short, straight steps. The walls err toward shaving, so now and then a turning block loses a cell that would have missed them by under a millimeter.
+The block is 170 by 50 cells, each 2 cm square. From one pose to the next it slides and turns at a steady rate, over 20 moments. That glide is carved as a chain of short, straight steps. So now and then a turning block loses a cell that would have missed a wall by under a millimeter, or keeps one that would have grazed it by under 0.2 mm.
 
 **Only foam that gets all the way through counts.** A sofa has got through when it could slide straight on down the last hall from its finish, as far as you like, without losing a cell. Every finish is far enough along for that, and has the whole block in view. The Squeeze's last hall is narrower than the block, so its trip has one more fixed stop after your poses, the *lineup*. From there the block slides 25 cm straight on to the finish, and the wall shaves off any arm that's hooked over the inner corner, like any other foam.
 
@@ -54,30 +54,36 @@ The Corner, The Squeeze and Your Hallway turn the same bend, and in each of them
 
 ### What's proved
 
-| Rule | Proved | Only tested |
+The proofs cover the rules, for any route in any corridor, with Your Hallway at any widths. Three gaps are shared by all of them:
+
+- **The page is only tested.** That's everything that's drawn or written, the controls, Undo, links, saving and tabs, and that the page gives each rule the right route and carves again after an edit.
+- **Where things lie is only tested.** That's the places of the walls, starts and finishes, and of the block at each pose and moment, which takes a cosine. The proofs are about the straight steps, and tests keep those within 0.2 mm of the true glide.
+- **A crash isn't ruled out.** A proof says that an answer is right, if there is one.
+
+| Rule | Proved | Only tested, besides the above |
 |-|-|-|
-| The block goes by way of your poses. | A trip's stops are the start, your poses in order, any lineup, and the finish. Its first step begins at the start, and each other one where the last ended. The steps come to every stop in turn, and end at the finish. | That they stay within 0.2 mm of the true glide, and the floats that put the block at a pose. |
-| What's left fits the whole trip. | In any corridor and at any widths, no point of a surviving cell is inside a wall at any instant of any step. It may slide along one. | That the walls are where they should be. |
-| Every sofa gets through. | For any route in any corridor, with Your Hallway at any widths, no surviving cell meets a wall as it slides straight on from the finish, given where the block lies there. | Where it lies, which takes a cosine. Every finish is tested, at each of the first hall's widths. |
-| The sofa is always carved from the full block. | A cell is lost exactly when the contact test says that it meets a wall on this trip. Nothing else has a say. | That this test takes no cell that stays 1 mm clear of the walls, and that the page carves again after each edit. |
-| The score is the cell count of the largest connected piece. Cells connect by their sides. | The sofa is one whole piece of what's left, the score is its exact size, and no piece is larger. A tie goes to the piece that begins first, row by row. Nudges and bests are judged by that same score. The sofa, what breaks off, what's shaved off and what's trimmed add up to the whole block. | The figures on the screen. |
-| Only the sofa is upholstered. | The cells to upholster are exactly those that are scored, so they leave out any piece that breaks off. | That the showroom paints those cells, however thin the piece. |
-| A nudge is suggested only after it has been tried and has raised the score. | Every nudge moves one pose by its stated shift and no wall, and raises the score of the plan that it was found for by exactly its stated gain. No listed shift that keeps a pose in bounds gains more, and if any of them gains, there's a nudge. | That the list has the right 78 shifts, that a nudge's words are right, and that it's withdrawn and sought again when the plan changes. |
-| Every cell that's lost on the trip is charged to exactly one moment, and the costliest has the most, or is the earliest of several. | A cut belongs to the moment of the first step in which its cell meets a wall, and the steps' moments run in order with none skipped. Each cell outside the sofa is charged as above, and none that's inside it or trimmed is. Each moment's count is right, and the counts, the trimmed cells and the score add up to 8,500. The choice among the moments is right. | That the block really is at that step in that moment, the note's two parts, the bars as they're drawn, and which cells are red. |
-| Your best sofa is kept, and a route from a link can't touch it. | Neither record ever goes down. Recording a change to your own route makes it your best exactly when it beats your best. Recording any step from a link's route leaves all your bests alone. Switching to a route, as undo and redo do, sets neither record. The route is kept with its origin, and no other corridor is touched. | Which origin a route has on the page, whether each control records or switches, that opening a link does neither, the tab's stars, and saving and loading. |
-| The best from a link is kept apart. | Recording a change to a link's route sets that record exactly when there's none or the change beats it. No other step that's recorded does. | Which steps the page records as such changes, and that the record is hidden until there is one. |
-| An edit is to one pose, or one wall. | Replacing, adding, removing or dragging a pose leaves the others as they were, in order. Dragging a pose moves no wall, and dragging a wall moves no pose. | That a press takes the handle or the wall that shows under it, and where a drag puts it. |
-| Each record in Your Hallway belongs to one set of widths. | What's proved above of records holds for each set of widths by itself. A record is only ever replaced by the plan that's being recorded, in that plan's widths. | That the page shows the records of the widths on show, and keeps the poses and their origin when a width changes. |
-| Only widths that can be set are ever used. | Setting a width rounds it down and holds it in range, and moves nothing else but a door that would be too wide. Three numbers are taken for widths exactly when they could be set. | Reading the numbers from a field, a drag or a link. |
-| Just the rows that don't fit the first hall are trimmed. | That's so for any route and any widths, given where the block lies at the start, and each of those cells meets a wall. The four corridors trim nothing. | Where it lies, and the figure on the screen. |
-| The size is the smallest box that holds the sofa. | Any two of its cells fit within the length and the depth, and some two need all of each. There's a size exactly when there's a cell. | The words on the screen. |
-| The list has the last six hallways. | It never has more than six, or one twice. Listing a hallway puts it first, and keeps the five newest others in order. | Which changes list one, and what choosing one does. |
-| A route that's tried elsewhere is the same route. | Just the three corridors with the same bend offer each other. The carried plan has the very same poses and origin, and the other corridor's walls and widths, which is all that a score goes by. Nothing is carried exactly when the poses are there already. | That the menu shows those corridors, and carries the route on show onto the plan on show. The one step to undo, and the keys. |
-| Trying a route leaves its own corridor alone. | Recording a carried route under its own origin leaves the saved route and both records of the corridor that it came from as they were. If it's from a link, it changes none of your bests. | That the page records it so, and keeps that corridor's steps to undo and any link that's open there. |
+| The block goes by way of your poses. | It goes from the start through your poses in order, then any lineup, to the finish. It never jumps, or skips a stop. | |
+| What's left fits the whole trip. | No point of a surviving cell is ever inside a wall, though it may slide along one. | |
+| Every sofa gets through. | No surviving cell meets a wall as it slides straight on from the finish. | |
+| The sofa is always carved from the full block. | A cell is cut off exactly when the check for touching a wall catches it on this trip. Earlier trips have no say. | That the check spares every cell that stays 1 mm clear of the walls. |
+| The score is the cell count of the largest connected piece. | The sofa is one whole piece, joined by its cells' sides. The score is its exact size, and no piece is larger. A tie goes to the piece that begins first, row by row. Nudges and bests use the same score. The sofa and what's broken off, shaved off and trimmed add up to 8,500. | |
+| Only the sofa is upholstered. | The cells to upholster are exactly those that are scored. | That the picture has them all, however thin the piece. It smooths their outline, while the floor plan shows the exact cells. |
+| A nudge is suggested only after it has been tried and has raised the score. | A nudge moves one pose and no wall, and raises the score by exactly its stated gain. It's the best of the small moves on the movers' list, and there's a nudge whenever one of those helps. | That the list has the right 78 moves, and that a nudge is withdrawn and sought again after a change. |
+| Every cell that's lost on the trip is charged to exactly one moment. | Each is charged as the rules above say. The moments' counts, the trimmed cells and the score add up to 8,500. The costliest moment has the most, and is the earliest in a tie. | How its note divides them into shaved off and broken away. |
+| Your best sofa is kept, and a route from a link can't touch it. | A change to your own route becomes your best exactly when it beats your best. A change to a link's route never does. Neither record ever goes down, and going back to an earlier route, as Undo and Redo do, sets neither. No other corridor is touched. | That the page knows whose a route is, and which actions count as changes. A save that can't be read starts afresh, without its records. |
+| The best from a link is kept apart. | A change to a link's route sets that record exactly when there's none or the change beats it. A change to your own never does. | The same. |
+| Each record in Your Hallway belongs to one set of widths. | The two rules above hold for each set of widths by itself, and only a route carved in those widths can set its records. | That changing a width keeps the poses, and whose they are. |
+| An edit is to one pose, or one wall. | Changing, adding, removing or dragging a pose leaves the other poses as they were, in order. Dragging a pose moves no wall, and dragging a wall moves no pose. | That a press takes what shows under it, where a drag puts it, and that dragging a wall changes the right width. |
+| Only widths that can be set are ever used. | Setting a width rounds it down and holds it in range, and moves nothing else but a door that would be too wide. A link's three widths are accepted exactly when they could be set. | Reading the numbers from a field, a drag or a link. |
+| Just the rows that don't fit the first hall are trimmed. | All of those rows are trimmed and no others, whatever the route. The other four corridors trim nothing. | |
+| The size is the smallest box that holds the sofa. | The box holds every cell, and couldn't be shorter or shallower. There's a size exactly when there's a cell. | Which side is the length, and which the depth. |
+| "Recent hallways" has the last six. | It never has more than six, or one twice. Listing a hallway puts it first, and keeps the five newest others in order. | Which changes list one, and what choosing one does. |
+| A route that's tried elsewhere is the same route. | Only the three corridors with the same bend offer each other. The route keeps its poses and whose it is, and takes the other corridor's walls and widths, so it scores as if typed there. It's always carried, unless those poses are there already. | That it's one step to undo. |
+| Trying a route leaves its own corridor alone. | The corridor that you came from keeps its saved route and both records. A link's route changes none of your bests. | That the page saves it in the way that was proved, and that the corridor keeps its steps to undo and any open link. |
 
-The proofs are about calls that return, so they don't rule out a panic. They stop where floats turn poses into steps, and at the screen. Everything there is only tested: the drawings, the figures, the controls, undo and links. So are the stars: that each can be earned, that a first route earns none, and that only taking nudges from The Squeeze's first route doesn't earn its third. The upholstered picture smooths the sofa's outline, while the floor plan shows its exact cells.
+The stars are only tested: that each can be earned, that a first route earns none, and that only taking nudges from The Squeeze's first route doesn't earn its third.
 
-A pose's bounds, a route's one to nine poses and a hallway's widths are checked at run time, whenever a save or a link is read.
+A pose's bounds, a route's one to nine poses and a hallway's widths are checked whenever a save or a link is read.
 
 ## The code
 
