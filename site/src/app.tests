@@ -1,5 +1,5 @@
 import test_tabs { BrowserTab, css, open_blank_tab, open_tab }
-import ./helpers { color_at, fine_sofa, teal }
+import ./helpers { color_at, fine_sofa, pixels_per_cm, pose, score, stage, teal }
 
 with test_tabs
 
@@ -104,6 +104,56 @@ test "in two columns, a toast stays clear of the five tabs" {
   (toast, first) = (tab.bounding_box(css(".toast")), tab.bounding_box("The Corner"))
   expect 0.0 <= toast.x and toast.x + toast.width <= first.x
   expect tab.bounding_box("Help").y < first.y + first.height
+}
+
+fn open_touch_screen(address: Str, width: Int, height: Int) -> BrowserTab {
+  tab = open_blank_tab()
+  tab.add_touch_screen()
+  tab.resize(width, height)
+  tab.visit(address)
+  tab
+}
+
+fn scrolled(tab: BrowserTab) -> F64 { -tab.bounding_box(css("html")).y }
+
+// These are in pixels from the window's corner.
+fn swipe(tab: BrowserTab, x: F64, from_y: F64, to_y: F64) {
+  top = scrolled(tab)
+  tab.finger_down(css("html"), x, top + from_y)
+  tab.finger_move(css("html"), x, top + to_y)
+  tab.finger_up()
+}
+
+fn is_in_view(tab: BrowserTab, target: Str, height: F64) -> Bool {
+  box = tab.bounding_box(target)
+  0.0 <= box.y and box.y + box.height <= height
+}
+
+test "on a phone that's held sideways, swipes beside the plan reach Undo and go back to the tabs" {
+  set_time_limit(5m)
+  (width, height) = each((844, 390), (800, 360), (667, 375))
+  (corridor, cells) = each(("The Corner", 3732), ("Your Hallway", 3148))
+  tab = open_touch_screen("/", width, height)
+  tab.tap(corridor)
+  plan = tab.bounding_box(stage())
+  expect plan.height <= F64(height) and not tab.overflows_horizontally(css("html"))
+  for (target, x, from_y, to_y) in [
+    ("Undo", plan.x / 2.0, 280.0, 80.0),
+    (corridor, F64(width) - plan.x / 2.0, 80.0, 280.0),
+  ] {
+    for _ in 0..10 {
+      if not is_in_view(tab, target, F64(height)) { swipe(tab, x, from_y, to_y) }
+    }
+
+    expect is_in_view(tab, target, F64(height))
+  }
+
+  expect score(tab) == cells and tab.is_disabled("Undo")
+  cm = pixels_per_cm(tab)
+  tab.finger_down(stage(), 470.0 * cm, 110.0 * cm)
+  tab.finger_move(stage(), 450.0 * cm, 130.0 * cm)
+  tab.finger_up()
+  expect pose(tab) == "450 130 45"
 }
 
 test "nothing that's clicked or typed breaks the page" {
