@@ -1,5 +1,5 @@
-import test_tabs { BrowserTab, css, open_blank_tab, open_tab }
-import ./helpers { color_at, fine_sofa, pixels_per_cm, pose, score, stage, teal }
+import test_tabs { BrowserTab, becomes_true, css, open_blank_tab, open_tab }
+import ./helpers { color_at, fine_sofa, pixels_per_cm, pose, score, stage, teal, two_uneven_pieces }
 
 with test_tabs
 
@@ -154,6 +154,53 @@ test "on a phone that's held sideways, swipes beside the plan reach Undo and go 
   tab.finger_move(stage(), 450.0 * cm, 130.0 * cm)
   tab.finger_up()
   expect pose(tab) == "450 130 45"
+}
+
+// Phones either way up, halves of a screen, tablets, and the sizes in between.
+const screen_widths = [320, 390, 480, 545, 568, 667, 740, 844, 896, 932, 1024, 1366]
+const screen_heights = [280, 320, 360, 390, 430, 500, 600, 768, 1024]
+
+fn layout_fault(tab: BrowserTab, width: Int, height: Int) -> Text? {
+  tab.resize(width, height)
+  plan = tab.bounding_box(stage())
+  if plan.height > F64(height) { return "the plan is too high" }
+  if tab.overflows_horizontally(css("html")) { return "the page is too wide" }
+
+  // However the page is scrolled, a thumb fits on one side of the plan, or above or below it.
+  if max(F64(width) - plan.width, F64(height) - plan.height) / 2.0 < 60.0 { return "no room" }
+  words = tab.bounding_boxes(css(".stage > p, .stage li"))
+  for later, box in words {
+    if words[..later].any(it => it.overlaps(box)) { return "words overlap" }
+  }
+
+  none
+}
+
+test "on any screen the whole plan fits, with its words apart, and leaves room to swipe" {
+  set_time_limit(5m)
+  tab = open_touch_screen(each("/", two_uneven_pieces), 390, 844)
+  tab.tap(each("The Corner", "Your Hallway"))
+  expect becomes_true(1s, () => tab.is_enabled("Nudge it"))
+  var faults = List<Text>()
+  for width in screen_widths {
+    for height in screen_heights {
+      if layout_fault(tab, width, height) is some(it) { faults.push("{width}x{height}: {it}") }
+    }
+  }
+
+  expect faults == []
+}
+
+// However well it fits, the plan can fill a screen that has been zoomed in on it.
+test "two fingers on the plan's empty floor move the page, and not the route" {
+  tab = open_touch_screen("/", 390, 600)
+  tab.finger_down(stage(), 40.0, 200.0)
+  tab.finger_down(stage(), 140.0, 200.0, finger: 2)
+  tab.finger_move(stage(), 40.0, 100.0)
+  tab.finger_move(stage(), 140.0, 100.0, finger: 2)
+  tab.finger_up()
+  tab.finger_up(finger: 2)
+  expect scrolled(tab) > 0.0 and tab.is_disabled("Undo")
 }
 
 test "nothing that's clicked or typed breaks the page" {
