@@ -30,6 +30,10 @@ Saves and links hold poses and never scores, so they're always scored by these r
 
 "Start over" and bringing back your best return to a route of your own. The best from a link comes back still from a link, and Undo and Redo restore a route as it was. A link to the very route that's on show changes nothing. The routes and bests in saves from before this rule are your own. The page can't tell a friend's link from one of yours, or notice numbers that you copy by hand.
 
+### The screen
+
+**You can always scroll to every control without changing your route.** One finger on the floor plan drags, and never scrolls. So the whole plan fits the window, with room to swipe above and below it, or beside it on a phone that's held sideways. Two fingers on its empty floor zoom and move the page.
+
 ### Your Hallway
 
 It has three widths, "First hall", "Door" and "Last hall", which are at first 100, 80 and 120 cm. Its outer walls, start and first route are The Corner's, and each width is measured from an outer wall. The first hall's inner wall runs on, 10 cm thick, across the mouth of the last hall, and the door is the gap at its end. The finish is 480 across and 230 plus the first hall's width down, where the block's tail has just cleared the door. There's no lineup.

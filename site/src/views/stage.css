@@ -1,5 +1,19 @@
-.stage { position: relative; overflow: hidden; border-radius: 0.75rem; background: #1b2f4b }
-canvas { display: block; width: 100%; height: auto; outline: none; touch-action: none }
+/* One finger on the plan drags, and never scrolls. So the plan fits the window, and leaves room to
+   swipe: above and below it if it can, and otherwise beside it. */
+.stage {
+  --room: 8rem;
+  --with-room-below: calc((100svh - var(--room)) * var(--shape));
+  --with-room-beside: min((100svh - 0.5rem) * var(--shape), 100vw - var(--room));
+  container-type: inline-size;
+  position: relative;
+  overflow: hidden;
+  width: min(100%, max(var(--with-room-below), var(--with-room-beside)));
+  margin-inline: auto;
+  border-radius: 0.75rem;
+  background: #1b2f4b;
+}
+
+canvas { display: block; width: 100%; height: auto; outline: none; touch-action: pinch-zoom }
 .can-grab { cursor: grab }
 .grabbing { cursor: grabbing }
 
@@ -10,7 +24,7 @@ canvas { display: block; width: 100%; height: auto; outline: none; touch-action:
   width: 50%;
   margin: 0;
   color: #dbe6f5;
-  font: clamp(0.8rem, 2.4vw, 1.3rem) / 1.4 var(--font-heading);
+  font: min(clamp(0.8rem, 2.4vw, 1.3rem), 4.2cqw) / 1.4 var(--font-heading);
   pointer-events: none;
 }
 
@@ -43,9 +57,9 @@ i { width: 0.75rem; height: 0.75rem; border-radius: 3px }
   .tally { display: block }
 }
 
-@media (max-width: 34rem) {
-  ul { bottom: 0.3rem; left: 0.6rem; gap: 0; font-size: 0.68rem; line-height: 1.25 }
+@media (max-width: 34rem), (max-height: 30rem) {
+  ul { bottom: 0.3rem; left: 0.6rem; gap: 0; font-size: min(0.68rem, 4cqw); line-height: 1.25 }
   i { width: 0.6rem; height: 0.6rem }
-  .origin { top: 0.15rem; right: 0.6rem; font-size: 0.8rem }
+  .origin { top: 0.15rem; right: 0.6rem; font-size: min(0.8rem, 4.2cqw) }
   .hint { top: 37%; left: 0.6rem; width: 60% }
 }

@@ -19,7 +19,8 @@ live floor_height = floor_plan.drawn_height(workshop.level)
 
 // On a phone the plan is small, so the handles are drawn larger on it.
 fn fitting_radius() -> F64 {
-  if Window.size().0 < 544 { 16.0 } else { 10.0 }
+  (width, height) = Window.size()
+  if width < 544 or height < 480 { 16.0 } else { 10.0 }
 }
 
 var handle_radius = fitting_radius()
@@ -107,7 +108,7 @@ pub view Stage() {
     paint(document.element("canvas#stage").get_context("2d") else return)
   }
 
-  <div class="stage">
+  <div class="stage" style.--shape={F64(floor_width) / F64(@floor_height)}>
     <canvas
       id="stage"
       width={canvas_width}
@@ -121,6 +122,8 @@ pub view Stage() {
       on.pointermove={follow(event)}
       on.pointerup={if is_dragging(event) { workshop.finish_drag() }}
       on.pointercancel={if is_dragging(event) { workshop.cancel_drag() }}
+      // Two fingers may zoom and move the page, but not during a drag.
+      on.touchmove={if workshop.held is not none { event.prevent_default() }}
     ></canvas>
     if workshop.plan == Corridor.corner.first_plan() { <Welcome/> }
     if workshop.plan == Corridor.hallway(first_widths).first_plan() { <HallwayWelcome/> }

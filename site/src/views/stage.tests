@@ -63,6 +63,17 @@ test "a knob turns the pose" {
   expect pose(tab) == "470 110 60"
 }
 
+test "on a phone that's held sideways, a finger turns a knob from as far off as when it's upright" {
+  tab = open_tab("/")
+  (width, height) = each((360, 740), (800, 360))
+  tab.resize(width, height)
+  cm = pixels_per_cm(tab)
+  tab.finger_down(stage(), 572.5 * cm, 212.5 * cm)
+  tab.finger_move(stage(), 570.0 * cm, 283.2 * cm)
+  tab.finger_up()
+  expect pose(tab) == "470 110 60"
+}
+
 test "a click chooses a pose, and a drag on nothing does nothing" {
   tab = open_tab("/")
   point_at(tab, 480.0, 150.0)
@@ -151,7 +162,8 @@ test "a drag of the door's edge carves as it goes, and only counts once it's let
 
 test "a finger drags either inner wall, and the trip stays at its moment" {
   tab = open_hallway()
-  tab.resize(360, 740)
+  (width, height) = each((360, 740), (800, 360))
+  tab.resize(width, height)
   tab.type("Moment of the trip", "7")
   cm = pixels_per_cm(tab)
   for (from_x, from_y, x, y) in [(60.0, 150.0, 90.0, 180.0), (410.0, 320.0, 460.0, 300.0)] {
