@@ -1,4 +1,4 @@
-import test_tabs { BrowserTab, css, open_tab }
+import test_tabs { BrowserTab, css, open_tab, wait }
 import ../helpers {
   enter, extent, open_hallway, pose, recent, records, score, slide_a_square, try_in, widths,
 }
@@ -281,4 +281,50 @@ test "trying a route stops the trip at its middle pose, as opening a corridor do
   tab.click("Play")
   try_in(tab, "The Squeeze")
   expect tab.is_visible("Pose 5 of 9") and tab.is_visible("Play")
+}
+
+fn wait_for_nudge(tab: BrowserTab) {
+  wait(1s)
+  expect not tab.is_visible("Trying nudges…")
+}
+
+test "two clicks on Turn's + both turn the pose, and it never moves" {
+  set_time_limit(5m)
+  (corridor, width, height) = each(
+    ("Your Hallway", 960, 1000),
+    ("Your Hallway", 1100, 900),
+    ("Your Hallway", 390, 844),
+    ("The Corner", 900, 1000),
+    ("The Dogleg", 900, 1000),
+  )
+  tab = open_tab("/")
+  tab.resize(width, height)
+  tab.click(corridor)
+  enter(tab, "Down", "111")
+  wait_for_nudge(tab)
+  tab.hover("Turn: one more")
+  before = tab.bounding_box("Turn: one more")
+  for _ in 0..2 {
+    tab.pointer_down()
+    tab.pointer_up()
+    expect tab.bounding_box("Turn: one more") == before
+    wait(150ms)
+  }
+
+  wait_for_nudge(tab)
+  expect tab.bounding_box("Turn: one more") == before
+  expect pose(tab) == if corridor == "The Dogleg" { "320 111 72" } else { "470 111 47" }
+  if corridor == "Your Hallway" { expect score(tab) == 3152 }
+}
+
+test "a click that enters a number still opens the menu that it was aimed at" {
+  set_time_limit(120s)
+  tab = open_hallway()
+  tab.resize(960, 1000)
+  wait_for_nudge(tab)
+  tab.type("Down", "111")
+  tab.hover("Try it in…")
+  tab.pointer_down()
+  tab.pointer_up()
+  expect tab.texts(css("[role=menuitem]")) == ["The Corner", "The Squeeze"] and score(tab) == 3171
 }
