@@ -1,6 +1,8 @@
-import test_tabs { BrowserTab, css, open_tab, wait }
+import random
+import test_tabs { BoundingBox, BrowserTab, css, open_blank_tab, open_tab, wait }
 import ../helpers {
-  enter, extent, open_hallway, pose, recent, records, score, slide_a_square, try_in, widths,
+  enter, extent, fine_sofa, open_hallway, pose, recent, records, score, slide_a_square, try_in,
+  widths,
 }
 
 with test_tabs
@@ -327,4 +329,48 @@ test "a click that enters a number still opens the menu that it was aimed at" {
   tab.pointer_down()
   tab.pointer_up()
   expect tab.texts(css("[role=menuitem]")) == ["The Corner", "The Squeeze"] and score(tab) == 3171
+}
+
+const window_widths = [320, 344, 360, 390, 430, 545, 700, 900, 930, 960, 1024, 1100, 1190, 1280]
+
+// The pose's controls, and the page itself, whose height moves them when it's scrolled to its end.
+fn layout_at(tab: BrowserTab, width: Int) -> List<BoundingBox> {
+  tab.resize(width, 900)
+  top = tab.bounding_box(css("html")).y
+  tab.bounding_boxes(css("html, .editor :is(button, input)"))
+    .map(it => BoundingBox { ..it, y: it.y - top })
+}
+
+test "at any width, no numbers and no nudge move the pose's controls" {
+  set_time_limit(5m)
+  (address, is_touched, seed) = each(
+    (fine_sofa, false, 1),
+    ("/?plan=squeeze_330.100.0_390.190.45_480.250.90", true, 2),
+    ("/?plan=hallway-70-70-120_330.100.0_410.170.45_480.250.90", false, 3),
+  )
+  tab = open_blank_tab()
+  if is_touched { tab.add_touch_screen() }
+  tab.visit(address)
+  tab.click("Pose 2")
+  before = window_widths.map(width => layout_at(tab, width))
+
+  // No sofa, a block that's cut in two, and then any poses near the bend.
+  var dice = random.new(seed)
+  typed: List<(Int, Int, Int)> = [(0, 480, -270), (390, 190, 45)]
+  drawn = List.filled_by(3, _ => (380 + dice.below(120), 90 + dice.below(120), dice.below(90)))
+  for (across, down, turn) in typed + drawn {
+    for (field, number) in [("Across", across), ("Down", down), ("Turn", turn)] {
+      enter(tab, field, "{number}")
+    }
+
+    for note_is_ready in [false, true] {
+      if note_is_ready { wait_for_nudge(tab) } else { expect tab.is_visible("Trying nudges…") }
+      var moved_at = List<Int>()
+      for index, width in window_widths {
+        if layout_at(tab, width) != before[index] { moved_at.push(width) }
+      }
+
+      expect moved_at == []
+    }
+  }
 }
