@@ -34,6 +34,8 @@ Saves and links hold poses and never scores, so they're always scored by these r
 
 **You can always scroll to every control without changing your route.** One finger on the floor plan drags, and never scrolls. So the whole plan fits the window, with room to swipe above and below it, or beside it on a phone that's held sideways. Two fingers on its empty floor zoom and move the page.
 
+**Changing a pose's numbers never moves its controls,** at any width from 320 px, and nor does seeking or finding a nudge. The scoreboard and the notes keep room for their longest words.
+
 ### Your Hallway
 
 It has three widths, "First hall", "Door" and "Last hall", which are at first 100, 80 and 120 cm. Its outer walls, start and first route are The Corner's, and each width is measured from an outer wall. The first hall's inner wall runs on, 10 cm thick, across the mouth of the last hall, and the door is the gap at its end. The finish is 480 across and 230 plus the first hall's width down, where the block's tail has just cleared the door. There's no lineup.

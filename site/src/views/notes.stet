@@ -1,6 +1,9 @@
 // The movers' notes: what cost the most, and what to try next.
 import icons { Icon }
+import ../rules/block { cell_count }
 import ../rules/nudge { Nudge }
+import ../rules/route { Shift, max_poses }
+import ../rules/trip { Trip }
 import ../state/advice
 import ../state/workshop
 import ./words
@@ -12,9 +15,7 @@ pub view Notes() {
     <button on.click={advice.show_costliest()}>"Show me"</button>
 
     <span class="sign"><Icon name={icons.lightbulb}/></span>
-    <p id="nudge" role="status">
-      if advice.offer is some(offer) { <Offer offer={offer}/> } else { <NoOffer/> }
-    </p>
+    <Advice/>
     // This isn't `disabled`, so that it keeps the focus from one nudge to the next.
     <button class="primary" aria-disabled={advice.offer is none} on.click={advice.take_offer()}>
       "Nudge it"
@@ -22,23 +23,50 @@ pub view Notes() {
   </section>
 }
 
+fn loss_title(loss: Int) -> Text { "The costliest moment takes {words.cells(loss)}" }
+
+fn loss_parts(shaved: Int, broken: Int) -> Text {
+  "{shaved.with_commas()} shaved off, {broken.with_commas()} broken away"
+}
+
+fn loss_place(trip: Trip, moment: Int) -> Text { "The block is {words.whereabouts(trip, moment)}." }
+
 view Costliest() {
   loss = workshop.losses[workshop.costliest]
   broken = workshop.bill.broken_away(workshop.costliest)
 
-  <p id="costliest">
-    <strong>"The costliest moment takes {words.cells(loss)}"</strong>
-    if broken > 0 {
-      <small class="parts">
-        "{(loss - broken).with_commas()} shaved off, {broken.with_commas()} broken away"
-      </small>
-    }
-    <small>"The block is {words.whereabouts(workshop.trip, workshop.costliest)}."</small>
-  </p>
+  <div class="steady">
+    <p id="costliest">
+      <strong>{loss_title(loss)}</strong>
+      if broken > 0 { <small>{loss_parts(loss - broken, broken)}</small> }
+      <small>{loss_place(workshop.trip, workshop.costliest)}</small>
+    </p>
+    <p aria-hidden="true">
+      <strong data-longest={loss_title(cell_count)}></strong>
+      <small data-longest={loss_parts(cell_count, cell_count)}></small>
+      <small data-longest={loss_place(workshop.trip, workshop.trip.moment_count() - 1)}></small>
+    </p>
+  </div>
+}
+
+fn offer_title(pose: Int, gain: Int) -> Text { "A nudge to pose {pose} gains {words.cells(gain)}" }
+
+const wordiest_shift = Shift { right: 8, down: 8, clockwise: -8 }
+
+view Advice() {
+  <div class="steady">
+    <p id="nudge" role="status">
+      if advice.offer is some(offer) { <Offer offer={offer}/> } else { <NoOffer/> }
+    </p>
+    <p aria-hidden="true">
+      <strong data-longest={offer_title(max_poses, cell_count)}></strong>
+      <small data-longest={words.instruction(wordiest_shift)}></small>
+    </p>
+  </div>
 }
 
 view Offer(offer: Nudge) {
-  <strong>"A nudge to pose {offer.index + 1} gains {words.cells(offer.gain)}"</strong>
+  <strong>{offer_title(offer.index + 1, offer.gain)}</strong>
   <small>{words.instruction(offer.shift)}</small>
 }
 

@@ -341,6 +341,14 @@ fn layout_at(tab: BrowserTab, width: Int) -> List<BoundingBox> {
     .map(it => BoundingBox { ..it, y: it.y - top })
 }
 
+// A note can't grow, so words that were too long for it would spill out.
+fn expect_notes_to_fit(tab: BrowserTab) {
+  for note in ["#costliest", "#nudge"] {
+    boxes = tab.bounding_boxes(css("{note}, {note} > *"))
+    expect boxes[1..].sum(it => it.height) <= boxes[0].height + 0.1
+  }
+}
+
 test "at any width, no numbers and no nudge move the pose's controls" {
   set_time_limit(5m)
   (address, is_touched, seed) = each(
@@ -368,6 +376,7 @@ test "at any width, no numbers and no nudge move the pose's controls" {
       var moved_at = List<Int>()
       for index, width in window_widths {
         if layout_at(tab, width) != before[index] { moved_at.push(width) }
+        expect_notes_to_fit(tab)
       }
 
       expect moved_at == []

@@ -1,12 +1,14 @@
 .scoreboard { display: grid; gap: 0.35rem; padding: 0.5rem 1rem 0.6rem }
 .figures { display: flex; flex-wrap: wrap; align-items: baseline; gap: 0 0.7rem }
 .score { font: 700 2rem/1.15 var(--font-heading); font-variant-numeric: lining-nums tabular-nums }
-.waste { margin-inline-start: auto }
+.score, .best > .steady { white-space: nowrap }
+.area { font-variant-numeric: tabular-nums }
+.waste { margin-inline-start: auto; text-align: end }
 
 /* Your Hallway's figures have a line to themselves, and its size keeps its place when there's no
    sofa, so that the controls below don't move. */
-.roomy .waste { flex-basis: 100% }
-.extent { min-height: 1lh; margin: 0 }
+.roomy .waste { flex-basis: 100%; text-align: start }
+.extent { height: 1lh; margin: 0 }
 
 .records { display: grid; grid-auto-rows: 1fr }
 .best { --gap: 0 0.4rem; font-size: 0.85rem }

@@ -1,6 +1,6 @@
 // The score, the stars that it earns or else the sofa's size, and the corridor's two records.
 import icons { Icon }
-import ../rules/block { square_meters }
+import ../rules/block { cell_count, square_meters }
 import ../rules/extent { extent_of }
 import ../rules/goals { goals, next_goal, percent_toward }
 import ../rules/progress { Attempt }
@@ -15,25 +15,41 @@ pub view Scoreboard() {
 
   <div class="scoreboard">
     <div class="figures" class.roomy={workshop.level is :hallway}>
-      <strong class="score" aria-live="polite">{words.cells(score)}</strong>
+      <strong class="score steady" aria-live="polite" data-longest={words.cells(cell_count)}>
+        <span>{words.cells(score)}</span>
+      </strong>
       <span class="area">"{square_meters(score).to_fixed(3)} m²"</span>
-      <small class="muted waste">
-        trimmed = workshop.sofa.trimmed_count()
-        if trimmed > 0 { "{trimmed.with_commas()} trimmed, " }
-        "{workshop.sofa.shaved_count().with_commas()} shaved off"
-        offcuts = workshop.sofa.offcut_count()
-        if offcuts > 0 { ", {offcuts.with_commas()} broken off" }
-      </small>
+      <Waste/>
     </div>
     if workshop.level is :hallway { <SofaSize/> } else { <Goals score={score}/> }
     <Records/>
   </div>
 }
 
+fn waste(trimmed: Int, shaved: Int, offcuts: Int) -> Text {
+  var text = "{shaved.with_commas()} shaved off"
+  if trimmed > 0 { text = "{trimmed.with_commas()} trimmed, {text}" }
+  if offcuts > 0 { text.add(", {offcuts.with_commas()} broken off") }
+  text
+}
+
+view Waste() {
+  carved = workshop.sofa
+  most_trimmed = if workshop.level is :hallway { cell_count } else { 0 }
+
+  <small class="muted waste steady" data-longest={waste(most_trimmed, cell_count, cell_count)}>
+    <span>{waste(carved.trimmed_count(), carved.shaved_count(), carved.offcut_count())}</span>
+  </small>
+}
+
+fn your_best(cells: Int) -> Text { "Your best: {words.cells(cells)}" }
+
 view Records() {
   <div class="records">
     <div class="row best">
-      <span>"Your best: {words.cells(workshop.best_score)}"</span>
+      <span class="steady" data-longest={your_best(cell_count)}>
+        <span>{your_best(workshop.best_score)}</span>
+      </span>
       <BringBack record={workshop.best}/>
       <ShareButton/>
     </div>
@@ -79,6 +95,8 @@ view SofaSize() {
   </p>
 }
 
+const three_stars = "Three stars! The movers would like to sit down."
+
 view Goals(score: Int) {
   <ol class="goals" aria-label="Stars">
     for star, goal in goals(workshop.corridor) key star {
@@ -91,10 +109,12 @@ view Goals(score: Int) {
       </li>
     }
   </ol>
-  <small class="muted next">
-    match next_goal(workshop.corridor, score) {
-      some(goal) => "{words.cells(goal - score)} to the next star."
-      none => "Three stars! The movers would like to sit down."
-    }
+  <small class="muted next steady" data-longest={three_stars}>
+    <span>
+      match next_goal(workshop.corridor, score) {
+        some(goal) => "{words.cells(goal - score)} to the next star."
+        none => "{three_stars}"
+      }
+    </span>
   </small>
 }
