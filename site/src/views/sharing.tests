@@ -1,7 +1,7 @@
 import test_tabs { BrowserTab, css, open_blank_tab, open_tab, wait }
 import ../helpers {
   bring_back_link, enter, fine_sofa, is_from_link, point_at, pose, records, score, slide_a_square,
-  try_in, recent,
+  try_in, recent, open_hallway, widths,
 }
 
 with test_tabs
@@ -200,8 +200,8 @@ test "a link with the poses on show but other widths is from a link, in that tab
 }
 
 test "a link whose widths couldn't be set is damaged, and changes nothing" {
-  widths = each("91-80-120", "58-60-60", "100-122-120", "100-80-152", "100-80")
-  tab = open_tab("/?plan=hallway-{widths}_430.100.0_470.110.45_480.150.90")
+  damaged = each("91-80-120", "58-60-60", "100-122-120", "100-80-152", "100-80")
+  tab = open_tab("/?plan=hallway-{damaged}_430.100.0_470.110.45_480.150.90")
   expect tab.has_text(css(".toast"), "That link is damaged") and score(tab) == 3732
   tab.click("Your Hallway")
   expect score(tab) == 3148 and not is_from_link(tab) and tab.is_disabled("Undo")
@@ -257,4 +257,77 @@ test "the same poses from a link don't replace a player's own" {
   // Nor do their own replace the link's.
   try_in(tab, "Your Hallway")
   expect is_from_link(tab) and score(tab) == 2830 and recent(tab).is_empty()
+}
+
+// The player's own route scores 2,207, and isn't their best.
+fn open_link_over_unfinished_route() -> BrowserTab {
+  tab = open_tab("/")
+  enter(tab, "Down", "60")
+  expect score(tab) == 2207
+  tab.visit(fine_sofa)
+  tab.click("Pose 2")
+  tab
+}
+
+test "Undo goes back to the route that a link's replaced, after a reload" {
+  tab = open_link_over_unfinished_route()
+  enter(tab, "Turn", "41")
+  tab.reload()
+  expect score(tab) == 5379
+  tab.click("Undo")
+  expect score(tab) == 2207 and not is_from_link(tab) and tab.is_disabled("Undo")
+  expect records(tab) == ["Your best: 3,732 cells", "Best from a link: 5,379 cells"]
+  tab.click("Redo")
+  expect score(tab) == 5379 and is_from_link(tab) and tab.is_disabled("Redo")
+}
+
+// After just 1,000 changes, the oldest step that's left is the link as it was opened.
+test "Undo goes back to that route after more changes than it keeps" {
+  set_time_limit(10m)
+  tab = open_link_over_unfinished_route()
+  for change in 0..each(1000, 1100) {
+    tab.press(if change % 2 == 0 { "e" } else { "q" })
+  }
+
+  for _ in 0..1000 { tab.press("ctrl+z") }
+  expect score(tab) == 5389 and is_from_link(tab)
+  tab.click("Undo")
+  expect score(tab) == 2207 and not is_from_link(tab) and tab.is_disabled("Undo")
+  for cells in [5389, 5379, 5389] {
+    tab.click("Redo")
+    expect score(tab) == cells and is_from_link(tab)
+  }
+}
+
+test "either tab can go back to a route that a link's was carried over" {
+  one = open_tab("/")
+  one.click("The Squeeze")
+  enter(one, "Down", "60")
+  expect score(one) == 1129
+  other = open_tab(fine_sofa)
+  try_in(other, "The Squeeze")
+  expect score(other) == 3049
+  other.reload()
+  each(one, other).click("Undo")
+  for tab in [one, other] {
+    expect score(tab) == 1129 and not is_from_link(tab)
+    expect records(tab) == ["Your best: 2,303 cells", "Best from a link: 3,049 cells"]
+  }
+}
+
+test "a route comes back to Your Hallway with its widths, and lists no hallway" {
+  first = open_hallway()
+  for (field, number) in [("First hall", "90"), ("Door", "76"), ("Down", "60")] {
+    enter(first, field, number)
+  }
+
+  expect score(first) == 1546
+  first.visit("/?plan=hallway-100-80-120_405.100.0_428.153.31_480.206.90")
+  enter(first, "Last hall", "118")
+  expect score(first) == 4309
+  first.close()
+  tab = open_hallway()
+  tab.click("Undo")
+  expect widths(tab) == "90/76/120" and score(tab) == 1546 and not is_from_link(tab)
+  expect records(tab) == ["Your best: 2,830 cells"] and recent(tab) == ["90/76/120"]
 }
