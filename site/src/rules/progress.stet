@@ -59,6 +59,12 @@ pub fn Progress.latest_attempt(self, level: Level) -> Attempt {
   }
 }
 
+// The player's own route in a level, if it's still saved.
+pub fn Progress.own_plan(self, level: Level) -> Plan? {
+  latest = @latest_attempt(level)
+  if latest.origin is :own { latest.plan } else { none }
+}
+
 pub fn Progress.best_plan(self, corridor: Corridor) -> Plan {
   Plan { corridor, route: @best.get(corridor) else corridor.first_route() }
 }
@@ -88,6 +94,11 @@ pub fn Progress.record(edit self, from: Origin, to: Attempt) {
   // Nothing that's done to a route from a link changes a best of the player's own, or its stars.
   claim if from is :link {
     every it: Corridor { @best_plan(it) == (old self).best_plan(it) }
+  }
+
+  // Nor does saving a route from a link cost them their own route, in any level.
+  claim if to.origin is :link {
+    every level: Level { @own_plan(level) == (old self).own_plan(level) }
   }
 
   // A record is only ever set by the plan that was carved, so never by a route in other widths.

@@ -39,7 +39,8 @@ fn Move.needs_hallway(self) -> Bool {
 data Work { plan: Plan, is_from_link: Bool = false }
 
 // The work that's saved, and whether the friend's plan lies on top of it, just as it was sent.
-data Desk { saved: Work, shows_friends: Bool = false }
+// If the saved work is from a link, `replaced` is the player's own that it last replaced.
+data Desk { saved: Work, shows_friends: Bool = false, replaced: Work? = none }
 
 // What the page should remember of one level. `changes` has the work after each change that was
 // made, and `worked_in` the widths at each change to a pose, from the oldest.
@@ -66,6 +67,10 @@ fn Room.shown(self) -> Work {
 fn link_to(plan: Plan) -> Text { "/?plan={link.encode(plan)}" }
 
 fn Room.step_to(edit self, take desk: Desk) {
+  if desk.saved.is_from_link {
+    desk.replaced = if @desk.saved.is_from_link { @desk.replaced } else { @desk.saved }
+  }
+
   @past.push(replace(edit @desk, desk))
   @future.clear()
 }
@@ -157,9 +162,11 @@ fn Room.edit_in_another_tab(edit self, narrows_door: Bool) {
   @forget_steps()
 }
 
-// There's always a way back from a friend's plan to the one that's saved.
+// There's always a way back from a friend's plan to the one that's saved, and on to the player's.
 fn Room.forget_steps(edit self) {
-  @past = if @desk.shows_friends { [Desk { saved: @desk.saved }] } else { [] }
+  @past.clear()
+  if @desk.replaced is some(own) { @past.push(Desk { saved: own }) }
+  if @desk.shows_friends { @past.push(Desk { ..@desk, shows_friends: false }) }
   @future.clear()
 }
 
@@ -242,7 +249,7 @@ fn play(moves: [Move], friend: Str = "corner_372.100.0_422.158.45_480.208.90") {
   tab = open_tab("/")
   var rooms: List<Room> = [Room(friend), Room("squeeze_404.116.8_435.156.45_480.184.90")]
   tab.click(rooms[0].friends.corridor.level().title)
-  for move in moves {
+  for move in moves + [:reload, :undo, :undo] {
     if move.needs_hallway() and rooms[0].friends.corridor is not :hallway(_) { continue }
     make(move, tab, edit rooms)
     room = rooms[0]
@@ -277,6 +284,9 @@ fn play(moves: [Move], friend: Str = "corner_372.100.0_422.158.45_480.208.90") {
       expect saved_progress(tab, level).latest_attempt(level).plan == it.desk.saved.plan
     }
   }
+
+  // Whatever came before, those last moves have reached a route of the player's own.
+  expect not helpers.is_from_link(tab)
 }
 
 test "a friend's route sets no record when it's undone, redone or reopened, and its own once changed" {
@@ -308,6 +318,11 @@ test "each record's route comes back as whose it was, and Undo and Redo keep tha
     :open_link_to_shown, :up, :open_link, :down, :open_link_to_shown, :down, :bring_back_link,
     :bring_back, :undo, :other_tab_here, :start_over, :bring_back_link, :undo, :redo, :reload, :up,
   ])
+}
+
+test "a route that's replaced outlasts a second link, and a start over that's undone" {
+  set_time_limit(120s)
+  play([:up, :open_link, :down, :start_over, :down, :undo, :undo, :open_link])
 }
 
 test "the page agrees with a plain model of routes, bests and undo" {
