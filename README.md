@@ -7,7 +7,7 @@ Steer an oversized block of foam round a bend while the walls shave it down, and
 - **Nudge it** takes the movers' suggestion. Nudges are small, and can get stuck short of the third star.
 - In **Your Hallway**, type or step a width, or drag an inner wall or the door's edge, to see what would get round your own corner and through your own door.
 - **Try it in…** carries your poses from The Corner, The Squeeze or Your Hallway to either of the other two.
-- What's left is upholstered as you go. Your routes and best sofas are saved in the browser, and **Share** copies a link. Opening one shows its route in that tab alone, and **Undo** goes back to the one you had, even after a reload. Once you change it, it's saved as your current route, in every tab, but counts only toward **Best from a link**.
+- What's left is upholstered as you go. Your routes and best sofas are saved in the browser, and **Share** copies a link. Opening one shows its route in that tab alone, and **Undo** goes back to the one you had, even after a reload. Once you change it, it's saved as your current route, in every tab, but counts only toward **Best from a link**, and Undo can still reach yours.
 
 It's written in Stet, whose pages are experimental. It has only been tried in Chromium. These commands need Node 22.15 or later, and some tests need Chromium.
 
@@ -29,6 +29,8 @@ Saves and links hold poses and never scores, so they're always scored by these r
 **A route from a link stays from a link,** through every change, nudge and reload, and the floor plan says so. It never becomes your best, or earns stars on the corridor's tab. A change to it sets the corridor's second record, "Best from a link", if there's none or the change scores more. Opening a link, Undo and Redo set no record, and neither record ever goes down.
 
 "Start over" and bringing back your best return to a route of your own. The best from a link comes back still from a link, and Undo and Redo restore a route as it was. A link to the very route that's on show changes nothing. The routes and bests in saves from before this rule are your own. The page can't tell a friend's link from one of yours, or notice numbers that you copy by hand.
+
+**From a link's route, Undo can always reach the route of yours that it replaced.** While a corridor's route is from a link, the route of yours that it last replaced stays saved, with its widths in Your Hallway. When Undo has no other step it goes back to that route, as your own, in any tab, after any reload and after any number of changes. That step sets no record and lists no hallway, and Redo returns to the link's route, still from a link. Undoing your way back to a link's route, as after "Start over", also brings back the route that it had replaced. An older save whose route is already from a link has none to go back to.
 
 ### The screen
 
@@ -62,7 +64,7 @@ The Corner, The Squeeze and Your Hallway turn the same bend, and in each of them
 
 The proofs cover the rules, for any route in any corridor, with Your Hallway at any widths. Three gaps are shared by all of them:
 
-- **The page is only tested.** That's everything that's drawn or written, the controls, Undo, links, saving and tabs, and that the page gives each rule the right route and carves again after an edit.
+- **The page is only tested.** That's everything that's drawn or written, the layout, the controls, links, saving, tabs and most of Undo, and that the page gives each rule the right route and carves again after an edit.
 - **Where things lie is only tested.** That's the places of the walls, starts and finishes, and of the block at each pose and moment, which takes a cosine. The proofs are about the straight steps, and tests keep those within 0.2 mm of the true glide.
 - **A crash isn't ruled out.** A proof says that an answer is right, if there is one.
 
@@ -78,6 +80,7 @@ The proofs cover the rules, for any route in any corridor, with Your Hallway at 
 | Every cell that's lost on the trip is charged to exactly one moment. | Each is charged as the rules above say. The moments' counts, the trimmed cells and the score add up to 8,500. The costliest moment has the most, and is the earliest in a tie. | How its note divides them into shaved off and broken away. |
 | Your best sofa is kept, and a route from a link can't touch it. | A change to your own route becomes your best exactly when it beats your best. A change to a link's route never does. Neither record ever goes down, and going back to an earlier route, as Undo and Redo do, sets neither. No other corridor is touched. | That the page knows whose a route is, and which actions count as changes. A save that can't be read starts afresh, without its records. |
 | The best from a link is kept apart. | A change to a link's route sets that record exactly when there's none or the change beats it. A change to your own never does. | The same. |
+| A link's route can't wipe out yours. | Saving a route from a link keeps your own, with its widths, in every corridor. While it hides one of yours, Undo is on. With no other step, Undo takes away an opened link, or else goes to your route, as your own. Going back to an earlier route restores the one that it had replaced. | That the page saves what Undo gives it, that the ordinary steps come back in order, and Redo. |
 | Each record in Your Hallway belongs to one set of widths. | The two rules above hold for each set of widths by itself, and only a route carved in those widths can set its records. | That changing a width keeps the poses, and whose they are. |
 | An edit is to one pose, or one wall. | Changing, adding, removing or dragging a pose leaves the other poses as they were, in order. Dragging a pose moves no wall, and dragging a wall moves no pose. | That a press takes what shows under it, where a drag puts it, and that dragging a wall changes the right width. |
 | Only widths that can be set are ever used. | Setting a width rounds it down and holds it in range, and moves nothing else but a door that would be too wide. A link's three widths are accepted exactly when they could be set. | Reading the numbers from a field, a drag or a link. |
@@ -102,6 +105,6 @@ A pose's bounds, a route's one to nine poses and a hallway's widths are checked 
 
 Carving and upholstering run as Wasm. Nudges and portraits are worked out in workers.
 
-Your Hallway's routes and records are saved apart from the four corridors', so that a tab that still runs an older page can't save over them. A browser's 5 MB holds some 25,000 of its records.
+Your Hallway's routes and records are saved apart from the four corridors', so that a tab that still runs an older page can't save over them. A browser's 5 MB holds some 25,000 of its records. A page from before replaced routes were kept drops them when it saves, which leaves an older save.
 
 The page uses Stet's look, icons, tabs, menus, dialog, toasts, shortcuts and extra/undo. It leaves three parts that might have fitted. extra/zoomable pans on a drag and on the arrow keys, which move a pose here. extra/data_table and extra/sortable would list the poses, but one is edited at a time, and their order is that of the trip.

@@ -10,15 +10,35 @@ pub type Origin = own | link
 
 pub data Attempt { plan: Plan, origin: Origin }
 
-// A level has one latest route, which in Your Hallway goes with `widths`. A corridor has two
-// records.
+// A level's latest route. If that's from a link, `replaced` is the player's own route that it last
+// replaced, which an older save may not have.
+pub data Saved { latest: Attempt, replaced: Plan? = none }
+  where replaced is not some(it)
+    or (latest.origin is :link and it.corridor.level() == latest.plan.corridor.level())
+
+pub fn Saved.own_plan(self) -> Plan? {
+  if @latest.origin is :own { @latest.plan } else { @replaced }
+}
+
+// A level has one latest route, and perhaps one that it replaced. In Your Hallway they go with
+// `widths` and `replaced_widths`. A corridor has two records.
 pub type Progress {
   latest: Map<Level, Route> = Map(),
   best: Map<Corridor, Route> = Map(),
   latest_from_link: Set<Level> = Set(),
   link_best: Map<Corridor, Route> = Map(),
   widths: Widths = first_widths,
+  replaced: Map<Level, Route> = Map(),
+  replaced_widths: Widths = first_widths,
 }
+  // No route from a link can cost a player their own. Undo and Redo put back the two together.
+  claim every method except [switch_to] {
+    every level: Level {
+      if @latest_attempt(level).origin is :link {
+        @saved(level).own_plan() == (old self).saved(level).own_plan()
+      }
+    }
+  }
   // No experiment can cost a player their best sofa.
   claim every method {
     every corridor: Corridor {
@@ -59,10 +79,13 @@ pub fn Progress.latest_attempt(self, level: Level) -> Attempt {
   }
 }
 
-// The player's own route in a level, if it's still saved.
-pub fn Progress.own_plan(self, level: Level) -> Plan? {
+pub fn Progress.saved(self, level: Level) -> Saved {
   latest = @latest_attempt(level)
-  if latest.origin is :own { latest.plan } else { none }
+  if latest.origin is :link and @replaced.get(level) is some(route) {
+    return Saved { latest, replaced: Plan { corridor: level.corridor(@replaced_widths), route } }
+  }
+
+  Saved { latest }
 }
 
 pub fn Progress.best_plan(self, corridor: Corridor) -> Plan {
@@ -96,11 +119,6 @@ pub fn Progress.record(edit self, from: Origin, to: Attempt) {
     every it: Corridor { @best_plan(it) == (old self).best_plan(it) }
   }
 
-  // Nor does saving a route from a link cost them their own route, in any level.
-  claim if to.origin is :link {
-    every level: Level { @own_plan(level) == (old self).own_plan(level) }
-  }
-
   // A record is only ever set by the plan that was carved, so never by a route in other widths.
   claim every it: Corridor {
     (@best_plan(it) == (old self).best_plan(it) or @best_plan(it) == to.plan)
@@ -119,32 +137,40 @@ pub fn Progress.record(edit self, from: Origin, to: Attempt) {
     else => {}
   }
 
-  @switch_to(to)
+  replaced = if to.origin is :link { @saved(plan.corridor.level()).own_plan() } else { none }
+  @switch_to(Saved { latest: to, replaced })
 }
 
 // For an undo or a redo, which sets no record.
-pub fn Progress.switch_to(edit self, attempt: Attempt) {
-  spec corridor = attempt.plan.corridor
-  claim @latest_attempt(corridor.level()) == attempt
+pub fn Progress.switch_to(edit self, saved: Saved) {
+  spec corridor = saved.latest.plan.corridor
+  claim @saved(corridor.level()) == saved
   claim @best_plan(corridor) == (old self).best_plan(corridor)
   claim @link_best_plan(corridor) == (old self).link_best_plan(corridor)
   claim are_alike_elsewhere(self, old self, corridor)
 
-  plan = attempt.plan
+  plan = saved.latest.plan
   level = plan.corridor.level()
   @latest[level] = plan.route
   if plan.corridor is :hallway(widths) { @widths = widths }
-  match attempt.origin {
+  match saved.latest.origin {
     :own => _ = @latest_from_link.swap_remove(level)
     :link => @latest_from_link.add(level)
   }
+
+  if saved.replaced is some(own) {
+    @replaced[level] = own.route
+    if own.corridor is :hallway(widths) { @replaced_widths = widths }
+  } else {
+    _ = @replaced.swap_remove(level)
+  }
 }
 
-// Whether they have the same route in every other level, and the same records in every other
+// Whether they have the same routes in every other level, and the same records in every other
 // corridor, which includes Your Hallway at any other widths.
 spec fn are_alike_elsewhere(a: Progress, b: Progress, corridor: Corridor) -> Bool {
   every level: Level {
-    if level != corridor.level() { a.latest_attempt(level) == b.latest_attempt(level) }
+    if level != corridor.level() { a.saved(level) == b.saved(level) }
   }
     and every other: Corridor {
       if other != corridor {

@@ -1,14 +1,14 @@
 // The plan that's being worked on, and the sofa that it makes.
 import storage
-import extra/undo { History }
 import ../rules/bill { bill_for, costliest_moment }
 import ../rules/carrying { carry }
 import ../rules/corridor { Corridor, Level, Plan, fixed_corridors }
 import ../rules/grip { Grip, Point }
-import ../rules/progress { Attempt, Origin, Progress }
+import ../rules/progress { Attempt, Origin, Progress, Saved }
 import ../rules/recent { Recent }
 import ../rules/route { Route }
 import ../rules/sofa { score }
+import ../rules/trail { Draft, Trail }
 import ../rules/trip { Trip }
 import ../rules/widths { Widths }
 import ../upholstery/fabric { Fabric }
@@ -29,13 +29,9 @@ pub live level = @saved_level.value
 pub live recent = @saved_recent.value.newest_first
 pub live fabric = @saved_fabric.value
 
-// The route that's saved, and any link's that lies on top of it, unchanged.
-data Draft { saved: Attempt, borrowed: Plan? = none }
-
-// A level's steps to undo and redo, and the saved route that they lead to.
-data Trail { history: History<Draft>, saved: Attempt }
-
-var trails = Level.all.map(it => new_trail(it))
+// Each level's steps to undo and redo, and what's saved at the point that they've reached.
+var trails = Level.all.map(_ => Trail())
+var last_seen = Level.all.map(it => saved_in(it))
 
 fn progress(of: Level) -> Progress {
   if of is :hallway { @hallway_progress.value } else { @fixed_progress.value }
@@ -47,9 +43,11 @@ fn save(make_change: pure fn(edit Progress)) {
   } else {
     @fixed_progress.change(make_change)
   }
+
+  @last_seen[Int(@level)] = saved_in(@level)
 }
 
-fn saved_attempt(of: Level) -> Attempt { progress(of).latest_attempt(of) }
+fn saved_in(of: Level) -> Saved { progress(of).saved(of) }
 
 fn borrowed_plan(of: Level) -> Plan? {
   for corridor, route in @borrowed_routes.value {
@@ -59,18 +57,12 @@ fn borrowed_plan(of: Level) -> Plan? {
   none
 }
 
-// Even after a reload, there's a step back from a link's route to the saved one.
-fn new_trail(of: Level) -> Trail {
-  var history = History<Draft>.new()
-  if borrowed_plan(of) is not none { history.record(Draft { saved: saved_attempt(of) }) }
-  Trail { history, saved: saved_attempt(of) }
-}
-
 // Where another tab has changed a route, an undo or a drag from before would erase its work.
 fn catch_up() {
   for it in Level.all {
-    if @trails[Int(it)].saved == saved_attempt(it) { continue }
-    @trails[Int(it)] = new_trail(it)
+    if @last_seen[Int(it)] == saved_in(it) { continue }
+    @last_seen[Int(it)] = saved_in(it)
+    @trails[Int(it)] = Trail()
     if it == @level { cancel_drag() }
   }
 }
@@ -78,12 +70,8 @@ fn catch_up() {
 // A drag is shown as it goes, but doesn't change the plan until it's let go.
 pub var held: Grip? = none
 
-live draft = Draft { saved: saved_attempt(@level), borrowed: borrowed_plan(@level) }
-
-live attempt = match @draft.borrowed {
-  some(borrowed) => Attempt { plan: borrowed, origin: :link }
-  none => @draft.saved
-}
+live draft = Draft { saved: saved_in(@level), borrowed: borrowed_plan(@level) }
+live attempt = @draft.shown()
 
 pub live plan = @held?.plan else @attempt.plan
 pub live corridor = @plan.corridor
@@ -110,8 +98,8 @@ pub fn best_in(of: Corridor) -> Attempt {
 
 pub fn is_on_show(it: Attempt) -> Bool { it.plan == @plan and it.origin == @attempt.origin }
 
-pub live can_undo = @trails[Int(@level)].history.can_undo()
-pub live can_redo = @trails[Int(@level)].history.can_redo()
+pub live can_undo = @trails[Int(@level)].can_undo(@draft)
+pub live can_redo = @trails[Int(@level)].can_redo()
 
 pub fn enter(chosen: Level) {
   cancel_drag()
@@ -168,37 +156,30 @@ pub fn step_to(next: Attempt) { step(@attempt.origin, next) }
 fn step(from: Origin, next: Attempt) {
   cancel_drag()
   if next == @attempt { return }
-  @trails[Int(@level)].history.record(@draft)
+  @trails[Int(@level)].record(@draft)
   save(it => it.record(from, next))
-  @trails[Int(@level)].saved = next
   lay_on_top(none)
 }
 
 // Opening a link can be undone too, but its route isn't saved until it's changed.
 pub fn borrow(borrowed: Plan) {
   if borrowed == @attempt.plan { return }
-  @trails[Int(@level)].history.record(@draft)
+  @trails[Int(@level)].record(@draft)
   lay_on_top(copy borrowed)
 }
 
 pub fn step_back() {
   cancel_drag()
-  var restored = copy @draft
-  if @trails[Int(@level)].history.undo(edit restored) { restore(restored) }
+  if @trails[Int(@level)].undo(@draft) is some(restored) { restore(restored) }
 }
 
 pub fn step_forward() {
   cancel_drag()
-  var restored = copy @draft
-  if @trails[Int(@level)].history.redo(edit restored) { restore(restored) }
+  if @trails[Int(@level)].redo(@draft) is some(restored) { restore(restored) }
 }
 
 fn restore(restored: Draft) {
-  if restored.saved != @draft.saved {
-    save(it => it.switch_to(restored.saved))
-    @trails[Int(@level)].saved = restored.saved
-  }
-
+  if restored.saved != @draft.saved { save(it => it.switch_to(restored.saved)) }
   lay_on_top(restored.borrowed)
 }
 
