@@ -32,11 +32,13 @@ Saves and links hold poses and never scores, so they're always scored by these r
 
 **From a link's route, Undo can always reach the route of yours that it replaced.** While a corridor's route is from a link, the route of yours that it last replaced stays saved, with its widths in Your Hallway. When Undo has no other step it goes back to that route, as your own, in any tab, after any reload and after any number of changes. That step sets no record and lists no hallway, and Redo returns to the link's route, still from a link. Undoing your way back to a link's route, as after "Start over", also brings back the route that it had replaced. An older save whose route is already from a link has none to go back to.
 
-### The screen
+### The screen and the keys
 
 **You can always scroll to every control without changing your route.** One finger on the floor plan drags, and never scrolls. So the whole plan fits the window, with room to swipe above and below it, or beside it on a phone that's held sideways. Two fingers on its empty floor zoom and move the page.
 
 **Changing a pose's numbers never moves its controls,** at any width from 320 px, and nor does seeking or finding a nudge. The scoreboard and the notes keep room for their longest words.
+
+**In a pose's or a width's field, the keys for Undo and Redo do just what those buttons do.** But if the field has typing that you haven't entered, Ctrl+Z only puts its number back. A step that's redone drops that typing.
 
 ### Your Hallway
 

@@ -44,7 +44,16 @@ pub fn press(key: KeyEvent) {
   if @listener.press(key, all) is some(order) { obey(order) }
 }
 
-fn obey(order: Order) {
+// In a field, `press` leaves the keys for Undo and Redo to the browser, which would undo the last
+// typing in any field. This takes them from it.
+pub fn take_undo_or_redo(key: KeyEvent) -> Order? {
+  @listener.press(
+    KeyEvent { ..key, in_text_field: false },
+    all.filter(it => it.id is :undo | :redo),
+  )
+}
+
+pub fn obey(order: Order) {
   // Nothing else may change the route while it's being dragged.
   if workshop.held is not none and order != :let_go { return }
 

@@ -1,5 +1,7 @@
 // A field for a whole number, between buttons that step it.
 import icons { Icon }
+import ../state/commands
+import ../state/workshop
 
 pub table Kind | step: Int | step_name: Str {
   pose         | 1         | "one"
@@ -23,6 +25,14 @@ pub view Stepper(kind: Kind, label: Str, unit: Str, number: Int, on.set: Int, ..
     if kind.read(text) is some(entered) { on.set(entered) }
   }
 
+  // Typing that hasn't been entered is undone first, and gives way to a step that's redone.
+  fn press(key: KeyEvent) {
+    order = commands.take_undo_or_redo(key) else return
+    if order is :redo and not workshop.can_redo { return }
+    if order is :redo or @typed is none { commands.obey(order) }
+    @typed = none
+  }
+
   <div class="stepper">
     <small class="muted">"{label} ({unit})"</small>
     <button
@@ -38,6 +48,12 @@ pub view Stepper(kind: Kind, label: Str, unit: Str, number: Int, on.set: Int, ..
       value={@typed else "{number}"}
       on.input={@typed = value}
       on.change={enter(value)}
+      // Typing the same number again is no change, but Enter still enters it.
+      on.keydown.enter={if @typed == "{number}" { @typed = none }}
+      on.keydown={press(event)}
+      on.beforeinput={
+        if @typed is none and event.input_type.starts_with("history") { event.prevent_default() }
+      }
       on.blur={@typed = none}
       ...
     />

@@ -85,3 +85,24 @@ test "with nothing to redo, its keys leave typing alone" {
   tab.press("ctrl+shift+z")
   expect tab.value("Door") == "70" and score(tab) == 3148
 }
+
+test "the keys go on working after an undo takes away the pose whose field they were pressed in" {
+  tab = open_hallway()
+  for target in ["Pose 3", "Add pose", "Add pose", "Across"] { tab.click(target) }
+  enter(tab, "Across", "470")
+  for (key, count) in [("ctrl+z", 5), ("ctrl+z", 4), ("ctrl+z", 3), ("ctrl+shift+z", 4)] {
+    tab.press(key)
+    expect pose_count(tab) == count
+  }
+}
+
+test "a number can be entered again after it's been undone" {
+  tab = open_hallway()
+  tab.click("Door")
+  tab.type("Door", "70")
+  if each(false, true) { tab.press("enter") }
+  tab.press("ctrl+z")
+  expect tab.value("Door") == "80"
+  enter(tab, "Door", "70")
+  expect score(tab) == 2804
+}
