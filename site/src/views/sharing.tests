@@ -33,6 +33,18 @@ test "a damaged link is explained" {
   expect tab.has_text(css(".toast"), "That link is damaged") and pose(tab) == "470 110 45"
 }
 
+const nothing_changed = "That link is damaged, so nothing has changed."
+
+test "a damaged link doesn't call a friend's sofa the player's own" {
+  tab = open_tab(fine_sofa)
+  tab.visit("/?plan=corner_367.100")
+  expect tab.has_text(css(".toast"), nothing_changed) and score(tab) == 5389 and is_from_link(tab)
+  tab.click("Undo")
+  expect score(tab) == 3732
+  fresh = open_tab("/?plan=corner_367.100", browser: "other")
+  expect fresh.has_text(css(".toast"), nothing_changed) and score(fresh) == 3732
+}
+
 test "a player's route outlasts a look at a link in another tab" {
   tab = open_tab("/")
   tab.click("Down: one less")
