@@ -45,6 +45,25 @@ test "a damaged link doesn't call a friend's sofa the player's own" {
   expect fresh.has_text(css(".toast"), nothing_changed) and score(fresh) == 3732
 }
 
+fn all_kept(tab: BrowserTab) -> List<Text?> {
+  tab.stored_keys(:local).map(key => tab.stored(:local, key))
+    + tab.stored_keys(:session).map(key => tab.stored(:session, key))
+}
+
+test "whatever is on show, any damaged link says that nothing has changed, and nothing has" {
+  set_time_limit(120s)
+  tab = open_tab(each("/", fine_sofa, "/?plan=hallway-90-76-120_430.100.0"))
+  if each(false, true) { tab.click("Turn: one more") }
+  before = (score(tab), is_from_link(tab), all_kept(tab))
+  for code in [
+    "", "corner", "squeeze_1.2", "attic_1.2.3", "dogleg_641.0.0", "hallway-1-2-3_1.2.3",
+  ] {
+    tab.visit("/?plan={code}")
+    expect tab.texts(css(".toast")) == ["{nothing_changed} ×"]
+    expect (score(tab), is_from_link(tab), all_kept(tab)) == before
+  }
+}
+
 test "a player's route outlasts a look at a link in another tab" {
   tab = open_tab("/")
   tab.click("Down: one less")
