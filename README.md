@@ -28,7 +28,7 @@ Saves and links hold poses and never scores, so they're always scored by these r
 
 **A route from a link stays from a link,** through every change, nudge and reload, and the floor plan says so. It never becomes your best, or earns stars on the corridor's tab. A change to it sets the corridor's second record, "Best from a link", if there's none or the change scores more. Opening a link, Undo and Redo set no record, and neither record ever goes down.
 
-"Start over" and bringing back your best return to a route of your own. The best from a link comes back still from a link, and Undo and Redo restore a route as it was. A link to the very route that's on show changes nothing. The routes and bests in saves from before this rule are your own. The page can't tell a friend's link from one of yours, or notice numbers that you copy by hand.
+"Start over" and bringing back your best return to a route of your own. The best from a link comes back still from a link, and Undo and Redo restore a route as it was. A link to the very route that's on show changes nothing. Nor does a damaged link, and the page says so. The routes and bests in saves from before this rule are your own. The page can't tell a friend's link from one of yours, or notice numbers that you copy by hand.
 
 **From a link's route, Undo can always reach the route of yours that it replaced.** While a corridor's route is from a link, the route of yours that it last replaced stays saved, with its widths in Your Hallway. When Undo has no other step it goes back to that route, as your own, in any tab, after any reload and after any number of changes. That step sets no record and lists no hallway, and Redo returns to the link's route, still from a link. Undoing your way back to a link's route, as after "Start over", also brings back the route that it had replaced. An older save whose route is already from a link has none to go back to.
 

@@ -25,7 +25,7 @@ fn open_link(code: Str) {
       toasts.show("This is a friend's sofa. Can you make it bigger?")
     }
   } else {
-    toasts.show("That link is damaged, so here's your own sofa.", kind: :warning)
+    toasts.show("That link is damaged, so nothing has changed.", kind: :warning)
   }
 }
 
