@@ -34,8 +34,10 @@ pub type Progress {
   // No route from a link can cost a player their own. Undo and Redo put back the two together.
   claim every method except [switch_to] {
     every level: Level {
-      if @latest_attempt(level).origin is :link {
-        @saved(level).own_plan() == (old self).saved(level).own_plan()
+      (before, after) = ((old self).saved(level), @saved(level))
+      if after.latest.origin is :link {
+        after.replaced
+          == if before.latest.origin is :own { some(before.latest.plan) } else { before.replaced }
       }
     }
   }
