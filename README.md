@@ -9,7 +9,7 @@ Steer an oversized block of foam round a bend while the walls shave it down, and
 - **Try it in…** carries your poses from The Corner, The Squeeze or Your Hallway to either of the other two.
 - What's left is upholstered as you go. Your routes and best sofas are saved in the browser, and **Share** copies a link. Opening one shows its route in that tab alone, and **Undo** goes back to the one you had, even after a reload. Once you change it, it's saved as your current route, in every tab, but counts only toward **Best from a link**, and Undo can still reach yours.
 
-It's written in Stet, whose pages are experimental. It has only been tried in Chromium. These commands need Node 22.15 or later, and some tests need Chromium.
+It's written in Stet, whose pages are experimental. It has only been tried in Chromium, where touch screens were emulated. These commands need Node 22.15 or later, and some tests need Chromium.
 
     stet run --watch    # serves the page
     stet test           # runs the tests
@@ -50,7 +50,7 @@ It has three widths, "First hall", "Door" and "Last hall", which are at first 10
 
 **Each set of widths has its own two records.** Only a route carved in those widths can set them, and they never go down. The scoreboard shows those of the widths on show, even during a drag. "Recent hallways" lists the last six in which you moved, added or removed a pose, took a nudge or tried a route from another corridor, newest first and each once. That counts changes to a link's route too, and Undo leaves the list alone. Choosing one shows your own best there, as one step to undo. Dropping off the list loses no record.
 
-In a low window, its floor plan and the sofa's picture shrink, so that the controls are in view at 1280 × 800.
+In a low window, its floor plan and the sofa's picture shrink, so that with a mouse the controls are in view at 1280 × 800.
 
 A link carries the widths, as in `/?plan=hallway-100-80-120_430.100.0_470.110.45_480.150.90`, and they show in that tab alone until you change something. A link whose widths couldn't be set is damaged.
 
@@ -61,6 +61,15 @@ The Corner, The Squeeze and Your Hallway turn the same bend, and in each of them
 **There it's a change like any other,** even if the sofa comes out smaller: one step to undo, saved, shared between tabs, and able to set a record. Undo stays in that corridor, and brings back the route that was replaced. The corridor that you came from is left as it was, with its steps to undo.
 
 **The route keeps its origin,** whatever it replaces. One from a link stays from a link, and can set only "Best from a link". One of your own stays yours, and can set your best. But if the corridor already shows those very poses, it just opens, and nothing else changes: not its origin, its records or the list of hallways.
+
+### Limits
+
+- A save that can't be read starts afresh, without notice.
+- A link that's cut short may still be a route, and opens as one.
+- A kept cell may graze a wall by under 0.2 mm.
+- A press that slips one pixel is a drag.
+- Undo keeps 1,000 steps in each corridor, besides the way back from a link's route to yours.
+- At 1280 × 800, a touch screen may have to scroll to Undo.
 
 ### What's proved
 
