@@ -1,5 +1,6 @@
 import test_tabs { BrowserTab, becomes_true, css, open_blank_tab, open_tab }
-import ./helpers { color_at, fine_sofa, pixels_per_cm, pose, score, stage, teal, two_uneven_pieces }
+import ./helpers { color_at, pixels_per_cm, pose, score, stage, teal }
+import ./samples { fine_sofa, trimmed_pieces, two_uneven_pieces }
 
 with test_tabs
 
@@ -71,11 +72,7 @@ test "the menu for trying a route fits a phone, on one line with Undo" {
 
 test "Your Hallway's plan and controls are in view at 1280 by 800" {
   set_time_limit(120s)
-  (address, is_touched) = each(
-    ("/", false),
-    ("/", true),
-    ("/?plan=hallway-90-76-120_330.100.0_390.190.45_480.250.90", false),
-  )
+  (address, is_touched) = each(("/", false), ("/", true), (trimmed_pieces, false))
   tab = open_blank_tab()
   if is_touched { tab.add_touch_screen() }
   tab.visit(address)

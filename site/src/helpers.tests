@@ -4,16 +4,6 @@ pub const teal = "#1f8a85"
 pub const yellow = "#f7c948"
 pub const blueprint = "#1b2f4b"
 
-// The corner cuts these blocks in two. The halves have 2,131 cells each, and the back one is the
-// sofa. The uneven pieces have 1,742 and 2,396, and the front one is.
-pub const two_halves = "/?plan=corner_330.100.0_390.190.45_480.250.90"
-pub const two_uneven_pieces = "/?plan=corner_350.100.0_404.204.45_480.270.90"
-
-// A piece breaks away from this block, and is all shaved off later.
-pub const piece_shaved_later = "/?plan=dogleg_290.100.0_320.350.70_350.380.0"
-
-// This scores 5,389, which is worth three stars.
-pub const fine_sofa = "/?plan=corner_367.100.0_410.153.40_441.182.64_480.209.90"
 pub const bring_back_link = "Bring it back: the best from a link"
 
 pub fn stage() -> Text { css("#stage") }

@@ -1,6 +1,9 @@
+import ../samples {
+  Wobble, nothing_left, piece_shaved_later, plan_of, trimmed_and_nothing_left, trimmed_pieces,
+  two_halves, two_uneven_pieces,
+}
 import ./block { columns, rows }
 import ./corridor { fixed_corridors }
-import ./link
 import ./route { Shift }
 
 expect costliest_moment([0, 7, 3, 9, 9, 2]) == 3
@@ -56,20 +59,16 @@ fn expect_a_fair_bill(plan: Plan) {
     and bill.losses.sum() + bill.sofa.trimmed_count() + bill.sofa.score == 8500
 }
 
-fn plan_of(code: Str) -> Plan { link.decode(code) else panic("the code is mistyped") }
-
 // The back piece is the sofa, the front one is, a piece is shaved after it breaks, and none is
 // left. The last two are trimmed first.
 const rough_trips: List<Text> = [
-  "corner_330.100.0_390.190.45_480.250.90",
-  "corner_350.100.0_404.204.45_480.270.90",
-  "dogleg_290.100.0_320.350.70_350.380.0",
-  "corner_0.0.-270",
-  "hallway-90-76-120_330.100.0_390.190.45_480.250.90",
-  "hallway-90-76-120_0.0.-270",
+  two_halves,
+  two_uneven_pieces,
+  piece_shaved_later,
+  nothing_left,
+  trimmed_pieces,
+  trimmed_and_nothing_left,
 ]
-
-type Wobble = Int where -20 <= it <= 20
 
 test "however a block breaks, each lost cell is charged to the moment that loses it" (
   right: Wobble,

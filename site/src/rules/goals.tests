@@ -1,5 +1,5 @@
+import ../samples { fine_dogleg, fine_landing, fine_sofa, fine_squeeze, plan_of }
 import ./corridor { fixed_corridors }
-import ./link
 import ./nudge { best_nudge }
 import ./sofa
 
@@ -21,13 +21,7 @@ test "each first route makes a sofa, but earns no star" {
 }
 
 test "all three stars can be earned" {
-  code = each(
-    "corner_367.100.0_410.153.40_441.182.64_480.209.90",
-    "squeeze_439.123.10_453.164.33_464.198.57_480.222.90",
-    "dogleg_232.100.2_272.133.48_320.156.91_320.293.91_349.325.49_376.380.0",
-    "landing_405.170.0_458.230.70_469.245.103_432.277.146_404.310.180",
-  )
-  plan = link.decode(code) else panic("the code is mistyped")
+  plan = plan_of(each(fine_sofa, fine_squeeze, fine_dogleg, fine_landing))
   expect stars(plan.corridor, sofa.score(plan)) == 3
 }
 

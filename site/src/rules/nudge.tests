@@ -1,4 +1,5 @@
-import ./route { Pose, Route }
+import ../samples { round_the_corner }
+import ./route { Pose }
 
 expect shifts.size == 78 and Set.of(shifts).size == 78
 
@@ -7,10 +8,6 @@ test "a shift moves by 1, 3 or 8, and by the same in each way that it moves" {
   amounts = [shift.right, shift.down, shift.clockwise]
   expect [1, 3, 8].any(size => amounts.all(amount => amount == 0 or amount.abs() == size))
   expect amounts != [0, 0, 0]
-}
-
-fn round_the_corner(poses: List<Pose>) -> Plan {
-  Plan { corridor: :corner, route: Route { poses } }
 }
 
 test "a nudge moves one pose as it says, and gains the most that any could" {

@@ -1,19 +1,17 @@
+import ../samples {
+  Wobble, fine_sofa, fine_squeeze, friends_squeeze, hooked_sofa, plan_of, round_the_corner,
+}
 import ./block { columns }
 import ./contact { Wall, units_per_cm }
 import ./corridor { Corridor, fixed_corridors }
-import ./link
-import ./route { Pose, Route, Shift }
+import ./route { Pose, Shift }
 import ./trip { nearest }
 import ./widths { Widths, first_widths }
-
-fn round_the_corner(poses: List<Pose>) -> Sofa {
-  carve_sofa(Plan { corridor: :corner, route: Route { poses } })
-}
 
 test "turning on the spot leaves the cells that lie wholly in both halls at every angle" {
   // A cell that's further than 50 cm from the middle hits an outer wall, unless it points at the
   // inner corner halfway through. That corner is 70.7 cm away.
-  sofa = round_the_corner([Pose(480, 100, 0), Pose(480, 100, 90)])
+  sofa = carve_sofa(round_the_corner([Pose(480, 100, 0), Pose(480, 100, 90)]))
   for cell, fate in sofa.fates {
     x = (cell % columns - 85) * 2
     y = (cell / columns - 25) * 2
@@ -24,25 +22,23 @@ test "turning on the spot leaves the cells that lie wholly in both halls at ever
 }
 
 test "a trip through the wall leaves nothing" {
-  sofa = round_the_corner([Pose(100, 400, 0)])
+  sofa = carve_sofa(round_the_corner([Pose(100, 400, 0)]))
   expect sofa.score == 0 and sofa.offcut_count() == 0 and sofa.shaved_count() == 8500
 }
 
 test "when the corner cuts the block in two, only one half counts" {
-  sofa = round_the_corner([Pose(330, 100, 0), Pose(390, 190, 45), Pose(480, 250, 90)])
+  sofa = carve_sofa(round_the_corner([Pose(330, 100, 0), Pose(390, 190, 45), Pose(480, 250, 90)]))
   expect sofa.score >= sofa.offcut_count() > 100
   expect sofa.fates.count(fate => fate is :kept) == sofa.score
   expect sofa.score == 2131 and score(sofa.plan) == 2131
 }
 
-fn sofa_of(code: Str) -> Sofa {
-  carve_sofa(link.decode(code) else panic("the code is mistyped"))
-}
+fn sofa_of(link: Str) -> Sofa { carve_sofa(plan_of(link)) }
 
 test "an arm that's hooked over The Squeeze's inner corner is shaved off" {
-  sofa = sofa_of("squeeze_453.100.0_470.175.35_480.228.90")
+  sofa = sofa_of(hooked_sofa)
   expect sofa.score == 3207 and sofa.shaved_count() == 5293
-  expect sofa_of("squeeze_439.123.10_453.164.33_464.198.57_480.222.90").score == 3269
+  expect sofa_of(fine_squeeze).score == 3269
 }
 
 test "a sofa that's still turning on its last leg ends no deeper than the last hall" {
@@ -56,9 +52,9 @@ test "a sofa that's still turning on its last leg ends no deeper than the last h
 
 test "a route with no hook loses nothing in the last hall" {
   expect fixed_corridors.map(it => score(it.first_plan())) == [3732, 2303, 2920, 3696]
-  expect sofa_of("squeeze_404.116.8_435.156.45_480.184.90").score == 3261
+  expect sofa_of(friends_squeeze).score == 3261
   expect sofa_of("squeeze_404.116.8_435.156.45_476.184.86").score == 3111
-  expect sofa_of("corner_367.100.0_410.153.40_441.182.64_480.209.90").score == 5389
+  expect sofa_of(fine_sofa).score == 5389
 }
 
 // How far a point is inside the walls, in centimeters. In a hallway it's negative.
@@ -84,8 +80,6 @@ fn depth_of(at: Placement, walls: [Wall], column: Int, row: Int) -> F64 {
 fn depth_at(trip: Trip, walls: [Wall], cell: Int, time: F64) -> F64 {
   depth_of(trip.placement_at(time), walls, cell % columns, cell / columns)
 }
-
-type Wobble = Int where -25 <= it <= 25
 
 fn wobbled(corridor: Corridor, wobbles: [(Wobble, Wobble, Wobble)]) -> Plan {
   var plan = corridor.first_plan()

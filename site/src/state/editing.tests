@@ -8,6 +8,7 @@ import ../rules/link
 import ../rules/progress { Progress }
 import ../rules/sofa { score }
 import ../rules/widths { Widths }
+import ../samples { friends_sofa, friends_squeeze, plan_of }
 
 with test_tabs
 
@@ -53,8 +54,8 @@ data Room {
   future: List<Desk> = [],
 }
 
-fn Room.new(friends_code: Str) -> Room {
-  friends = link.decode(friends_code) else panic("the code is mistyped")
+fn Room.new(friends_link: Str) -> Room {
+  friends = plan_of(friends_link)
   widths = Widths { first_hall: 100, door: 80, last_hall: 120 }
   first = friends.corridor.level().corridor(widths).first_plan()
   Room { desk: Desk { saved: Work { plan: first } }, friends }
@@ -245,9 +246,9 @@ fn saved_progress(tab: BrowserTab, level: Level) -> Progress {
 
 const hallway_friend = "hallway-100-78-120_372.100.0_422.158.45_480.208.90"
 
-fn play(moves: [Move], friend: Str = "corner_372.100.0_422.158.45_480.208.90") {
+fn play(moves: [Move], friend: Str = friends_sofa) {
   tab = open_tab("/")
-  var rooms: List<Room> = [Room(friend), Room("squeeze_404.116.8_435.156.45_480.184.90")]
+  var rooms: List<Room> = [Room(friend), Room(friends_squeeze)]
   tab.click(rooms[0].friends.corridor.level().title)
   for move in moves + [:reload, :undo, :undo] {
     if move.needs_hallway() and rooms[0].friends.corridor is not :hallway(_) { continue }
@@ -360,7 +361,7 @@ test "a route that's tried next door keeps its origin, and both corridors keep t
       :try_next_door, :undo, :redo, :other_tab_next_door, :start_over, :try_next_door, :next_door,
       :undo, :reload,
     ],
-    friend: each("corner_372.100.0_422.158.45_480.208.90", hallway_friend),
+    friend: each(friends_sofa, hallway_friend),
   )
 }
 

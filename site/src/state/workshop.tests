@@ -1,5 +1,6 @@
 import test_tabs { open_blank_tab, open_tab }
-import ../helpers { bring_back_link, fine_sofa, is_from_link, point_at, pose }
+import ../helpers { bring_back_link, is_from_link, point_at, pose }
+import ../samples { fine_sofa }
 
 with test_tabs
 

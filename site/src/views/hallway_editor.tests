@@ -3,6 +3,7 @@ import ../helpers {
   bars, blueprint, choose_recent, color_at, enter, extent, is_from_link, open_hallway, point_at,
   pose, recent, records, score, widths,
 }
+import ../samples { fine_hallway }
 
 with test_tabs
 
@@ -105,7 +106,7 @@ test "the floor plan shows the walls, and the whole block at the furthest finish
 }
 
 test "changing a width keeps a route from a link, and sets that record in the new hallway" {
-  tab = open_tab("/?plan=hallway-100-100-100_367.100.0_410.153.40_441.182.64_480.209.90")
+  tab = open_tab(fine_hallway)
   expect is_from_link(tab) and score(tab) == 5389 and extent(tab) == ["320 × 100 cm"]
   expect records(tab) == ["Your best: 3,732 cells"]
   other = open_hallway()
@@ -195,7 +196,7 @@ test "a hallway that drops off the list keeps its record" {
 }
 
 test "a hallway where only a link's route was changed offers the player's own best" {
-  tab = open_tab("/?plan=hallway-100-100-100_367.100.0_410.153.40_441.182.64_480.209.90")
+  tab = open_tab(fine_hallway)
   tab.click("Turn: one more")
   choose_recent(tab, "100/100/100")
   expect score(tab) == 3732 and not is_from_link(tab)

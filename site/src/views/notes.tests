@@ -1,7 +1,8 @@
 import test_tabs { css, open_tab, wait }
-import ../helpers {
-  bars, color_at, enter, piece_shaved_later, point_at, pose, score, slide_a_square, teal,
-  two_halves, two_uneven_pieces, yellow,
+import ../helpers { bars, color_at, enter, point_at, pose, score, slide_a_square, teal, yellow }
+import ../samples {
+  narrowest_hallway, nothing_left, piece_shaved_later, trimmed_and_nothing_left, trimmed_pieces,
+  two_halves, two_uneven_pieces,
 }
 
 with test_tabs
@@ -62,7 +63,7 @@ test "a piece that the costliest moment breaks away is red until that moment end
 test "a note has no parts when nothing breaks away, or no sofa is left" {
   (address, cells, place) = each(
     ("/", "300", "70% of the way from the start to pose 1"),
-    ("/?plan=corner_0.0.-270", "1,754", "leaving the start"),
+    (nothing_left, "1,754", "leaving the start"),
   )
   expect open_tab(address).texts(css("#costliest > *"))
     == ["The costliest moment takes {cells} cells", "The block is {place}."]
@@ -147,17 +148,12 @@ test "the page says so when no nudge helps" {
 }
 
 test "trimmed rows are in the figures, and in no bar or note" {
-  (code, cells, figures, total) = each(
-    (
-      "90-76-120_330.100.0_390.190.45_480.250.90",
-      1304,
-      "850 trimmed, 5,082 shaved off, 1,264 broken off",
-      6346,
-    ),
-    ("90-76-120_0.0.-270", 0, "850 trimmed, 7,650 shaved off", 7650),
-    ("60-60-60_430.100.0_470.110.45_480.150.90", 1598, "3,400 trimmed, 3,502 shaved off", 3502),
+  (address, cells, figures, total) = each(
+    (trimmed_pieces, 1304, "850 trimmed, 5,082 shaved off, 1,264 broken off", 6346),
+    (trimmed_and_nothing_left, 0, "850 trimmed, 7,650 shaved off", 7650),
+    (narrowest_hallway, 1598, "3,400 trimmed, 3,502 shaved off", 3502),
   )
-  tab = open_tab("/?plan=hallway-{code}")
+  tab = open_tab(address)
   expect score(tab) == cells and tab.texts(css(".waste")) == [figures] and bars(tab).sum() == total
   if cells == 1304 {
     expect tab.texts(css("#costliest > *")) == [

@@ -1,9 +1,9 @@
 import random
 import test_tabs { BoundingBox, BrowserTab, css, open_blank_tab, open_tab, wait }
 import ../helpers {
-  enter, extent, fine_sofa, open_hallway, pose, recent, records, score, slide_a_square, try_in,
-  widths,
+  enter, extent, open_hallway, pose, recent, records, score, slide_a_square, try_in, widths,
 }
+import ../samples { fine_sofa }
 
 with test_tabs
 

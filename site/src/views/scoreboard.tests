@@ -1,6 +1,8 @@
 import test_tabs { css, open_blank_tab, open_tab }
-import ../helpers {
-  enter, extent, is_from_link, pose, records, score, two_halves, two_uneven_pieces,
+import ../helpers { enter, extent, is_from_link, pose, records, score }
+import ../samples {
+  fine_hallway, friends_sofa, trimmed_and_nothing_left, trimmed_pieces, two_halves,
+  two_uneven_pieces,
 }
 
 with test_tabs
@@ -138,25 +140,25 @@ test "a best can be brought back while a friend's larger sofa is on show" {
   tab = open_tab("/")
   enter(tab, "Down", "120")
   best = score(tab)
-  tab.visit("/?plan=corner_372.100.0_422.158.45_480.208.90")
+  tab.visit(friends_sofa)
   expect score(tab) > best and tab.is_enabled("Bring it back")
   tab.click("Bring it back")
   expect pose(tab) == "470 120 45" and score(tab) == best
 }
 
 test "Your Hallway gives the size of the sofa, without what breaks off, in place of stars" {
-  (code, size) = each(
-    ("100-80-120_430.100.0_470.110.45_480.150.90", "194 × 100 cm"),
-    ("100-100-100_367.100.0_410.153.40_441.182.64_480.209.90", "320 × 100 cm"),
-    ("90-76-120_330.100.0_390.190.45_480.250.90", "102 × 76 cm"),
+  (address, size) = each(
+    ("/?plan=hallway-100-80-120_430.100.0_470.110.45_480.150.90", "194 × 100 cm"),
+    (fine_hallway, "320 × 100 cm"),
+    (trimmed_pieces, "102 × 76 cm"),
   )
-  tab = open_tab("/?plan=hallway-{code}")
+  tab = open_tab(address)
   expect extent(tab) == [size] and tab.count(css(".goals")) == 0
   tab.click("The Corner")
   expect extent(tab).is_empty() and tab.count(css(".goals")) == 1
 }
 
 test "with no sofa, there's no size" {
-  tab = open_tab("/?plan=hallway-90-76-120_0.0.-270")
+  tab = open_tab(trimmed_and_nothing_left)
   expect score(tab) == 0 and tab.texts(css(".extent")) == [""]
 }

@@ -1,8 +1,9 @@
 import test_tabs { BrowserTab, css, open_blank_tab, open_tab, wait }
 import ../helpers {
-  bring_back_link, enter, fine_sofa, is_from_link, point_at, pose, records, score, slide_a_square,
-  try_in, recent, open_hallway, widths,
+  bring_back_link, enter, is_from_link, open_hallway, point_at, pose, recent, records, score,
+  slide_a_square, try_in, widths,
 }
+import ../samples { fine_sofa, friends_hallway, friends_sofa, narrow_hallway, narrowest_hallway }
 
 with test_tabs
 
@@ -22,7 +23,7 @@ test "opening a link doesn't cost a player their route or their best" {
   tab = open_tab("/")
   tab.click("Down: one more")
   best = "Your best: {score(tab).with_commas()} cells"
-  tab.visit("/?plan=corner_372.100.0_422.158.45_480.208.90")
+  tab.visit(friends_sofa)
   expect pose(tab) == "422 158 45" and tab.is_visible(best)
   tab.click("Undo")
   expect pose(tab) == "470 111 45"
@@ -67,7 +68,7 @@ test "whatever is on show, any damaged link says that nothing has changed, and n
 test "a player's route outlasts a look at a link in another tab" {
   tab = open_tab("/")
   tab.click("Down: one less")
-  look = open_tab("/?plan=corner_372.100.0_422.158.45_480.208.90")
+  look = open_tab(friends_sofa)
   expect pose(look) == "422 158 45"
   look.close()
   expect pose(tab) == "470 109 45" and tab.is_enabled("Undo")
@@ -77,7 +78,7 @@ test "a player's route outlasts a look at a link in another tab" {
 test "opening a link can still be undone after a reload" {
   tab = open_tab("/")
   tab.click("Down: one less")
-  tab.visit("/?plan=corner_372.100.0_422.158.45_480.208.90")
+  tab.visit(friends_sofa)
   tab.reload()
   expect pose(tab) == "422 158 45" and tab.is_enabled("Undo")
   tab.click("Undo")
@@ -220,7 +221,7 @@ test "Your Hallway begins at 100, 80 and 120 with no stars, and its link carries
 }
 
 test "a link with the poses on show but other widths is from a link, in that tab alone" {
-  tab = open_tab("/?plan=hallway-60-60-60_430.100.0_470.110.45_480.150.90")
+  tab = open_tab(narrowest_hallway)
   other = open_tab("/")
   other.click("Your Hallway")
   tab.reload()
@@ -239,8 +240,8 @@ test "a link whose widths couldn't be set is damaged, and changes nothing" {
 }
 
 test "a link to another hallway takes the place of the last one" {
-  tab = open_tab("/?plan=hallway-60-60-60_430.100.0_470.110.45_480.150.90")
-  tab.visit("/?plan=hallway-90-76-120_430.100.0_470.110.45_480.150.90")
+  tab = open_tab(narrowest_hallway)
+  tab.visit(narrow_hallway)
   expect score(tab) == 2830
   tab.click("Undo")
   expect score(tab) == 1598 and is_from_link(tab)
@@ -268,7 +269,7 @@ test "a link's route is still from a link in another corridor, and sets only tha
 }
 
 test "a player's own route sets their best in a link's hallway, and Undo brings the link back" {
-  tab = open_tab("/?plan=hallway-90-76-120_430.100.0_470.110.45_480.150.90")
+  tab = open_tab(narrow_hallway)
   tab.click("The Squeeze")
   try_in(tab, "Your Hallway")
   expect not is_from_link(tab) and score(tab) == 2852 and recent(tab) == ["90/76/120"]
@@ -280,7 +281,7 @@ test "a player's own route sets their best in a link's hallway, and Undo brings 
 }
 
 test "the same poses from a link don't replace a player's own" {
-  tab = open_tab("/?plan=hallway-90-76-120_430.100.0_470.110.45_480.150.90")
+  tab = open_tab(narrow_hallway)
   try_in(tab, "The Corner")
   expect not is_from_link(tab) and records(tab) == ["Your best: 3,732 cells"]
   expect tab.is_disabled("Undo")
@@ -353,7 +354,7 @@ test "a route comes back to Your Hallway with its widths, and lists no hallway" 
   }
 
   expect score(first) == 1546
-  first.visit("/?plan=hallway-100-80-120_405.100.0_428.153.31_480.206.90")
+  first.visit(friends_hallway)
   enter(first, "Last hall", "118")
   expect score(first) == 4309
   first.close()

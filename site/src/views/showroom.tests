@@ -1,5 +1,6 @@
 import test_tabs { BrowserTab, TestColor, css, open_tab, wait }
-import ../helpers { color_at, enter, slide_a_square, two_halves, two_uneven_pieces }
+import ../helpers { color_at, enter, slide_a_square }
+import ../samples { two_halves, two_uneven_pieces }
 
 with test_tabs
 

@@ -1,8 +1,9 @@
 import test_tabs { open_tab }
 import ../helpers {
   blueprint, color_at, open_hallway, pixels_per_cm, point_at, pose, records, score, stage, teal,
-  two_uneven_pieces, widths,
+  widths,
 }
+import ../samples { fine_dogleg, two_uneven_pieces }
 
 with test_tabs
 
@@ -121,7 +122,7 @@ test "a click that trembles leaves a friend's pose where it is, and doesn't clai
 }
 
 test "a finger on a marker takes that pose, and not a knob that's beside it" {
-  tab = open_tab("/?plan=dogleg_232.100.2_272.133.48_320.156.91_320.293.91_349.325.49_376.380.0")
+  tab = open_tab(fine_dogleg)
   tab.resize(390, 800)
   tab.click("Pose 3")
   cm = pixels_per_cm(tab)

@@ -1,7 +1,6 @@
 import test_tabs { BrowserTab, css, open_tab, wait }
-import ../helpers {
-  color_at, piece_shaved_later, score, slide_a_square, teal, two_halves, two_uneven_pieces, yellow,
-}
+import ../helpers { color_at, score, slide_a_square, teal, yellow }
+import ../samples { hooked_sofa, piece_shaved_later, two_halves, two_uneven_pieces }
 
 with test_tabs
 
@@ -74,7 +73,7 @@ test "the bars count what breaks away, and add up to all that the sofa lacks" {
 
 test "a hook goes on the way from the lineup to the finish, and is in the chart and the figures" {
   set_time_limit(120s)
-  tab = open_tab("/?plan=squeeze_453.100.0_470.175.35_480.228.90")
+  tab = open_tab(hooked_sofa)
   expect score(tab) == 3207 and tab.texts(css(".waste")) == ["5,293 shaved off"]
   expect tab.texts(css(".stops > div")) == ["Start", "1", "2", "3", "Lineup", "Finish"]
 
@@ -95,7 +94,7 @@ fn floor_beside_the_corner(tab: BrowserTab) -> List<Text> {
 
 test "once the trip has played, not a crumb of the hook is left in the first hall" {
   set_time_limit(120s)
-  tab = open_tab("/?plan=squeeze_453.100.0_470.175.35_480.228.90")
+  tab = open_tab(hooked_sofa)
   tab.type(slider, "0")
   bare_floor = floor_beside_the_corner(tab)
   tab.set_frame_rate(5)
