@@ -1,5 +1,5 @@
-import test_tabs { BrowserTab, becomes_true, css, open_blank_tab, open_tab }
-import ./helpers { color_at, pixels_per_cm, pose, score, stage, teal }
+import test_tabs { BrowserTab, becomes_true, css, open_tab }
+import ./helpers { color_at, drag_finger, open_screen, pose, score, stage, teal }
 import ./samples { fine_sofa, trimmed_pieces, two_uneven_pieces }
 
 with test_tabs
@@ -15,9 +15,7 @@ test "the page fits a phone, with larger handles and the score in sight" {
 }
 
 fn open_phone(address: Str) -> BrowserTab {
-  tab = open_blank_tab()
-  if each(false, true) { tab.add_touch_screen() }
-  tab.visit(address)
+  tab = open_screen(address, is_touched: each(false, true))
   tab.resize(360, 740)
   tab
 }
@@ -73,9 +71,7 @@ test "the menu for trying a route fits a phone, on one line with Undo" {
 test "Your Hallway's plan and controls are in view at 1280 by 800" {
   set_time_limit(120s)
   (address, is_touched) = each(("/", false), ("/", true), (trimmed_pieces, false))
-  tab = open_blank_tab()
-  if is_touched { tab.add_touch_screen() }
-  tab.visit(address)
+  tab = open_screen(address, is_touched)
   tab.resize(1280, 800)
   tab.click("Your Hallway")
   for target in [
@@ -103,14 +99,6 @@ test "in two columns, a toast stays clear of the five tabs" {
   expect tab.bounding_box("Help").y < first.y + first.height
 }
 
-fn open_touch_screen(address: Str, width: Int, height: Int) -> BrowserTab {
-  tab = open_blank_tab()
-  tab.add_touch_screen()
-  tab.resize(width, height)
-  tab.visit(address)
-  tab
-}
-
 fn scrolled(tab: BrowserTab) -> F64 { -tab.bounding_box(css("html")).y }
 
 // These are in pixels from the window's corner.
@@ -130,7 +118,7 @@ test "on a phone that's held sideways, swipes beside the plan reach Undo and go 
   set_time_limit(5m)
   (width, height) = each((844, 390), (800, 360), (667, 375))
   (corridor, cells) = each(("The Corner", 3732), ("Your Hallway", 3148))
-  tab = open_touch_screen("/", width, height)
+  tab = open_screen("/", is_touched: true, size: (width, height))
   tab.tap(corridor)
   plan = tab.bounding_box(stage())
   expect plan.height <= F64(height) and not tab.overflows_horizontally(css("html"))
@@ -146,10 +134,7 @@ test "on a phone that's held sideways, swipes beside the plan reach Undo and go 
   }
 
   expect score(tab) == cells and tab.is_disabled("Undo")
-  cm = pixels_per_cm(tab)
-  tab.finger_down(stage(), 470.0 * cm, 110.0 * cm)
-  tab.finger_move(stage(), 450.0 * cm, 130.0 * cm)
-  tab.finger_up()
+  drag_finger(tab, (470.0, 110.0), (450.0, 130.0))
   expect pose(tab) == "450 130 45"
 }
 
@@ -175,7 +160,7 @@ fn layout_fault(tab: BrowserTab, width: Int, height: Int) -> Text? {
 
 test "on any screen the whole plan fits, with its words apart, and leaves room to swipe" {
   set_time_limit(5m)
-  tab = open_touch_screen(each("/", two_uneven_pieces), 390, 844)
+  tab = open_screen(each("/", two_uneven_pieces), is_touched: true, size: (390, 844))
   tab.tap(each("The Corner", "Your Hallway"))
   expect becomes_true(1s, () => tab.is_enabled("Nudge it"))
   var faults = List<Text>()
@@ -190,7 +175,7 @@ test "on any screen the whole plan fits, with its words apart, and leaves room t
 
 // However well it fits, the plan can fill a screen that has been zoomed in on it.
 test "two fingers on the plan's empty floor move the page, and not the route" {
-  tab = open_touch_screen("/", 390, 600)
+  tab = open_screen("/", is_touched: true, size: (390, 600))
   tab.finger_down(stage(), 40.0, 200.0)
   tab.finger_down(stage(), 140.0, 200.0, finger: 2)
   tab.finger_move(stage(), 40.0, 100.0)

@@ -1,4 +1,5 @@
-import test_tabs { BrowserTab, css, open_tab, role }
+// The steps and questions that page tests share. A point of the floor plan is in centimeters.
+import test_tabs { BrowserTab, css, open_blank_tab, open_tab, role, wait }
 
 pub const teal = "#1f8a85"
 pub const yellow = "#f7c948"
@@ -6,16 +7,57 @@ pub const blueprint = "#1b2f4b"
 
 pub const bring_back_link = "Bring it back: the best from a link"
 
+// Opens the page with a touch screen or a mouse. With a `size`, the window has it from the start.
+pub fn open_screen(address: Str, is_touched: Bool, size: (Int, Int)? = none) -> BrowserTab {
+  tab = open_blank_tab()
+  if is_touched { tab.add_touch_screen() }
+  if size is some((width, height)) { tab.resize(width, height) }
+  tab.visit(address)
+  tab
+}
+
 pub fn stage() -> Text { css("#stage") }
 
-pub fn pixels_per_cm(tab: BrowserTab) -> F64 { tab.bounding_box(stage()).width / 640.0 }
+fn pixels_per_cm(tab: BrowserTab) -> F64 { tab.bounding_box(stage()).width / 640.0 }
 
 pub fn point_at(tab: BrowserTab, x: F64, y: F64) {
   scale = pixels_per_cm(tab)
   tab.point_at(stage(), x * scale, y * scale)
 }
 
-// The color at a point of the floor plan, which is given in centimeters.
+// Presses the mouse's button there, and leaves it down.
+pub fn hold(tab: BrowserTab, x: F64, y: F64) {
+  point_at(tab, x, y)
+  tab.pointer_down()
+}
+
+pub fn click_at(tab: BrowserTab, x: F64, y: F64) {
+  hold(tab, x, y)
+  tab.pointer_up()
+}
+
+pub fn drag(tab: BrowserTab, from: (F64, F64), to: (F64, F64)) {
+  hold(tab, from.0, from.1)
+  point_at(tab, to.0, to.1)
+  tab.pointer_up()
+}
+
+pub fn put_finger(tab: BrowserTab, x: F64, y: F64, finger: Int = 1) {
+  scale = pixels_per_cm(tab)
+  tab.finger_down(stage(), x * scale, y * scale, finger: finger)
+}
+
+pub fn move_finger(tab: BrowserTab, x: F64, y: F64, finger: Int = 1) {
+  scale = pixels_per_cm(tab)
+  tab.finger_move(stage(), x * scale, y * scale, finger: finger)
+}
+
+pub fn drag_finger(tab: BrowserTab, from: (F64, F64), to: (F64, F64)) {
+  put_finger(tab, from.0, from.1)
+  move_finger(tab, to.0, to.1)
+  tab.finger_up()
+}
+
 pub fn color_at(tab: BrowserTab, x: F64, y: F64) -> Text {
   scale = pixels_per_cm(tab)
   color = tab.color_at(stage(), x * scale, y * scale)
@@ -30,11 +72,10 @@ pub fn score(tab: BrowserTab) -> Int {
 pub fn extent(tab: BrowserTab) -> List<Text> { tab.texts(css(".extent strong")) }
 
 pub fn bars(tab: BrowserTab) -> List<Int> {
-  heights = List.filled_by(
-    tab.count(css(".track rect")),
-    i => tab.attribute(css(".track rect:nth-child({i + 1})"), "height"),
-  )
-  heights.filter_map(height => height?.to_int())
+  List.filled_by(tab.count(css(".track rect")), index => {
+    height = tab.attribute(css(".track rect:nth-child({index + 1})"), "height")
+    height?.to_int() else panic("a bar has no height")
+  })
 }
 
 // The chosen pose, as its fields show it.
@@ -71,10 +112,24 @@ pub fn try_in(tab: BrowserTab, corridor: Str) {
   tab.click(role(:menuitem, corridor))
 }
 
+pub fn pose_count(tab: BrowserTab) -> Int { tab.count(css(".stops button")) }
+
 pub fn is_from_link(tab: BrowserTab) -> Bool { tab.is_visible("This route is from a link") }
 
 // The corridor's records, as the scoreboard words them.
 pub fn records(tab: BrowserTab) -> List<Text> { tab.texts(css(".best > span")) }
+
+// The stars on the tabs of The Corner, The Squeeze, The Dogleg and The Landing.
+pub fn all_stars(tab: BrowserTab) -> List<Text> { tab.texts(css(".corridor small")) }
+
+pub fn stars(tab: BrowserTab, corridor: Str) -> Text {
+  tab.texts(css(".corridor", showing: corridor))[0].replace(corridor, "").trim()
+}
+
+pub fn wait_for_nudge(tab: BrowserTab) {
+  wait(1s)
+  expect not tab.is_visible("Trying nudges…")
+}
 
 pub fn enter(tab: BrowserTab, field: Str, text: Str) {
   tab.type(field, text)

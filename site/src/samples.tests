@@ -1,4 +1,5 @@
-// The plans that several tests use. Each is written as a link, for a page to open or for `plan_of`.
+// The plans and saves that tests share. A plan is written as a link, to open or for `plan_of`.
+import json
 import ./rules/corridor { Plan }
 import ./rules/link
 import ./rules/route { Pose, Route }
@@ -11,6 +12,27 @@ pub fn plan_of(text: Str) -> Plan {
 pub fn round_the_corner(poses: List<Pose>) -> Plan {
   Plan { corridor: :corner, route: Route { poses } }
 }
+
+// The text of a save from an older page, with at most one route and one best, each given as a link.
+// It's spelled out here, so that it stays as it was whatever the page writes today.
+pub fn older_save(latest: Str? = none, best: Str? = none, is_from_link: Bool = false) -> Text {
+  var text = `{"latest":[` + entry(latest) + `],"best":[` + entry(best) + "]"
+  if is_from_link and latest is some(it) {
+    text.add(`,"latest_from_link":["` + plan_of(it).corridor.level().name + `"]`)
+  }
+
+  text + "}"
+}
+
+fn entry(text: Str?) -> Text {
+  plan = plan_of(text else return "")
+  poses = plan.route.poses.map(it => json.fill(`{"x":?,"y":?,"angle":?}`, it.x, it.y, it.angle))
+  `["` + plan.corridor.level().name + `",{"poses":[` + poses.join(",") + "]}]"
+}
+
+expect older_save(latest: "corner_400.100.0", is_from_link: true)
+  == `{"latest":[["corner",{"poses":[{"x":400,"y":100,"angle":0}]}]],"best":[],`
+    + `"latest_from_link":["corner"]}`
 
 // How far a generated test moves a pose, in centimeters or degrees.
 pub type Wobble = Int where -25 <= it <= 25
@@ -26,6 +48,9 @@ pub const fine_landing = "/?plan=landing_405.170.0_458.230.70_469.245.103_432.27
 
 // This is the route of `fine_sofa`, in a hallway that's just like The Corner.
 pub const fine_hallway = "/?plan=hallway-100-100-100_367.100.0_410.153.40_441.182.64_480.209.90"
+
+// This scores 4,500, which is The Corner's first goal.
+pub const just_one_star = "/?plan=corner_410.100.0_456.122.45_480.170.90"
 
 // These are better than the first routes, and have as many poses.
 pub const friends_sofa = "/?plan=corner_372.100.0_422.158.45_480.208.90"

@@ -1,5 +1,5 @@
-import test_tabs { css, open_tab, wait }
-import ../helpers { point_at, pose, score }
+import test_tabs { css, open_tab }
+import ../helpers { hold, point_at, pose, score, wait_for_nudge }
 
 with test_tabs
 
@@ -29,7 +29,7 @@ test "the keys take a nudge and play the trip" {
   set_time_limit(120s)
   tab = open_tab("/")
   before = score(tab)
-  wait(1s)
+  wait_for_nudge(tab)
   tab.press("n")
   tab.press("p")
   expect score(tab) > before and tab.is_visible("Pause")
@@ -45,8 +45,7 @@ test "a control that uses the arrow keys keeps them" {
 
 test "during a drag, Escape puts the pose back and other keys do nothing" {
   tab = open_tab("/")
-  point_at(tab, 470.0, 110.0)
-  tab.pointer_down()
+  hold(tab, 470.0, 110.0)
   point_at(tab, 440.0, 140.0)
   tab.press("delete")
   expect pose(tab) == "440 140 45"

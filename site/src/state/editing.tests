@@ -1,6 +1,6 @@
 import json
 import random
-import test_tabs { BrowserTab, css, open_tab }
+import test_tabs { BrowserTab, open_tab }
 import ../helpers
 import ../rules/corridor { Corridor }
 import ../rules/goals { stars }
@@ -264,7 +264,7 @@ fn play(moves: [Move], friend: Str = friends_sofa) {
       expect helpers.widths(tab) == name_of(widths)
       expect helpers.recent(tab) == room.recent().map(name_of)
     } else {
-      tab_stars = tab.texts(css(".corridor small"))[Int(corridor.level())].replace("☆", "")
+      tab_stars = helpers.stars(tab, corridor.level().title).replace("☆", "")
       expect tab_stars == "★".repeat(stars(corridor, score(room.best())))
     }
 

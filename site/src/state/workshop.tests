@@ -1,6 +1,6 @@
 import test_tabs { open_blank_tab, open_tab }
-import ../helpers { bring_back_link, is_from_link, point_at, pose }
-import ../samples { fine_sofa }
+import ../helpers { bring_back_link, hold, is_from_link, pose }
+import ../samples { fine_sofa, older_save }
 
 with test_tabs
 
@@ -16,8 +16,7 @@ test "work in another tab's corridor leaves this one's steps to undo" {
 
 test "letting go of a pose doesn't put back a route that another tab has changed" {
   (one, other) = (open_tab("/"), open_tab("/"))
-  point_at(one, 430.0, 100.0)
-  one.pointer_down()
+  hold(one, 430.0, 100.0)
   other.click("Turn: one more")
   one.pointer_up()
   expect pose(other) == "470 110 46"
@@ -27,8 +26,7 @@ test "another tab's edit that's only found while saving ends just that corridor'
   tab = open_tab("/")
   tab.click("Turn: one more")
   tab.click("The Squeeze")
-  theirs = `{"latest":[["corner",{"poses":[{"x":400,"y":100,"angle":0}]}]],"best":[]}`
-  tab.store(:local, "progress", theirs, is_heard: false)
+  tab.store(:local, "progress", older_save(latest: "corner_400.100.0"), is_heard: false)
   tab.click("Turn: one more")
   expect tab.is_enabled("Undo")
   tab.click("The Corner")
@@ -40,7 +38,7 @@ test "work in Your Hallway is saved apart, where an older page can't save over i
   tab.click("Your Hallway")
   tab.click("Across: one less")
   expect tab.stored(:local, "progress") is none
-  tab.store(:local, "progress", `{"latest":[],"best":[]}`)
+  tab.store(:local, "progress", older_save())
   tab.reload()
   expect pose(tab) == "469 110 45" and tab.is_disabled("Bring it back")
 }
@@ -55,8 +53,7 @@ test "a tab's corridor and link from before Your Hallway still open" {
 
 test "a link's route keeps the route that it really replaced, even one that this tab hadn't heard of" {
   tab = open_tab(fine_sofa)
-  theirs = `{"latest":[["corner",{"poses":[{"x":400,"y":100,"angle":0}]}]],"best":[]}`
-  tab.store(:local, "progress", theirs, is_heard: false)
+  tab.store(:local, "progress", older_save(latest: "corner_400.100.0"), is_heard: false)
   tab.click("Turn: one more")
   tab.click("Undo")
   expect pose(tab) == "400 100 0" and not is_from_link(tab) and tab.is_disabled("Undo")
@@ -64,8 +61,7 @@ test "a link's route keeps the route that it really replaced, even one that this
 
 test "an older save whose route is from a link has none to go back to, until it replaces one" {
   tab = open_blank_tab()
-  latest = `"latest":[["corner",{"poses":[{"x":400,"y":100,"angle":0}]}]]`
-  tab.store(:local, "progress", `{` + latest + `,"best":[],"latest_from_link":["corner"]}`)
+  tab.store(:local, "progress", older_save(latest: "corner_400.100.0", is_from_link: true))
   tab.visit("/")
   expect is_from_link(tab) and tab.is_disabled("Undo")
   for button in ["Turn: one more", "Start over", "Undo"] { tab.click(button) }

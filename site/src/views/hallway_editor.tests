@@ -1,7 +1,7 @@
-import test_tabs { BrowserTab, css, open_tab, wait }
+import test_tabs { css, open_tab }
 import ../helpers {
-  bars, blueprint, choose_recent, color_at, enter, extent, is_from_link, open_hallway, point_at,
-  pose, recent, records, score, widths,
+  bars, blueprint, choose_recent, color_at, drag, enter, extent, is_from_link, open_hallway, pose,
+  recent, records, score, stars, wait_for_nudge, widths,
 }
 import ../samples { fine_hallway }
 
@@ -119,8 +119,7 @@ test "changing a width keeps a route from a link, and sets that record in the ne
   expect records(tab) == ["Your best: 3,732 cells", "Best from a link: 5,389 cells"]
 
   tab.click("The Corner")
-  expect records(tab) == ["Your best: 3,732 cells"]
-    and tab.texts(css(".corridor small"))[0] == "☆☆☆"
+  expect records(tab) == ["Your best: 3,732 cells"] and stars(tab, "The Corner") == "☆☆☆"
   tab.click("Your Hallway")
   for _ in 0..3 { tab.click("Undo") }
   expect widths(tab) == "100/80/120" and not is_from_link(tab) and score(tab) == 3148
@@ -129,20 +128,13 @@ test "changing a width keeps a route from a link, and sets that record in the ne
 test "a nudge is sought again for new widths, and moves no wall" {
   set_time_limit(120s)
   tab = open_hallway()
-  wait(1s)
+  wait_for_nudge(tab)
   enter(tab, "Door", "76")
   expect tab.is_disabled("Nudge it")
-  wait(1s)
+  wait_for_nudge(tab)
   promise = tab.texts(css("#nudge > strong"))[0]
   tab.click("Nudge it")
   expect widths(tab) == "100/76/120" and promise.ends_with(" gains {score(tab) - 3014} cells")
-}
-
-fn drag(tab: BrowserTab, x: F64, y: F64, right: F64) {
-  point_at(tab, x, y)
-  tab.pointer_down()
-  point_at(tab, x + right, y)
-  tab.pointer_up()
 }
 
 test "each way to work on a pose lists its hallway, in every tab" {
@@ -151,11 +143,11 @@ test "each way to work on a pose lists its hallway, in every tab" {
   match each("field", "key", "drag", "add", "remove", "nudge") {
     "field" => enter(tab, "Turn", "46")
     "key" => tab.press_in(css("#stage"), "left")
-    "drag" => drag(tab, 470.0, 110.0, -9.0)
+    "drag" => drag(tab, (470.0, 110.0), (461.0, 110.0))
     "add" => tab.click("Add pose")
     "remove" => tab.click("Remove")
     else => {
-      wait(1s)
+      wait_for_nudge(tab)
       tab.click("Nudge it")
     }
   }
@@ -168,10 +160,10 @@ test "nothing else lists a hallway" {
   tab = open_tab("/")
   tab.click("Remove")
   tab.visit("/?plan=hallway-90-76-120_450.100.0_470.110.45_480.150.90")
-  drag(tab, 470.0, 110.0, 0.0)
+  drag(tab, (470.0, 110.0), (470.0, 110.0))
   enter(tab, "Turn", "45.0")
-  drag(tab, 100.0, 140.0, 0.0)
-  drag(tab, 410.0, 300.0, 10.0)
+  drag(tab, (100.0, 140.0), (100.0, 140.0))
+  drag(tab, (410.0, 300.0), (420.0, 300.0))
   expect widths(tab) == "90/76/110"
   for button in ["Door: two less", "Start over", "Undo", "Bring it back"] { tab.click(button) }
   expect recent(tab).is_empty()

@@ -1,5 +1,7 @@
 import test_tabs { css, open_tab, wait }
-import ../helpers { bars, color_at, enter, point_at, pose, score, slide_a_square, teal, yellow }
+import ../helpers {
+  bars, color_at, enter, hold, point_at, pose, score, slide_a_square, teal, wait_for_nudge, yellow,
+}
 import ../samples {
   narrowest_hallway, nothing_left, piece_shaved_later, trimmed_and_nothing_left, trimmed_pieces,
   two_halves, two_uneven_pieces,
@@ -83,7 +85,7 @@ test "a nudge does what it says, and gains what it promised, once" {
   set_time_limit(120s)
   tab = open_tab("/")
   before = score(tab)
-  wait(1s)
+  wait_for_nudge(tab)
   promise = tab.texts(css("#nudge > *"))
 
   // The dashed outline's long side passes 50 cm from the nudged pose.
@@ -101,7 +103,7 @@ test "a nudge does what it says, and gains what it promised, once" {
 test "a nudge is withdrawn as soon as the plan changes" {
   set_time_limit(120s)
   tab = open_tab("/")
-  wait(1s)
+  wait_for_nudge(tab)
   expect tab.is_enabled("Nudge it")
   tab.click(each("Turn: one more", "The Squeeze"))
   expect tab.is_disabled("Nudge it") and tab.is_visible("Trying nudges…")
@@ -117,7 +119,7 @@ test "a change before, during or after a search gets a nudge of its own" {
   before = score(tab)
   wait(100ms)
   expect tab.is_visible("Trying nudges…")
-  wait(1s)
+  wait_for_nudge(tab)
   promise = tab.texts(css("#nudge > strong"))[0]
   tab.click("Nudge it")
   expect score(tab) > before and promise.ends_with(" gains {score(tab) - before} cells")
@@ -126,11 +128,12 @@ test "a change before, during or after a search gets a nudge of its own" {
 test "a nudge is withdrawn during a drag, and comes back if that's canceled" {
   set_time_limit(120s)
   tab = open_tab("/")
-  wait(1s)
+  wait_for_nudge(tab)
   promise = tab.texts(css("#nudge > *"))
-  point_at(tab, 470.0, 110.0)
-  tab.pointer_down()
+  hold(tab, 470.0, 110.0)
   point_at(tab, 440.0, 140.0)
+
+  // This would be long enough to find one.
   wait(1s)
   expect tab.is_disabled("Nudge it")
   tab.press("escape")
@@ -142,7 +145,7 @@ test "the page says so when no nudge helps" {
   tab = open_tab("/")
   enter(tab, "Across", "0")
   enter(tab, "Down", "480")
-  wait(1s)
+  wait_for_nudge(tab)
   expect score(tab) == 0
   expect tab.is_visible("No nudge that we tried helps") and tab.is_disabled("Nudge it")
 }

@@ -1,7 +1,8 @@
 import random
-import test_tabs { BoundingBox, BrowserTab, css, open_blank_tab, open_tab, wait }
+import test_tabs { BoundingBox, BrowserTab, css, open_tab, wait }
 import ../helpers {
-  enter, extent, open_hallway, pose, recent, records, score, slide_a_square, try_in, widths,
+  all_stars, enter, extent, open_hallway, open_screen, pose, pose_count, recent, records, score,
+  slide_a_square, try_in, wait_for_nudge, widths,
 }
 import ../samples { fine_sofa }
 
@@ -139,11 +140,8 @@ fn open_corridor(tab: BrowserTab) -> Text {
   tab.texts(css("[role=tab][aria-selected=true]"))[0].replace("★", "").replace("☆", "").trim()
 }
 
-// The stars on the tabs of The Corner and The Squeeze.
-fn stars(tab: BrowserTab) -> List<Text> { tab.texts(css(".corridor small"))[..2] }
-
 fn poses(tab: BrowserTab) -> List<Text> {
-  List.filled_by(tab.count(css(".stops button")), index => {
+  List.filled_by(pose_count(tab), index => {
     tab.click("Pose {index + 1}")
     pose(tab)
   })
@@ -204,10 +202,10 @@ test "a route earns stars in each corridor that it's carried on to" {
   type_poses(tab, ["404 116 8", "435 156 45", "480 184 90"])
   try_in(tab, "The Squeeze")
   expect score(tab) == 3261 and records(tab) == ["Your best: 3,261 cells"]
-  expect stars(tab) == ["☆☆☆", "★★☆"]
+  expect all_stars(tab)[..2] == ["☆☆☆", "★★☆"]
   try_in(tab, "The Corner")
   expect score(tab) == 4586 and records(tab) == ["Your best: 4,586 cells"]
-  expect stars(tab) == ["★☆☆", "★★☆"]
+  expect all_stars(tab)[..2] == ["★☆☆", "★★☆"]
   tab.click("The Squeeze")
   tab.click("Undo")
   expect score(tab) == 2303
@@ -230,14 +228,14 @@ test "a worse route is tried too, and each corridor keeps its best and its steps
   tab = open_tab("/")
   tab.click("The Squeeze")
   tab.click("Remove")
-  expect score(tab) == 2948 and stars(tab) == ["☆☆☆", "★☆☆"]
+  expect score(tab) == 2948 and all_stars(tab)[..2] == ["☆☆☆", "★☆☆"]
   tab.click("The Corner")
   tab.click("Pose 3")
   tab.click("Remove")
   expect score(tab) == 3226
   try_in(tab, "The Squeeze")
   expect poses(tab) == ["430 100 0", "470 110 45"] and score(tab) == 1788
-  expect records(tab) == ["Your best: 2,948 cells"] and stars(tab) == ["☆☆☆", "★☆☆"]
+  expect records(tab) == ["Your best: 2,948 cells"] and all_stars(tab)[..2] == ["☆☆☆", "★☆☆"]
   tab.click("Undo")
   expect score(tab) == 2948
   tab.click("The Corner")
@@ -283,11 +281,6 @@ test "trying a route stops the trip at its middle pose, as opening a corridor do
   tab.click("Play")
   try_in(tab, "The Squeeze")
   expect tab.is_visible("Pose 5 of 9") and tab.is_visible("Play")
-}
-
-fn wait_for_nudge(tab: BrowserTab) {
-  wait(1s)
-  expect not tab.is_visible("Trying nudges…")
 }
 
 test "two clicks on Turn's + both turn the pose, and it never moves" {
@@ -356,9 +349,7 @@ test "at any width, no numbers and no nudge move the pose's controls" {
     ("/?plan=squeeze_330.100.0_390.190.45_480.250.90", true, 2),
     ("/?plan=hallway-70-70-120_330.100.0_410.170.45_480.250.90", false, 3),
   )
-  tab = open_blank_tab()
-  if is_touched { tab.add_touch_screen() }
-  tab.visit(address)
+  tab = open_screen(address, is_touched)
   tab.click("Pose 2")
   before = window_widths.map(width => layout_at(tab, width))
 

@@ -1,8 +1,8 @@
 import test_tabs { css, open_blank_tab, open_tab }
-import ../helpers { enter, extent, is_from_link, pose, records, score }
+import ../helpers { all_stars, enter, extent, is_from_link, pose, records, score }
 import ../samples {
-  fine_hallway, friends_sofa, trimmed_and_nothing_left, trimmed_pieces, two_halves,
-  two_uneven_pieces,
+  fine_hallway, fine_squeeze, friends_sofa, hooked_sofa, just_one_star, older_save,
+  trimmed_and_nothing_left, trimmed_pieces, two_halves, two_uneven_pieces,
 }
 
 with test_tabs
@@ -24,25 +24,14 @@ test "the route, the fabric and the best sofa outlast a reload" {
 }
 
 test "routes that were saved with a hook keep their poses, and are scored without it" {
-  latest = `{"x":453,"y":100,"angle":0},{"x":470,"y":175,"angle":35},{"x":480,"y":228,"angle":90}`
-  best = `{"x":439,"y":123,"angle":10},{"x":453,"y":164,"angle":33},`
-    + `{"x":464,"y":198,"angle":57},{"x":480,"y":222,"angle":90}`
   tab = open_blank_tab()
-  tab.store(
-    :local,
-    "progress",
-    `{"latest":[["squeeze",{"poses":[`
-      + latest
-      + `]}]],"best":[["squeeze",{"poses":[`
-      + best
-      + `]}]]}`,
-  )
+  tab.store(:local, "progress", older_save(latest: hooked_sofa, best: fine_squeeze))
   tab.visit("/")
   tab.click("The Squeeze")
   expect score(tab) == 3207 and pose(tab) == "470 175 35" and not is_from_link(tab)
   expect tab.texts(css(".earned")) == ["2,800", "3,200"]
   expect records(tab) == ["Your best: 3,269 cells"]
-  expect tab.texts(css(".corridor small")) == ["☆☆☆", "★★★", "☆☆☆", "☆☆☆"]
+  expect all_stars(tab) == ["☆☆☆", "★★★", "☆☆☆", "☆☆☆"]
 
   tab.click("Bring it back")
   expect score(tab) == 3269 and tab.texts(css(".earned")) == ["2,800", "3,200", "3,265"]
@@ -64,8 +53,7 @@ test "two tabs keep each other's work" {
 }
 
 test "a change keeps a best that another tab has saved, even before this one hears of it" {
-  best = `{"x":410,"y":100,"angle":0},{"x":456,"y":122,"angle":45},{"x":480,"y":170,"angle":90}`
-  saved = `{"latest":[],"best":[["corner",{"poses":[` + best + `]}]]}`
+  saved = older_save(best: just_one_star)
   tab = open_tab("/")
   tab.store(:local, "progress", saved, is_heard: false)
   tab.click("Down: one more")
@@ -85,10 +73,10 @@ test "the page works with a damaged save, and with no room for a new one" {
 }
 
 test "stars follow the sofa, and the corridor's tab keeps the best one's" {
-  poses = `{"x":367,"y":100,"angle":0},{"x":410,"y":153,"angle":40},`
-    + `{"x":441,"y":182,"angle":63},{"x":480,"y":209,"angle":90}`
+  // This is `fine_sofa`, but for one degree.
+  saved = older_save(latest: "corner_367.100.0_410.153.40_441.182.63_480.209.90")
   tab = open_blank_tab()
-  tab.store(:local, "progress", `{"latest":[["corner",{"poses":[` + poses + `]}]],"best":[]}`)
+  tab.store(:local, "progress", saved)
   tab.visit("/")
   tab.click("Pose 3")
   tab.click("Turn: one more")
@@ -99,7 +87,7 @@ test "stars follow the sofa, and the corridor's tab keeps the best one's" {
   expect tab.texts(css(".next")) == ["{5200 - score(tab)} cells to the next star."]
   second_bar = tab.attribute(css(".goals li:nth-child(2) .bar span"), "style") else ""
   expect second_bar.contains(" {(score(tab) - 4500) / 7}%")
-  expect tab.texts(css(".corridor small")) == ["★★★", "☆☆☆", "☆☆☆", "☆☆☆"]
+  expect all_stars(tab) == ["★★★", "☆☆☆", "☆☆☆", "☆☆☆"]
 }
 
 test "a piece that breaks off is counted apart from the sofa" {
@@ -132,7 +120,7 @@ test "two halves don't beat a best that's larger than either" {
 }
 
 test "a score that just meets a goal earns its star" {
-  tab = open_tab("/?plan=corner_410.100.0_456.122.45_480.170.90")
+  tab = open_tab(just_one_star)
   expect score(tab) == 4500 and tab.texts(css(".earned")) == ["4,500"]
 }
 

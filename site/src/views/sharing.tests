@@ -1,9 +1,12 @@
-import test_tabs { BrowserTab, css, open_blank_tab, open_tab, wait }
+import test_tabs { BrowserTab, css, open_blank_tab, open_tab }
 import ../helpers {
-  bring_back_link, enter, is_from_link, open_hallway, point_at, pose, recent, records, score,
-  slide_a_square, try_in, widths,
+  all_stars, bring_back_link, drag, enter, is_from_link, open_hallway, open_screen, pose, recent,
+  records, score, slide_a_square, stars, try_in, wait_for_nudge, widths,
 }
-import ../samples { fine_sofa, friends_hallway, friends_sofa, narrow_hallway, narrowest_hallway }
+import ../samples {
+  fine_sofa, friends_hallway, friends_sofa, narrow_hallway, narrowest_hallway, older_save,
+  two_halves,
+}
 
 with test_tabs
 
@@ -100,7 +103,7 @@ test "a change to a friend's route leaves the player's best and stars alone" {
   move_pose_1(tab, "368")
   expect score(tab) == 5385
   expect records(tab) == ["Your best: 4,088 cells", "Best from a link: 5,385 cells"]
-  expect tab.texts(css(".corridor small"))[0] == "☆☆☆"
+  expect stars(tab, "The Corner") == "☆☆☆"
   move_pose_1(tab, "367")
   expect records(tab) == ["Your best: 4,088 cells", "Best from a link: 5,389 cells"]
   tab.click("Bring it back")
@@ -114,16 +117,11 @@ test "however a route from a link is changed, it stays from a link and sets only
     "field" => enter(tab, "Turn", "46")
     "button" => tab.click("Down: one less")
     "key" => tab.press("left")
-    "drag" => {
-      point_at(tab, 422.0, 156.0)
-      tab.pointer_down()
-      point_at(tab, 425.0, 153.0)
-      tab.pointer_up()
-    }
+    "drag" => drag(tab, (422.0, 156.0), (425.0, 153.0))
     "add" => tab.click("Add pose")
     "remove" => tab.click("Remove")
     else => {
-      wait(1s)
+      wait_for_nudge(tab)
       tab.click("Nudge it")
     }
   }
@@ -131,7 +129,7 @@ test "however a route from a link is changed, it stays from a link and sets only
   for it in [tab, open_tab("/")] {
     expect records(it)
       == ["Your best: 3,732 cells", "Best from a link: {score(tab).with_commas()} cells"]
-    expect is_from_link(it) and it.texts(css(".corridor small"))[0] == "☆☆☆"
+    expect is_from_link(it) and stars(it, "The Corner") == "☆☆☆"
   }
 }
 
@@ -191,18 +189,15 @@ test "a link to the route that's on show changes nothing" {
 }
 
 test "leaving a link's route doesn't replace an old best that now scores less than the first route" {
-  poses = `{"x":330,"y":100,"angle":0},{"x":390,"y":190,"angle":45},{"x":480,"y":250,"angle":90}`
   tab = open_blank_tab()
-  tab.store(:local, "progress", `{"latest":[],"best":[["corner",{"poses":[` + poses + `]}]]}`)
+  tab.store(:local, "progress", older_save(best: two_halves))
   tab.visit(fine_sofa)
   tab.click("Start over")
   expect score(tab) == 3732 and records(tab) == ["Your best: 2,131 cells"]
 }
 
 test "the controls stay put when the best from a link first appears" {
-  tab = open_blank_tab()
-  if each(false, true) { tab.add_touch_screen() }
-  tab.visit(fine_sofa)
+  tab = open_screen(fine_sofa, is_touched: each(false, true))
   tab.resize(each(920, 1280), 800)
   before = tab.bounding_box("Undo")
   tab.press("right")
@@ -258,7 +253,7 @@ test "a link's route is still from a link in another corridor, and sets only tha
   tab.reload()
   expect is_from_link(tab) and score(tab) == 3261
   expect records(tab) == ["Your best: 2,303 cells", "Best from a link: 3,261 cells"]
-  expect tab.texts(css(".corridor small")).all(it => it == "☆☆☆")
+  expect all_stars(tab).all(it => it == "☆☆☆")
 
   // In The Corner it's still only a link that has been opened.
   tab.click("The Corner")

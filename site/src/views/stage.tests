@@ -1,7 +1,7 @@
 import test_tabs { open_tab }
 import ../helpers {
-  blueprint, color_at, open_hallway, pixels_per_cm, point_at, pose, records, score, stage, teal,
-  widths,
+  blueprint, click_at, color_at, drag, drag_finger, hold, move_finger, open_hallway, point_at, pose,
+  put_finger, records, score, teal, widths,
 }
 import ../samples { fine_dogleg, two_uneven_pieces }
 
@@ -43,8 +43,7 @@ test "a sofa that's carved from the block's very front is in view at The Squeeze
 test "a drag carves as it goes, and is one step to undo" {
   tab = open_tab("/")
   before = score(tab)
-  point_at(tab, 430.0, 100.0)
-  tab.pointer_down()
+  hold(tab, 430.0, 100.0)
   point_at(tab, 425.0, 130.0)
   expect score(tab) < before
   point_at(tab, 410.0, 101.0)
@@ -57,10 +56,7 @@ test "a drag carves as it goes, and is one step to undo" {
 
 test "a knob turns the pose" {
   tab = open_tab("/")
-  point_at(tab, 551.3, 191.3)
-  tab.pointer_down()
-  point_at(tab, 570.0, 283.2)
-  tab.pointer_up()
+  drag(tab, (551.3, 191.3), (570.0, 283.2))
   expect pose(tab) == "470 110 60"
 }
 
@@ -68,32 +64,23 @@ test "on a phone that's held sideways, a finger turns a knob from as far off as 
   tab = open_tab("/")
   (width, height) = each((360, 740), (800, 360))
   tab.resize(width, height)
-  cm = pixels_per_cm(tab)
-  tab.finger_down(stage(), 572.5 * cm, 212.5 * cm)
-  tab.finger_move(stage(), 570.0 * cm, 283.2 * cm)
-  tab.finger_up()
+  drag_finger(tab, (572.5, 212.5), (570.0, 283.2))
   expect pose(tab) == "470 110 60"
 }
 
 test "a click chooses a pose, and a drag on nothing does nothing" {
   tab = open_tab("/")
-  point_at(tab, 480.0, 150.0)
-  tab.pointer_down()
-  tab.pointer_up()
-  point_at(tab, 200.0, 400.0)
-  tab.pointer_down()
-  point_at(tab, 250.0, 350.0)
-  tab.pointer_up()
+  click_at(tab, 480.0, 150.0)
+  drag(tab, (200.0, 400.0), (250.0, 350.0))
   expect tab.is_visible("Pose 3 of 3") and tab.is_disabled("Undo")
 }
 
 test "a second finger is ignored, and an interrupted drag is put back" {
   tab = open_tab("/")
-  cm = pixels_per_cm(tab)
-  tab.finger_down(stage(), 470.0 * cm, 110.0 * cm)
-  tab.finger_move(stage(), 450.0 * cm, 130.0 * cm)
-  tab.finger_down(stage(), 430.0 * cm, 100.0 * cm, finger: 2)
-  tab.finger_move(stage(), 300.0 * cm, 100.0 * cm, finger: 2)
+  put_finger(tab, 470.0, 110.0)
+  move_finger(tab, 450.0, 130.0)
+  put_finger(tab, 430.0, 100.0, finger: 2)
+  move_finger(tab, 300.0, 100.0, finger: 2)
   tab.finger_up(finger: 2)
   expect pose(tab) == "450 130 45"
   tab.cancel_touch()
@@ -103,10 +90,7 @@ test "a second finger is ignored, and an interrupted drag is put back" {
 test "a number that's left in a field isn't given to the pose that's grabbed next" {
   tab = open_tab("/")
   tab.type("Turn", "50")
-  point_at(tab, 430.0, 100.0)
-  tab.pointer_down()
-  point_at(tab, 410.0, 100.0)
-  tab.pointer_up()
+  drag(tab, (430.0, 100.0), (410.0, 100.0))
   expect pose(tab) == "410 100 0"
   tab.click("Pose 2")
   expect pose(tab) == "470 110 50"
@@ -114,10 +98,7 @@ test "a number that's left in a field isn't given to the pose that's grabbed nex
 
 test "a click that trembles leaves a friend's pose where it is, and doesn't claim their sofa" {
   tab = open_tab("/?plan=corner_372.102.0_422.158.45_480.208.90")
-  point_at(tab, 372.0, 102.0)
-  tab.pointer_down()
-  point_at(tab, 372.3, 102.0)
-  tab.pointer_up()
+  drag(tab, (372.0, 102.0), (372.3, 102.0))
   expect pose(tab) == "372 102 0" and tab.is_visible("Your best: 3,732 cells")
 }
 
@@ -125,8 +106,7 @@ test "a finger on a marker takes that pose, and not a knob that's beside it" {
   tab = open_tab(fine_dogleg)
   tab.resize(390, 800)
   tab.click("Pose 3")
-  cm = pixels_per_cm(tab)
-  tab.finger_down(stage(), 320.0 * cm, 293.0 * cm)
+  put_finger(tab, 320.0, 293.0)
   tab.finger_up()
   expect tab.is_visible("Pose 4 of 6")
 }
@@ -134,16 +114,13 @@ test "a finger on a marker takes that pose, and not a knob that's beside it" {
 test "of two markers in one place, a click takes the one whose number shows" {
   tab = open_tab("/?plan=corner_480.100.0_480.100.90_480.250.90")
   tab.click("Pose 3")
-  point_at(tab, 480.0, 100.0)
-  tab.pointer_down()
-  tab.pointer_up()
+  click_at(tab, 480.0, 100.0)
   expect tab.is_visible("Pose 2 of 3")
 }
 
 test "a drag of the door's edge carves as it goes, and only counts once it's let go" {
   tab = open_hallway()
-  point_at(tab, 450.0, 155.0)
-  tab.pointer_down()
+  hold(tab, 450.0, 155.0)
   point_at(tab, 454.0, 155.0)
   expect tab.value("Door") == "76" and score(tab) == 3014
   tab.press("escape")
@@ -151,8 +128,7 @@ test "a drag of the door's edge carves as it goes, and only counts once it's let
   expect tab.value("Door") == "80" and score(tab) == 3148 and tab.is_disabled("Undo")
   expect tab.stored(:local, "hallway") is none
 
-  point_at(tab, 450.0, 155.0)
-  tab.pointer_down()
+  hold(tab, 450.0, 155.0)
   point_at(tab, 470.0, 155.0)
   point_at(tab, 454.0, 155.0)
   tab.pointer_up()
@@ -166,21 +142,15 @@ test "a finger drags either inner wall, and the trip stays at its moment" {
   (width, height) = each((360, 740), (800, 360))
   tab.resize(width, height)
   tab.type("Moment of the trip", "7")
-  cm = pixels_per_cm(tab)
-  for (from_x, from_y, x, y) in [(60.0, 150.0, 90.0, 180.0), (410.0, 320.0, 460.0, 300.0)] {
-    tab.finger_down(stage(), from_x * cm, from_y * cm)
-    tab.finger_move(stage(), x * cm, y * cm)
-    tab.finger_up()
-  }
-
+  drag_finger(tab, (60.0, 150.0), (90.0, 180.0))
+  drag_finger(tab, (410.0, 320.0), (460.0, 300.0))
   expect widths(tab) == "130/70/70" and tab.value("Moment of the trip") == "7"
 }
 
 test "a wall's drag sets a record where it's let go, and none on the way" {
   tab = open_hallway()
   tab.type("Across", "450")
-  point_at(tab, 450.0, 155.0)
-  tab.pointer_down()
+  hold(tab, 450.0, 155.0)
   point_at(tab, 452.0, 155.0)
   point_at(tab, 454.0, 155.0)
   expect score(tab) == 3238 and records(tab) == ["Your best: 3,014 cells"]
@@ -193,8 +163,7 @@ test "a wall's drag sets a record where it's let go, and none on the way" {
 
 test "letting go of a wall doesn't put back a hallway that another tab has changed" {
   (one, other) = (open_hallway(), open_hallway())
-  point_at(one, 450.0, 155.0)
-  one.pointer_down()
+  hold(one, 450.0, 155.0)
   point_at(one, 460.0, 155.0)
   other.click("First hall: two more")
   one.pointer_up()

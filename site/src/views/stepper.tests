@@ -1,10 +1,8 @@
 import random
-import test_tabs { BrowserTab, css, open_tab }
-import ../helpers { enter, open_hallway, pose, score, widths }
+import test_tabs { BrowserTab, open_tab }
+import ../helpers { enter, open_hallway, pose, pose_count, score, widths }
 
 with test_tabs
-
-fn pose_count(tab: BrowserTab) -> Int { tab.count(css(".stops button")) }
 
 test "Ctrl+Z in a field undoes the last step, or else its own typing, and no other field's" {
   tab = open_hallway()

@@ -1,5 +1,5 @@
 import test_tabs { BrowserTab, css, open_tab, wait }
-import ../helpers { color_at, score, slide_a_square, teal, yellow }
+import ../helpers { bars, color_at, score, slide_a_square, teal, yellow }
 import ../samples { hooked_sofa, piece_shaved_later, two_halves, two_uneven_pieces }
 
 with test_tabs
@@ -49,10 +49,8 @@ test "each bar is as tall as its moment's loss" {
 
   // The front meets the wall after 15 cm, at 6.75 cm a moment. Then the back goes down 7 rows a
   // moment.
-  for (moment, loss) in [(1, "0"), (2, "150"), (20, "420"), (26, "420"), (27, "60"), (28, "0")] {
-    expect tab.attribute(css(".track rect:nth-child({moment + 1})"), "height") == loss
-  }
-
+  heights = bars(tab)
+  expect [1, 2, 20, 26, 27, 28].map(moment => heights[moment]) == [0, 150, 420, 420, 60, 0]
   expect tab.attribute(css("rect.costliest"), "x") == "20"
   expect tab.attribute(css(".track svg"), "viewBox") == "0 0 60 420"
   expect tab.attribute(css(".track rect:nth-child(3)"), "y") == "270"
@@ -65,9 +63,9 @@ test "the bars count what breaks away, and add up to all that the sofa lacks" {
     (piece_shaved_later, 2301, 6199, 31, 816),
   )
   tab = open_tab(address)
-  bars = List.filled_by(80, i => tab.attribute(css(".track rect:nth-child({i + 1})"), "height"))
-  heights = bars.filter_map(bar => bar?.to_int())
-  expect score(tab) == cells and heights.sum() == total and heights[costliest] == tallest
+  heights = bars(tab)
+  expect score(tab) == cells and heights.size == 80
+  expect heights.sum() == total and heights[costliest] == tallest
   expect tab.attribute(css("rect.costliest"), "x") == "{costliest}"
 }
 
@@ -78,8 +76,8 @@ test "a hook goes on the way from the lineup to the finish, and is in the chart 
   expect tab.texts(css(".stops > div")) == ["Start", "1", "2", "3", "Lineup", "Finish"]
 
   // The hook is 15 rows by 12 columns, and is 1 cm from the wall. It moves 1.25 cm a moment.
-  bars = List.filled_by(20, i => tab.attribute(css(".track rect:nth-child({81 + i})"), "height"))
-  expect bars.count(bar => bar == "15") == 12 and bars.count(bar => bar == "0") == 8
+  heights = bars(tab)
+  expect heights[80..100].count(it => it == 15) == 12 and heights[80..100].count(it => it == 0) == 8
 
   tab.type(slider, "80")
   expect color_at(tab, 440.0, 130.0) == yellow and color_at(tab, 440.0, 145.0) == yellow
