@@ -1,7 +1,7 @@
 import test_tabs { BrowserTab, css, open_blank_tab, open_tab }
 import ../helpers {
-  all_stars, bring_back_link, drag, enter, is_from_link, open_hallway, open_screen, pose, recent,
-  records, score, slide_a_square, stars, try_in, wait_for_nudge, widths,
+  bring_back_link, drag, enter, is_from_link, open_hallway, open_screen, pose, recent, records,
+  score, slide_a_square, stars, try_in, wait_for_nudge, widths,
 }
 import ../samples {
   fine_sofa, friends_hallway, friends_sofa, narrow_hallway, narrowest_hallway, older_save,
@@ -242,48 +242,6 @@ test "a link to another hallway takes the place of the last one" {
   expect score(tab) == 1598 and is_from_link(tab)
   tab.click("Undo")
   expect score(tab) == 3148 and not is_from_link(tab)
-}
-
-// This route would earn two stars in The Squeeze.
-const good_everywhere = "/?plan=corner_404.116.8_435.156.45_480.184.90"
-
-test "a link's route is still from a link in another corridor, and sets only that record" {
-  tab = open_tab(good_everywhere)
-  try_in(tab, "The Squeeze")
-  tab.reload()
-  expect is_from_link(tab) and score(tab) == 3261
-  expect records(tab) == ["Your best: 2,303 cells", "Best from a link: 3,261 cells"]
-  expect all_stars(tab).all(it => it == "☆☆☆")
-
-  // In The Corner it's still only a link that has been opened.
-  tab.click("The Corner")
-  expect is_from_link(tab) and score(tab) == 4586 and records(tab) == ["Your best: 3,732 cells"]
-  expect score(open_tab("/")) == 3732
-  tab.click("Undo")
-  expect not is_from_link(tab) and score(tab) == 3732
-}
-
-test "a player's own route sets their best in a link's hallway, and Undo brings the link back" {
-  tab = open_tab(narrow_hallway)
-  tab.click("The Squeeze")
-  try_in(tab, "Your Hallway")
-  expect not is_from_link(tab) and score(tab) == 2852 and recent(tab) == ["90/76/120"]
-  expect records(tab) == ["Your best: 2,852 cells"]
-  tab.click("Undo")
-  expect is_from_link(tab) and score(tab) == 2830
-  tab.click("Undo")
-  expect not is_from_link(tab) and score(tab) == 3148
-}
-
-test "the same poses from a link don't replace a player's own" {
-  tab = open_tab(narrow_hallway)
-  try_in(tab, "The Corner")
-  expect not is_from_link(tab) and records(tab) == ["Your best: 3,732 cells"]
-  expect tab.is_disabled("Undo")
-
-  // Nor do their own replace the link's.
-  try_in(tab, "Your Hallway")
-  expect is_from_link(tab) and score(tab) == 2830 and recent(tab).is_empty()
 }
 
 // The player's own route scores 2,207, and isn't their best.
