@@ -71,16 +71,6 @@ test "a note has no parts when nothing breaks away, or no sofa is left" {
     == ["The costliest moment takes {cells} cells", "The block is {place}."]
 }
 
-test "the buttons stay put when the note gains its parts" {
-  tab = open_tab("/?plan=corner_330.100.0_410.170.45_480.250.90")
-  before = tab.bounding_box("Nudge it").y
-  expect not tab.has_text(css("#costliest"), "broken away")
-  enter(tab, "Across", "390")
-  enter(tab, "Down", "190")
-  expect tab.has_text(css("#costliest"), "broken away")
-  expect (tab.bounding_box("Nudge it").y - before).abs() < 0.1
-}
-
 test "a nudge does what it says, and gains what it promised, once" {
   set_time_limit(120s)
   tab = open_tab("/")

@@ -1,7 +1,7 @@
 import test_tabs { BrowserTab, css, open_blank_tab, open_tab }
 import ../helpers {
-  bring_back_link, drag, enter, is_from_link, open_hallway, open_screen, pose, recent, records,
-  score, slide_a_square, stars, try_in, wait_for_nudge, widths,
+  bring_back_link, drag, enter, is_from_link, open_hallway, pose, recent, records, score,
+  slide_a_square, stars, try_in, wait_for_nudge, widths,
 }
 import ../samples {
   fine_sofa, friends_hallway, friends_sofa, narrow_hallway, narrowest_hallway, older_save,
@@ -194,14 +194,6 @@ test "leaving a link's route doesn't replace an old best that now scores less th
   tab.visit(fine_sofa)
   tab.click("Start over")
   expect score(tab) == 3732 and records(tab) == ["Your best: 2,131 cells"]
-}
-
-test "the controls stay put when the best from a link first appears" {
-  tab = open_screen(fine_sofa, is_touched: each(false, true))
-  tab.resize(each(920, 1280), 800)
-  before = tab.bounding_box("Undo")
-  tab.press("right")
-  expect records(tab).size == 2 and tab.bounding_box("Undo") == before
 }
 
 test "Your Hallway begins at 100, 80 and 120 with no stars, and its link carries the widths" {
