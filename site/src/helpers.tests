@@ -136,6 +136,11 @@ pub fn enter(tab: BrowserTab, field: Str, text: Str) {
   tab.press("enter")
 }
 
+pub fn move_pose_1(tab: BrowserTab, across: Str) {
+  tab.click("Pose 1")
+  enter(tab, "Across", across)
+}
+
 // Slides through The Dogleg without turning, which is easy to work out by hand. The front 60
 // columns go in the first leg and the back 60 in the second, leaving a square of 50 by 50.
 pub fn slide_a_square(tab: BrowserTab) {

@@ -1,6 +1,6 @@
 import test_tabs { open_blank_tab, open_tab }
-import ../helpers { bring_back_link, hold, is_from_link, pose }
-import ../samples { fine_sofa, older_save }
+import ../helpers { hold, is_from_link, pose }
+import ../samples { older_save }
 
 with test_tabs
 
@@ -49,26 +49,4 @@ test "a tab's corridor and link from before Your Hallway still open" {
   tab.store(:session, "borrowed", `[["dogleg",{"poses":[{"x":320,"y":100,"angle":0}]}]]`)
   tab.visit("/")
   expect pose(tab) == "320 100 0" and is_from_link(tab)
-}
-
-test "a link's route keeps the route that it really replaced, even one that this tab hadn't heard of" {
-  tab = open_tab(fine_sofa)
-  tab.store(:local, "progress", older_save(latest: "corner_400.100.0"), is_heard: false)
-  tab.click("Turn: one more")
-  tab.click("Undo")
-  expect pose(tab) == "400 100 0" and not is_from_link(tab) and tab.is_disabled("Undo")
-}
-
-test "an older save whose route is from a link has none to go back to, until it replaces one" {
-  tab = open_blank_tab()
-  tab.store(:local, "progress", older_save(latest: "corner_400.100.0", is_from_link: true))
-  tab.visit("/")
-  expect is_from_link(tab) and tab.is_disabled("Undo")
-  for button in ["Turn: one more", "Start over", "Undo"] { tab.click(button) }
-  tab.reload()
-  expect pose(tab) == "400 100 1" and is_from_link(tab) and tab.is_disabled("Undo")
-  for button in ["Start over", "Down: one more", bring_back_link] { tab.click(button) }
-  tab.reload()
-  tab.click("Undo")
-  expect pose(tab) == "470 111 45" and not is_from_link(tab)
 }

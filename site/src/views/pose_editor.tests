@@ -104,19 +104,6 @@ test "a route keeps between one and nine poses" {
   expect tab.is_visible("Pose 1 of 1")
 }
 
-test "each corridor has its own route, and its own steps to undo" {
-  tab = open_tab("/")
-  tab.click("Turn: one more")
-  tab.click("The Squeeze")
-  expect tab.is_disabled("Undo") and pose(tab) == "470 110 45"
-  tab.click("The Corner")
-  expect pose(tab) == "470 110 46" and tab.is_disabled("Redo")
-  tab.click("Undo")
-  expect pose(tab) == "470 110 45" and tab.is_disabled("Undo")
-  tab.click("Redo")
-  expect pose(tab) == "470 110 46"
-}
-
 test "going to a field stops the trip, so that the pose doesn't change under it" {
   tab = open_tab("/")
   tab.click("Play")

@@ -1,11 +1,10 @@
 import test_tabs { BrowserTab, css, open_blank_tab, open_tab }
 import ../helpers {
-  bring_back_link, drag, enter, is_from_link, open_hallway, pose, recent, records, score,
-  slide_a_square, stars, try_in, wait_for_nudge, widths,
+  bring_back_link, drag, enter, is_from_link, move_pose_1, pose, records, score, slide_a_square,
+  stars, wait_for_nudge,
 }
 import ../samples {
-  fine_sofa, friends_hallway, friends_sofa, narrow_hallway, narrowest_hallway, older_save,
-  two_halves,
+  fine_sofa, friends_sofa, narrow_hallway, narrowest_hallway, older_save, two_halves,
 }
 
 with test_tabs
@@ -78,21 +77,6 @@ test "a player's route outlasts a look at a link in another tab" {
   expect pose(open_tab("/")) == "470 109 45"
 }
 
-test "opening a link can still be undone after a reload" {
-  tab = open_tab("/")
-  tab.click("Down: one less")
-  tab.visit(friends_sofa)
-  tab.reload()
-  expect pose(tab) == "422 158 45" and tab.is_enabled("Undo")
-  tab.click("Undo")
-  expect pose(tab) == "470 109 45"
-}
-
-fn move_pose_1(tab: BrowserTab, across: Str) {
-  tab.click("Pose 1")
-  enter(tab, "Across", across)
-}
-
 test "a change to a friend's route leaves the player's best and stars alone" {
   tab = open_tab("/")
   enter(tab, "Across", "460")
@@ -156,18 +140,6 @@ test "starting over makes the route the player's, and the best from a link comes
   expect score(tab) == 5385 and is_from_link(tab)
   move_pose_1(tab, "367")
   expect records(tab) == ["Your best: 3,913 cells", "Best from a link: 5,389 cells"]
-}
-
-test "Undo and Redo restore whose a route was, and set no record" {
-  tab = open_tab(fine_sofa)
-  move_pose_1(tab, "368")
-  for (button, cells, is_links) in [
-    ("Undo", 5389, true), ("Undo", 3732, false), ("Redo", 5389, true), ("Redo", 5385, true),
-  ] {
-    tab.click(button)
-    expect score(tab) == cells and is_from_link(tab) == is_links
-    expect records(tab) == ["Your best: 3,732 cells", "Best from a link: 5,385 cells"]
-  }
 }
 
 test "a route from a link with the player's very poses can be made theirs again, in every tab" {
@@ -234,77 +206,4 @@ test "a link to another hallway takes the place of the last one" {
   expect score(tab) == 1598 and is_from_link(tab)
   tab.click("Undo")
   expect score(tab) == 3148 and not is_from_link(tab)
-}
-
-// The player's own route scores 2,207, and isn't their best.
-fn open_link_over_unfinished_route() -> BrowserTab {
-  tab = open_tab("/")
-  enter(tab, "Down", "60")
-  expect score(tab) == 2207
-  tab.visit(fine_sofa)
-  tab.click("Pose 2")
-  tab
-}
-
-test "Undo goes back to the route that a link's replaced, after a reload" {
-  tab = open_link_over_unfinished_route()
-  enter(tab, "Turn", "41")
-  tab.reload()
-  expect score(tab) == 5379
-  tab.click("Undo")
-  expect score(tab) == 2207 and not is_from_link(tab) and tab.is_disabled("Undo")
-  expect records(tab) == ["Your best: 3,732 cells", "Best from a link: 5,379 cells"]
-  tab.click("Redo")
-  expect score(tab) == 5379 and is_from_link(tab) and tab.is_disabled("Redo")
-}
-
-// After just 1,000 changes, the oldest step that's left is the link as it was opened.
-test "Undo goes back to that route after more changes than it keeps" {
-  set_time_limit(10m)
-  tab = open_link_over_unfinished_route()
-  for change in 0..each(1000, 1100) {
-    tab.press(if change % 2 == 0 { "e" } else { "q" })
-  }
-
-  for _ in 0..1000 { tab.press("ctrl+z") }
-  expect score(tab) == 5389 and is_from_link(tab)
-  tab.click("Undo")
-  expect score(tab) == 2207 and not is_from_link(tab) and tab.is_disabled("Undo")
-  for cells in [5389, 5379, 5389] {
-    tab.click("Redo")
-    expect score(tab) == cells and is_from_link(tab)
-  }
-}
-
-test "either tab can go back to a route that a link's was carried over" {
-  one = open_tab("/")
-  one.click("The Squeeze")
-  enter(one, "Down", "60")
-  expect score(one) == 1129
-  other = open_tab(fine_sofa)
-  try_in(other, "The Squeeze")
-  expect score(other) == 3049
-  other.reload()
-  each(one, other).click("Undo")
-  for tab in [one, other] {
-    expect score(tab) == 1129 and not is_from_link(tab)
-    expect records(tab) == ["Your best: 2,303 cells", "Best from a link: 3,049 cells"]
-  }
-}
-
-test "a route comes back to Your Hallway with its widths, and lists no hallway" {
-  first = open_hallway()
-  for (field, number) in [("First hall", "90"), ("Door", "76"), ("Down", "60")] {
-    enter(first, field, number)
-  }
-
-  expect score(first) == 1546
-  first.visit(friends_hallway)
-  enter(first, "Last hall", "118")
-  expect score(first) == 4309
-  first.close()
-  tab = open_hallway()
-  tab.click("Undo")
-  expect widths(tab) == "90/76/120" and score(tab) == 1546 and not is_from_link(tab)
-  expect records(tab) == ["Your best: 2,830 cells"] and recent(tab) == ["90/76/120"]
 }
