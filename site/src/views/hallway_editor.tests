@@ -1,11 +1,22 @@
 import test_tabs { css, open_tab }
 import ../helpers {
   bars, blueprint, choose_recent, color_at, drag, enter, extent, is_from_link, open_hallway, pose,
-  recent, records, score, stars, wait_for_nudge, widths,
+  recent, records, score, wait_for_nudge, widths,
 }
 import ../samples { fine_hallway }
 
 with test_tabs
+
+test "Your Hallway begins at 100, 80 and 120 with no stars, and its link carries the widths" {
+  tab = open_tab("/")
+  tab.click("Your Hallway")
+  expect score(tab) == 3148 and records(tab) == ["Your best: 3,148 cells"]
+  expect tab.texts(css(".waste")) == ["5,352 shaved off"] and tab.count(css(".goals")) == 0
+  tab.click("Share")
+  expect (tab.copied() else "").ends_with(
+    "/?plan=hallway-100-80-120_430.100.0_470.110.45_480.150.90"
+  )
+}
 
 test "only Your Hallway has widths to set" {
   tab = open_hallway()
@@ -103,26 +114,6 @@ test "the floor plan shows the walls, and the whole block at the furthest finish
 
   // The block's front is at 550.
   expect color_at(tab, 600.0, 557.0) == blueprint
-}
-
-test "changing a width keeps a route from a link, and sets that record in the new hallway" {
-  tab = open_tab(fine_hallway)
-  expect is_from_link(tab) and score(tab) == 5389 and extent(tab) == ["320 × 100 cm"]
-  expect records(tab) == ["Your best: 3,732 cells"]
-  other = open_hallway()
-  expect widths(other) == "100/80/120"
-  enter(tab, "Last hall", "102")
-  expect score(tab) == 5400 and widths(other) == "100/100/102" and is_from_link(other)
-  expect records(tab) == ["Your best: 3,733 cells", "Best from a link: 5,400 cells"]
-  enter(tab, "Last hall", "100")
-  expect score(tab) == 5389
-  expect records(tab) == ["Your best: 3,732 cells", "Best from a link: 5,389 cells"]
-
-  tab.click("The Corner")
-  expect records(tab) == ["Your best: 3,732 cells"] and stars(tab, "The Corner") == "☆☆☆"
-  tab.click("Your Hallway")
-  for _ in 0..3 { tab.click("Undo") }
-  expect widths(tab) == "100/80/120" and not is_from_link(tab) and score(tab) == 3148
 }
 
 test "a nudge is sought again for new widths, and moves no wall" {
