@@ -1,3 +1,4 @@
+// How the page as a whole fits phones, touch screens and windows of any size.
 import test_tabs { BrowserTab, becomes_true, css, open_tab }
 import ./helpers { color_at, drag_finger, open_screen, pose, score, stage, teal }
 import ./samples { fine_sofa, trimmed_pieces, two_uneven_pieces }

@@ -1,76 +1,11 @@
 import test_tabs { css, open_blank_tab, open_tab }
-import ../helpers { all_stars, enter, extent, is_from_link, pose, records, score }
+import ../helpers { all_stars, enter, extent, pose, score }
 import ../samples {
-  fine_hallway, fine_squeeze, friends_sofa, hooked_sofa, just_one_star, older_save,
-  trimmed_and_nothing_left, trimmed_pieces, two_halves, two_uneven_pieces,
+  fine_hallway, friends_sofa, just_one_star, older_save, trimmed_and_nothing_left, trimmed_pieces,
+  two_halves, two_uneven_pieces,
 }
 
 with test_tabs
-
-test "the route, the fabric and the best sofa outlast a reload" {
-  tab = open_tab("/")
-  tab.click("The Squeeze")
-  tab.click("Moss")
-  first = score(tab)
-  enter(tab, "Down", "130")
-  best = score(tab)
-  expect best > first and tab.is_disabled("Bring it back")
-  enter(tab, "Down", "90")
-  tab.reload()
-  expect pose(tab) == "470 90 45" and tab.attribute("Moss", "aria-pressed") == "true"
-  expect tab.is_visible("Your best: {best.with_commas()} cells")
-  tab.click("Bring it back")
-  expect pose(tab) == "470 130 45" and score(tab) == best
-}
-
-test "routes that were saved with a hook keep their poses, and are scored without it" {
-  tab = open_blank_tab()
-  tab.store(:local, "progress", older_save(latest: hooked_sofa, best: fine_squeeze))
-  tab.visit("/")
-  tab.click("The Squeeze")
-  expect score(tab) == 3207 and pose(tab) == "470 175 35" and not is_from_link(tab)
-  expect tab.texts(css(".earned")) == ["2,800", "3,200"]
-  expect records(tab) == ["Your best: 3,269 cells"]
-  expect all_stars(tab) == ["☆☆☆", "★★★", "☆☆☆", "☆☆☆"]
-
-  tab.click("Bring it back")
-  expect score(tab) == 3269 and tab.texts(css(".earned")) == ["2,800", "3,200", "3,265"]
-  for index, saved in ["439 123 10", "453 164 33", "464 198 57", "480 222 90"] {
-    tab.click("Pose {index + 1}")
-    expect tab.is_visible("Pose {index + 1} of 4") and pose(tab) == saved
-  }
-}
-
-test "two tabs keep each other's work" {
-  (one, other) = (open_tab("/"), open_tab("/"))
-  other.click("The Squeeze")
-  enter(one, "Down", "120")
-  enter(other, "Down", "130")
-  expect pose(one) == "470 120 45"
-  other.click("The Corner")
-  enter(other, "Across", "460")
-  expect pose(one) == "460 120 45" and one.is_disabled("Undo")
-}
-
-test "a change keeps a best that another tab has saved, even before this one hears of it" {
-  saved = older_save(best: just_one_star)
-  tab = open_tab("/")
-  tab.store(:local, "progress", saved, is_heard: false)
-  tab.click("Down: one more")
-  tab.reload()
-  expect pose(tab) == "470 111 45" and tab.is_visible("Your best: 4,500 cells")
-}
-
-test "the page works with a damaged save, and with no room for a new one" {
-  tab = open_blank_tab()
-  tab.store(:local, "progress", `{"latest":{"corner":{"poses":[]}}}`)
-  tab.visit("/")
-  expect tab.is_visible("Pose 2 of 3")
-  tab.set_storage_full(true)
-  enter(tab, "Down", "120")
-  enter(tab, "Across", "460")
-  expect pose(tab) == "460 120 45"
-}
 
 test "stars follow the sofa, and the corridor's tab keeps the best one's" {
   // This is `fine_sofa`, but for one degree.

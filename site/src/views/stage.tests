@@ -160,12 +160,3 @@ test "a wall's drag sets a record where it's let go, and none on the way" {
   tab.click("Door: two more")
   expect tab.is_disabled("Bring it back")
 }
-
-test "letting go of a wall doesn't put back a hallway that another tab has changed" {
-  (one, other) = (open_hallway(), open_hallway())
-  hold(one, 450.0, 155.0)
-  point_at(one, 460.0, 155.0)
-  other.click("First hall: two more")
-  one.pointer_up()
-  expect widths(one) == "102/80/120" and widths(other) == "102/80/120"
-}

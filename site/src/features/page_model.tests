@@ -1,8 +1,11 @@
+// A plain model of the whole page: its routes, links, records, recent hallways, Undo and tabs.
+// `play` makes each move both on the page and in the model, and compares them after every one.
+// The model has its own version of each of those rules, so don't make it call the page's.
 import json
 import random
 import test_tabs { BrowserTab, open_tab }
 import ../helpers
-import ../rules/corridor { Corridor }
+import ../rules/corridor { Corridor, Level, Plan }
 import ../rules/goals { stars }
 import ../rules/link
 import ../rules/progress { Progress }
