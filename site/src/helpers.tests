@@ -119,6 +119,10 @@ pub fn is_from_link(tab: BrowserTab) -> Bool { tab.is_visible("This route is fro
 // The corridor's records, as the scoreboard words them.
 pub fn records(tab: BrowserTab) -> List<Text> { tab.texts(css(".best > span")) }
 
+pub fn chosen_corridor(tab: BrowserTab) -> Text {
+  tab.texts(css("[role=tab][aria-selected=true]"))[0].replace("★", "").replace("☆", "").trim()
+}
+
 // The stars on the tabs of The Corner, The Squeeze, The Dogleg and The Landing.
 pub fn all_stars(tab: BrowserTab) -> List<Text> { tab.texts(css(".corridor small")) }
 

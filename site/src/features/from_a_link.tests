@@ -1,10 +1,10 @@
 // A route from a link stays from a link, and has a record of its own.
-import test_tabs { open_blank_tab, open_tab }
+import test_tabs { css, open_blank_tab, open_tab }
 import ../helpers {
-  bring_back_link, drag, enter, extent, is_from_link, move_pose_1, open_hallway, records, score,
-  stars, wait_for_nudge, widths,
+  bars, bring_back_link, drag, enter, extent, hold, is_from_link, move_pose_1, open_hallway,
+  point_at, recent, records, score, stars, wait_for_nudge, widths,
 }
-import ../samples { fine_hallway, fine_sofa, older_save, two_halves }
+import ../samples { fine_hallway, fine_landing, fine_sofa, friends_hallway, older_save, two_halves }
 
 with test_tabs
 
@@ -110,4 +110,41 @@ test "changing a width keeps a route from a link, and sets that record in the ne
   tab.click("Your Hallway")
   for _ in 0..3 { tab.click("Undo") }
   expect widths(tab) == "100/80/120" and not is_from_link(tab) and score(tab) == 3148
+}
+
+test "dragging a friend's door sets the record for links once it's let go, and lists no hallway" {
+  set_time_limit(120s)
+  tab = open_tab(friends_hallway)
+  expect tab.has_text(css(".toast"), "This is a friend's sofa. Can you make it bigger?")
+  expect tab.is_visible("Changes to this route get their own record.")
+  expect score(tab) == 4309 and tab.address() == "/"
+
+  hold(tab, 450.0, 155.0)
+  point_at(tab, 454.0, 155.0)
+  expect widths(tab) == "100/76/120" and score(tab) == 4080 and is_from_link(tab)
+  expect records(tab) == ["Your best: 3,014 cells"]
+  tab.pointer_up()
+  expect widths(tab) == "100/76/120" and score(tab) == 4080 and is_from_link(tab)
+  expect records(tab) == ["Your best: 3,014 cells", "Best from a link: 4,080 cells"]
+  expect recent(tab).is_empty()
+
+  tab.reload()
+  expect tab.count(css(".toast")) == 0
+  tab.click("Undo")
+  expect widths(tab) == "100/80/120" and score(tab) == 3148 and not is_from_link(tab)
+}
+
+test "a friend's sofa can meet The Landing's three goals, and earns its tab no star" {
+  set_time_limit(120s)
+  tab = open_tab("/")
+  tab.click("The Landing")
+  expect tab.texts(css(".figures > *")) == ["3,696 cells", "1.478 m²", "4,804 shaved off"]
+  heights = bars(tab)
+  expect heights.size == 120 and heights.sum() == 4804
+
+  tab.visit(fine_landing)
+  expect score(tab) == 4881 and tab.texts(css(".earned")) == ["3,900", "4,500", "4,850"]
+  expect stars(tab, "The Landing") == "☆☆☆"
+  expect tab.texts(css("#costliest > *"))
+    == ["The costliest moment takes 269 cells", "The block is leaving pose 1."]
 }

@@ -1,9 +1,12 @@
 // What's saved in the browser: across reloads, from older pages, and between tabs.
 import test_tabs { css, open_blank_tab, open_tab }
 import ../helpers {
-  all_stars, enter, hold, is_from_link, open_hallway, point_at, pose, records, score, widths,
+  all_stars, chosen_corridor, enter, hold, is_from_link, open_hallway, point_at, pose, records,
+  score, widths,
 }
-import ../samples { fine_squeeze, hooked_sofa, just_one_star, older_save }
+import ../samples {
+  fine_squeeze, friends_hallway, hooked_sofa, just_one_star, older_save, two_halves,
+}
 
 with test_tabs
 
@@ -21,6 +24,37 @@ test "the route, the fabric and the best sofa outlast a reload" {
   expect tab.is_visible("Your best: {best.with_commas()} cells")
   tab.click("Bring it back")
   expect pose(tab) == "470 130 45" and score(tab) == best
+}
+
+// This is the very text that's in players' browsers, so it isn't built by any helper.
+const hallway_save = `{"latest":[["hallway",{"poses":[{"x":405,"y":100,"angle":0},`
+  + `{"x":428,"y":153,"angle":31},{"x":480,"y":206,"angle":90}]}]],"best":[],`
+  + `"latest_from_link":["hallway"],`
+  + `"link_best":[[{"hallway":{"first_hall":100,"door":80,"last_hall":118}},`
+  + `{"poses":[{"x":405,"y":100,"angle":0},{"x":428,"y":153,"angle":31},`
+  + `{"x":480,"y":206,"angle":90}]}]],"widths":{"first_hall":100,"door":80,"last_hall":118},`
+  + `"replaced":[["hallway",{"poses":[{"x":430,"y":100,"angle":0},{"x":470,"y":60,"angle":45},`
+  + `{"x":480,"y":150,"angle":90}]}]],"replaced_widths":{"first_hall":90,"door":76,"last_hall":120}}`
+
+test "a save is written in just this form, and opens in a browser that has nothing else" {
+  set_time_limit(120s)
+  tab = open_hallway()
+  for (field, number) in [("First hall", "90"), ("Door", "76"), ("Down", "60")] {
+    enter(tab, field, number)
+  }
+
+  tab.visit(friends_hallway)
+  enter(tab, "Last hall", "118")
+  expect tab.stored(:local, "hallway") == hallway_save
+
+  fresh = open_blank_tab(browser: "other")
+  fresh.store(:local, "hallway", hallway_save)
+  fresh.visit("/")
+  fresh.click("Your Hallway")
+  expect widths(fresh) == "100/80/118" and score(fresh) == 4309 and is_from_link(fresh)
+  expect records(fresh)[1] == "Best from a link: 4,309 cells"
+  fresh.click("Undo")
+  expect widths(fresh) == "90/76/120" and score(fresh) == 1546 and not is_from_link(fresh)
 }
 
 test "the page works with a damaged save, and with no room for a new one" {
@@ -52,6 +86,15 @@ test "routes that were saved with a hook keep their poses, and are scored withou
   }
 }
 
+test "starting over from the player's own route can beat an older save's best" {
+  tab = open_blank_tab()
+  tab.store(:local, "progress", older_save(latest: two_halves, best: two_halves))
+  tab.visit("/")
+  expect records(tab) == ["Your best: 2,131 cells"]
+  tab.click("Start over")
+  expect records(tab) == ["Your best: 3,732 cells"]
+}
+
 test "a tab's corridor and link from before Your Hallway still open" {
   tab = open_blank_tab()
   tab.store(:session, "corridor", `"dogleg"`)
@@ -68,6 +111,17 @@ test "work in Your Hallway is saved apart, where an older page can't save over i
   tab.store(:local, "progress", older_save())
   tab.reload()
   expect pose(tab) == "469 110 45" and tab.is_disabled("Bring it back")
+}
+
+test "tabs share the fabric, and each stays in its own corridor" {
+  (first, second) = (open_tab("/"), open_tab("/"))
+  first.click("The Landing")
+  first.click("Cobalt")
+  first.reload()
+  expect chosen_corridor(first) == "The Landing" and first.is_disabled("Undo")
+  expect chosen_corridor(second) == "The Corner"
+  expect second.attribute("Cobalt", "aria-pressed") == "true"
+  expect chosen_corridor(open_tab("/")) == "The Corner"
 }
 
 test "two tabs keep each other's work" {

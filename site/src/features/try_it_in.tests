@@ -1,16 +1,12 @@
 // "Try it in…" carries a route to another corridor that turns the same bend.
 import test_tabs { BrowserTab, css, open_tab }
 import ../helpers {
-  all_stars, enter, extent, is_from_link, open_hallway, pose, pose_count, recent, records, score,
-  try_in, widths,
+  all_stars, chosen_corridor, enter, extent, is_from_link, open_hallway, pose, pose_count, recent,
+  records, score, try_in, widths,
 }
 import ../samples { narrow_hallway }
 
 with test_tabs
-
-fn open_corridor(tab: BrowserTab) -> Text {
-  tab.texts(css("[role=tab][aria-selected=true]"))[0].replace("★", "").replace("☆", "").trim()
-}
 
 fn poses(tab: BrowserTab) -> List<Text> {
   List.filled_by(pose_count(tab), index => {
@@ -53,13 +49,15 @@ test "a route that's tried in Your Hallway is saved, shared, listed and one step
   expect score(tab) == 5190
   try_in(tab, "Your Hallway")
   for it in [tab, other] {
-    expect open_corridor(it) == "Your Hallway" and poses(it) == route and widths(it) == "100/80/120"
+    expect chosen_corridor(it) == "Your Hallway"
+      and poses(it) == route
+      and widths(it) == "100/80/120"
     expect score(it) == 4309 and records(it) == ["Your best: 4,309 cells"]
     expect extent(it) == ["278 × 100 cm"] and recent(it) == ["100/80/120"]
   }
 
   tab.click("Undo")
-  expect open_corridor(tab) == "Your Hallway" and tab.is_disabled("Undo")
+  expect chosen_corridor(tab) == "Your Hallway" and tab.is_disabled("Undo")
   expect score(tab) == 3148 and records(tab) == ["Your best: 4,309 cells"]
   tab.click("Redo")
   tab.reload()
@@ -118,7 +116,7 @@ test "a worse route is tried too, and each corridor keeps its best and its steps
 test "a corridor that has those poses already just opens" {
   tab = open_tab("/")
   try_in(tab, "Your Hallway")
-  expect open_corridor(tab) == "Your Hallway" and score(tab) == 3148 and tab.is_disabled("Undo")
+  expect chosen_corridor(tab) == "Your Hallway" and score(tab) == 3148 and tab.is_disabled("Undo")
   expect recent(tab).is_empty() and tab.stored(:local, "hallway") is none
 }
 
@@ -130,7 +128,7 @@ test "a route is tried with the keyboard alone, and no key moves a pose" {
     tab.press(key)
   }
 
-  expect open_corridor(tab) == "The Squeeze" and tab.is_focused("Try it in…")
+  expect chosen_corridor(tab) == "The Squeeze" and tab.is_focused("Try it in…")
   expect score(tab) == 2285 and records(tab) == ["Your best: 2,303 cells"]
   tab.press("ctrl+z")
   expect score(tab) == 2303 and tab.is_disabled("Undo")

@@ -4,7 +4,7 @@ import ../helpers {
   bring_back_link, enter, is_from_link, move_pose_1, open_hallway, pose, recent, records, score,
   try_in, widths,
 }
-import ../samples { fine_sofa, friends_hallway, friends_sofa, older_save }
+import ../samples { fine_dogleg, fine_sofa, friends_hallway, friends_sofa, older_save }
 
 with test_tabs
 
@@ -136,4 +136,27 @@ test "an older save whose route is from a link has none to go back to, until it 
   tab.reload()
   tab.click("Undo")
   expect pose(tab) == "470 111 45" and not is_from_link(tab)
+}
+
+test "each corridor keeps the route that a link's replaced there" {
+  set_time_limit(120s)
+  tab = open_tab("/")
+  enter(tab, "Down", "60")
+  tab.click("The Dogleg")
+  tab.click("Pose 3")
+  enter(tab, "Down", "300")
+  expect score(tab) == 2979
+  for (address, cells) in [(fine_dogleg, 3894), (fine_sofa, 5371)] {
+    tab.visit(address)
+    tab.click("Turn: one more")
+    expect score(tab) == cells
+  }
+
+  tab.reload()
+  tab.click("Undo")
+  expect score(tab) == 2207 and not is_from_link(tab)
+  tab.click("The Dogleg")
+  expect score(tab) == 3894 and is_from_link(tab)
+  tab.click("Undo")
+  expect score(tab) == 2979 and not is_from_link(tab)
 }

@@ -23,6 +23,21 @@ test "a field shows the pose's own number after a mistake" {
   }
 }
 
+test "a turn is rounded and held within 270 degrees, and a step past that leaves nothing to undo" {
+  tab = open_tab("/")
+  for (typed, shown, cells) in [
+    ("-44.5", "-45", 2537), ("44.5", "45", 3732), ("400", "270", 1958), ("-999", "-270", 1907),
+  ] {
+    enter(tab, "Turn", typed)
+    expect tab.value("Turn") == shown and score(tab) == cells
+  }
+
+  tab.click("Turn: one less")
+  expect tab.value("Turn") == "-270"
+  tab.click("Undo")
+  expect tab.value("Turn") == "270"
+}
+
 test "a number that's left in a field goes to the pose that it was typed for" {
   tab = open_tab("/")
   tab.type("Turn", "50")
