@@ -285,7 +285,7 @@ fn play(moves: [Move], friend: Str = friends_sofa) {
     // changed.
     for it in rooms {
       level = it.friends.corridor.level()
-      expect saved_progress(tab, level).latest_attempt(level).plan == it.desk.saved.plan
+      expect saved_progress(tab, level).saved(level).latest.plan == it.desk.saved.plan
     }
   }
 

@@ -1,6 +1,6 @@
 // Carries a route from one corridor to another that turns the same bend.
 import ./corridor { Corridor, Level, Plan }
-import ./progress { Attempt, Progress }
+import ./progress { Attempt, Progress, after_change }
 
 const same_bend: List<Level> = [:corner, :squeeze, :hallway]
 
@@ -27,7 +27,7 @@ pub fn carry(attempt: Attempt, onto: Plan) -> Attempt? {
   Attempt { ..attempt, plan: Plan { ..onto, route: attempt.plan.route } }
 }
 
-// Recording a carried route costs nothing in the level that it came from, and can't turn a friend's
+// Saving a carried route costs nothing in the level that it came from, and can't turn a friend's
 // route into a best of the player's own.
 pub proof fn carrying_does_no_harm(
   before: Progress,
@@ -36,21 +36,13 @@ pub proof fn carrying_does_no_harm(
   after: Progress,
 ) {
   require destinations(attempt.plan.corridor.level()).has(onto.corridor.level())
-  require after_carrying(before, attempt, onto) is some(it) and identical(it, after)
+  require carry(attempt, onto) is some(carried) and identical(after, after_change(before, carried))
 
   spec source = attempt.plan.corridor
-  claim after.latest_attempt(source.level()) == before.latest_attempt(source.level())
+  claim after.saved(source.level()).latest == before.saved(source.level()).latest
   claim after.best_plan(source) == before.best_plan(source)
   claim after.link_best_plan(source) == before.link_best_plan(source)
   claim if attempt.origin is :link {
     every other: Corridor { after.best_plan(other) == before.best_plan(other) }
   }
-}
-
-// What the page saves, or none if there's nothing to carry.
-fn after_carrying(before: Progress, attempt: Attempt, onto: Plan) -> Progress? {
-  next = try carry(attempt, onto)
-  var after = before
-  after.record(next.origin, next)
-  after
 }

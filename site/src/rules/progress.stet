@@ -20,8 +20,11 @@ pub fn Saved.own_plan(self) -> Plan? {
   if @latest.origin is :own { @latest.plan } else { @replaced }
 }
 
-// A level has one latest route, and perhaps one that it replaced. In Your Hallway they go with
-// `widths` and `replaced_widths`. A corridor has two records.
+// Each level's `Saved`, and each corridor's two records, which are in `best` and `link_best`.
+//
+// These fields, by these names and in this order, are the JSON that's in players' browsers. They
+// were added one at a time, so a `Saved` is spread over the other five. Only `saved` reads those,
+// and only `set_saved` writes them. The two sets of widths are Your Hallway's.
 pub type Progress {
   latest: Map<Level, Route> = Map(),
   best: Map<Corridor, Route> = Map(),
@@ -32,7 +35,7 @@ pub type Progress {
   replaced_widths: Widths = first_widths,
 }
   // No route from a link can cost a player their own. Undo and Redo put back the two together.
-  claim every method except [switch_to] {
+  claim every method except [set_saved] {
     every level: Level {
       (before, after) = ((old self).saved(level), @saved(level))
       if after.latest.origin is :link {
@@ -60,7 +63,7 @@ pub Progress is Json
 
 pub fn Progress.new() -> Progress {
   claim every level: Level {
-    result.latest_attempt(level)
+    result.saved(level).latest
       == Attempt { plan: level.corridor(first_widths).first_plan(), origin: :own }
   }
 
@@ -71,18 +74,15 @@ pub fn Progress.new() -> Progress {
   Progress {}
 }
 
-pub fn Progress.latest_attempt(self, level: Level) -> Attempt {
-  claim result.plan.corridor.level() == level
+pub fn Progress.saved(self, level: Level) -> Saved {
+  claim result.latest.plan.corridor.level() == level
 
   corridor = level.corridor(@widths)
-  Attempt {
+  latest = Attempt {
     plan: Plan { corridor, route: @latest.get(level) else corridor.first_route() },
     origin: if @latest_from_link.has(level) { :link } else { :own },
   }
-}
 
-pub fn Progress.saved(self, level: Level) -> Saved {
-  latest = @latest_attempt(level)
   if latest.origin is :link and @replaced.get(level) is some(route) {
     return Saved { latest, replaced: Plan { corridor: level.corridor(@replaced_widths), route } }
   }
@@ -90,61 +90,8 @@ pub fn Progress.saved(self, level: Level) -> Saved {
   Saved { latest }
 }
 
-pub fn Progress.best_plan(self, corridor: Corridor) -> Plan {
-  Plan { corridor, route: @best.get(corridor) else corridor.first_route() }
-}
-
-pub fn Progress.link_best_plan(self, corridor: Corridor) -> Plan? {
-  Plan { corridor, route: try @link_best.get(corridor) }
-}
-
-// For a step from a route whose origin is `from`, which may have been carried from another
-// corridor. It can set that origin's record. A step to the other origin only goes back to an
-// earlier route, and sets neither.
-pub fn Progress.record(edit self, from: Origin, to: Attempt) {
-  spec corridor = to.plan.corridor
-  spec best_before = (old self).best_plan(corridor)
-  spec link_best_before = (old self).link_best_plan(corridor)
-  spec is_own_change = from is :own and to.origin is :own
-  spec is_link_change = from is :link and to.origin is :link
-  spec beats_link_best = if link_best_before is some(best) { score(to.plan) > score(best) }
-  claim @latest_attempt(corridor.level()) == to
-  claim if is_own_change { score(@best_plan(corridor)) >= score(to.plan) }
-  claim @best_plan(corridor)
-    == if is_own_change and score(to.plan) > score(best_before) { to.plan } else { best_before }
-  claim @link_best_plan(corridor)
-    == if is_link_change and beats_link_best { some(to.plan) } else { link_best_before }
-  claim are_alike_elsewhere(self, old self, corridor)
-
-  // Nothing that's done to a route from a link changes a best of the player's own, or its stars.
-  claim if from is :link {
-    every it: Corridor { @best_plan(it) == (old self).best_plan(it) }
-  }
-
-  // A record is only ever set by the plan that was carved, so never by a route in other widths.
-  claim every it: Corridor {
-    (@best_plan(it) == (old self).best_plan(it) or @best_plan(it) == to.plan)
-      and (@link_best_plan(it) == (old self).link_best_plan(it) or @link_best_plan(it) == to.plan)
-  }
-
-  plan = to.plan
-  match (from, to.origin) {
-    (:own, :own) => if score(plan) > score(@best_plan(plan.corridor)) {
-      @best[plan.corridor] = plan.route
-    }
-    (:link, :link) => if @link_best_plan(plan.corridor) is not some(best)
-        or score(plan) > score(best) {
-      @link_best[plan.corridor] = plan.route
-    }
-    else => {}
-  }
-
-  replaced = if to.origin is :link { @saved(plan.corridor.level()).own_plan() } else { none }
-  @switch_to(Saved { latest: to, replaced })
-}
-
-// For an undo or a redo, which sets no record.
-pub fn Progress.switch_to(edit self, saved: Saved) {
+// Every save ends here. By itself it sets no record, so Undo and Redo call it directly.
+pub fn Progress.set_saved(edit self, saved: Saved) {
   spec corridor = saved.latest.plan.corridor
   claim @saved(corridor.level()) == saved
   claim @best_plan(corridor) == (old self).best_plan(corridor)
@@ -166,6 +113,86 @@ pub fn Progress.switch_to(edit self, saved: Saved) {
   } else {
     _ = @replaced.swap_remove(level)
   }
+}
+
+pub fn Progress.best_plan(self, corridor: Corridor) -> Plan {
+  Plan { corridor, route: @best.get(corridor) else corridor.first_route() }
+}
+
+pub fn Progress.link_best_plan(self, corridor: Corridor) -> Plan? {
+  Plan { corridor, route: try @link_best.get(corridor) }
+}
+
+// Saves a route that has been changed, or carried from another corridor. It can set the record for
+// its own origin, whatever route it takes the place of.
+pub fn Progress.save_change(edit self, to: Attempt) {
+  spec corridor = to.plan.corridor
+  spec best_before = (old self).best_plan(corridor)
+  spec link_best_before = (old self).link_best_plan(corridor)
+  spec beats_link_best = if link_best_before is some(best) { score(to.plan) > score(best) }
+  claim @saved(corridor.level()).latest == to
+  claim if to.origin is :own { score(@best_plan(corridor)) >= score(to.plan) }
+  claim @best_plan(corridor)
+    == if to.origin is :own and score(to.plan) > score(best_before) { to.plan } else { best_before }
+  claim @link_best_plan(corridor)
+    == if to.origin is :link and beats_link_best { some(to.plan) } else { link_best_before }
+  claim are_alike_elsewhere(self, old self, corridor)
+
+  // Nothing that's done to a route from a link changes a best of the player's own, or its stars.
+  claim if to.origin is :link {
+    every it: Corridor { @best_plan(it) == (old self).best_plan(it) }
+  }
+
+  // A record is only ever set by the plan that was carved, so never by a route in other widths.
+  claim every it: Corridor {
+    (@best_plan(it) == (old self).best_plan(it) or @best_plan(it) == to.plan)
+      and (@link_best_plan(it) == (old self).link_best_plan(it) or @link_best_plan(it) == to.plan)
+  }
+
+  plan = to.plan
+  match to.origin {
+    :own => if score(plan) > score(@best_plan(plan.corridor)) { @best[plan.corridor] = plan.route }
+    :link => if @link_best_plan(plan.corridor) is not some(best) or score(plan) > score(best) {
+      @link_best[plan.corridor] = plan.route
+    }
+  }
+
+  @set_latest(to)
+}
+
+// Saves a return to the first route or to a record's, from a route whose origin is `leaving`.
+// Within one origin that's a change like any other. From one origin to the other it sets neither
+// record.
+pub fn Progress.save_return(edit self, leaving: Origin, to: Attempt) {
+  claim @saved(to.plan.corridor.level()).latest == to
+  claim are_alike_elsewhere(self, old self, to.plan.corridor)
+  claim if leaving == to.origin { identical(self, after_change(old self, to)) }
+  claim if leaving != to.origin {
+    every it: Corridor {
+      @best_plan(it) == (old self).best_plan(it)
+        and @link_best_plan(it) == (old self).link_best_plan(it)
+    }
+  }
+
+  // Nor can leaving a route from a link change a best of the player's own.
+  claim if leaving is :link {
+    every it: Corridor { @best_plan(it) == (old self).best_plan(it) }
+  }
+
+  if leaving == to.origin { @save_change(to) } else { @set_latest(to) }
+}
+
+// A route from a link keeps the player's own beneath it.
+fn Progress.set_latest(edit self, to: Attempt) {
+  replaced = if to.origin is :link { @saved(to.plan.corridor.level()).own_plan() } else { none }
+  @set_saved(Saved { latest: to, replaced })
+}
+
+// This lets a claim speak of all that `save_change` would do.
+pub fn after_change(before: Progress, to: Attempt) -> Progress {
+  var after = before
+  after.save_change(to)
+  after
 }
 
 // Whether they have the same routes in every other level, and the same records in every other

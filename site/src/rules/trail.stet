@@ -34,8 +34,7 @@ pub fn Trail.can_undo(self, draft: Draft) -> Bool {
 
 pub fn Trail.can_redo(self) -> Bool { not @lifted.is_empty() or @history.can_redo() }
 
-// Adds a step for a change that has been made.
-pub fn Trail.record(edit self, before: Draft) {
+pub fn Trail.add_step(edit self, before: Draft) {
   @lifted.clear()
   @history.record(before)
 }

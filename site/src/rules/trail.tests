@@ -1,5 +1,5 @@
 import ./corridor { Corridor }
-import ./progress { Origin, Progress }
+import ./progress { Progress }
 
 type Move = change | start_over | open_link | undo | redo | reload
 
@@ -20,14 +20,19 @@ test "however few steps are kept, Undo ends at the player's own route, and Redo 
   for index, move in moves {
     match move {
       :change | :start_over => {
-        origin: Origin = if move is :change { draft.shown().origin } else { :own }
-        trail.record(draft)
-        progress.switch_to(draft.saved)
-        progress.record(draft.shown().origin, Attempt { plan: plan_at(index), origin })
+        (plan, origin) = (plan_at(index), draft.shown().origin)
+        trail.add_step(draft)
+        progress.set_saved(draft.saved)
+        if move is :change {
+          progress.save_change(Attempt { plan, origin })
+        } else {
+          progress.save_return(origin, Attempt { plan, origin: :own })
+        }
+
         draft = Draft { saved: progress.saved(:corner) }
       }
       :open_link => {
-        trail.record(draft)
+        trail.add_step(draft)
         draft.borrowed = plan_at(index)
       }
       :undo => if trail.undo(draft) is some(to) { draft = to }

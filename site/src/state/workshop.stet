@@ -4,7 +4,7 @@ import ../rules/bill { bill_for, costliest_moment }
 import ../rules/carrying { carry }
 import ../rules/corridor { Corridor, Level, Plan, fixed_corridors }
 import ../rules/grip { Grip, Point }
-import ../rules/progress { Attempt, Origin, Progress, Saved }
+import ../rules/progress { Attempt, Progress, Saved }
 import ../rules/recent { Recent }
 import ../rules/route { Route }
 import ../rules/sofa { score }
@@ -142,29 +142,33 @@ fn set_poses(next: Attempt) {
     @saved_recent.change(it => it.put_first(widths))
   }
 
-  step(next.origin, next)
+  step(next, it => it.save_change(next))
 }
 
 // Moves Your Hallway's walls around the route on show, which keeps its origin too.
 pub fn resize(widths: Widths) {
-  step_to(Attempt { ..@attempt, plan: Plan { ..@plan, corridor: :hallway(widths) } })
+  next = Attempt { ..@attempt, plan: Plan { ..@plan, corridor: :hallway(widths) } }
+  step(next, it => it.save_change(next))
 }
 
-pub fn step_to(next: Attempt) { step(@attempt.origin, next) }
+pub fn step_to(next: Attempt) {
+  leaving = @attempt.origin
+  step(next, it => it.save_return(leaving, next))
+}
 
-// Makes one step that can be undone, from a route whose origin is `from`.
-fn step(from: Origin, next: Attempt) {
+// Makes one step that can be undone.
+fn step(next: Attempt, save_next: pure fn(edit Progress)) {
   cancel_drag()
   if next == @attempt { return }
-  @trails[Int(@level)].record(@draft)
-  save(it => it.record(from, next))
+  @trails[Int(@level)].add_step(@draft)
+  save(save_next)
   lay_on_top(none)
 }
 
 // Opening a link can be undone too, but its route isn't saved until it's changed.
 pub fn borrow(borrowed: Plan) {
   if borrowed == @attempt.plan { return }
-  @trails[Int(@level)].record(@draft)
+  @trails[Int(@level)].add_step(@draft)
   lay_on_top(copy borrowed)
 }
 
@@ -179,7 +183,7 @@ pub fn step_forward() {
 }
 
 fn restore(restored: Draft) {
-  if restored.saved != @draft.saved { save(it => it.switch_to(restored.saved)) }
+  if restored.saved != @draft.saved { save(it => it.set_saved(restored.saved)) }
   lay_on_top(restored.borrowed)
 }
 
