@@ -1,6 +1,7 @@
 // Carries a route from one corridor to another that turns the same bend.
 import ./corridor { Corridor, Level, Plan }
-import ./progress { Attempt, Progress, after_change }
+import ./level_state { Attempt }
+import ./progress { Progress, after_change }
 
 const same_bend: List<Level> = [:corner, :squeeze, :hallway]
 

@@ -1,4 +1,4 @@
-import ./progress { Origin }
+import ./level_state { Origin }
 import ./sofa { score }
 import ./widths { Widths }
 

@@ -1,30 +1,16 @@
 // What's saved between visits. It holds routes and never scores, which are carved afresh.
 import json { Json }
 import ./corridor { Corridor, Level, Plan }
+import ./level_state { Attempt, Origin, SavedLevel }
 import ./route { Route }
 import ./sofa { score }
 import ./widths { Widths, first_widths }
 
-// A route that was opened from a link stays from a link, however it's changed.
-pub type Origin = own | link
-
-pub data Attempt { plan: Plan, origin: Origin }
-
-// A level's latest route. If that's from a link, `replaced` is the player's own route that it last
-// replaced, which an older save may not have.
-pub data Saved { latest: Attempt, replaced: Plan? = none }
-  where replaced is not some(it)
-    or (latest.origin is :link and it.corridor.level() == latest.plan.corridor.level())
-
-pub fn Saved.own_plan(self) -> Plan? {
-  if @latest.origin is :own { @latest.plan } else { @replaced }
-}
-
-// Each level's `Saved`, and each corridor's two records, which are in `best` and `link_best`.
+// Each level's `SavedLevel`, and each corridor's two records, which are in `best` and `link_best`.
 //
 // These fields, by these names and in this order, are the JSON that's in players' browsers. They
-// were added one at a time, so a `Saved` is spread over the other five. Only `saved` reads those,
-// and only `set_saved` writes them. The two sets of widths are Your Hallway's.
+// were added one at a time, so a `SavedLevel` is spread over the other five. Only `saved` reads
+// those, and only `set_saved` writes them. The two sets of widths are Your Hallway's.
 pub type Progress {
   latest: Map<Level, Route> = Map(),
   best: Map<Corridor, Route> = Map(),
@@ -74,7 +60,7 @@ pub fn Progress.new() -> Progress {
   Progress {}
 }
 
-pub fn Progress.saved(self, level: Level) -> Saved {
+pub fn Progress.saved(self, level: Level) -> SavedLevel {
   claim result.latest.plan.corridor.level() == level
 
   corridor = level.corridor(@widths)
@@ -84,14 +70,17 @@ pub fn Progress.saved(self, level: Level) -> Saved {
   }
 
   if latest.origin is :link and @replaced.get(level) is some(route) {
-    return Saved { latest, replaced: Plan { corridor: level.corridor(@replaced_widths), route } }
+    return SavedLevel {
+      latest,
+      replaced: Plan { corridor: level.corridor(@replaced_widths), route },
+    }
   }
 
-  Saved { latest }
+  SavedLevel { latest }
 }
 
 // Every save ends here. By itself it sets no record, so Undo and Redo call it directly.
-pub fn Progress.set_saved(edit self, saved: Saved) {
+pub fn Progress.set_saved(edit self, saved: SavedLevel) {
   spec corridor = saved.latest.plan.corridor
   claim @saved(corridor.level()) == saved
   claim @best_plan(corridor) == (old self).best_plan(corridor)
@@ -185,7 +174,7 @@ pub fn Progress.save_return(edit self, leaving: Origin, to: Attempt) {
 // A route from a link keeps the player's own beneath it.
 fn Progress.set_latest(edit self, to: Attempt) {
   replaced = if to.origin is :link { @saved(to.plan.corridor.level()).own_plan() } else { none }
-  @set_saved(Saved { latest: to, replaced })
+  @set_saved(SavedLevel { latest: to, replaced })
 }
 
 // This lets a claim speak of all that `save_change` would do.

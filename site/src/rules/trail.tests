@@ -1,4 +1,4 @@
-import ./corridor { Corridor }
+import ./corridor { Corridor, Plan }
 import ./progress { Progress }
 
 type Move = change | start_over | open_link | undo | redo | reload
@@ -16,40 +16,40 @@ test "however few steps are kept, Undo ends at the player's own route, and Redo 
 ) {
   max_steps = each(1, 2, 3)
   var progress = Progress(), trail = Trail(max_steps: max_steps)
-  var draft = Draft { saved: progress.saved(:corner) }
+  var state = LevelState { saved: progress.saved(:corner) }
   for index, move in moves {
     match move {
       :change | :start_over => {
-        (plan, origin) = (plan_at(index), draft.shown().origin)
-        trail.add_step(draft)
-        progress.set_saved(draft.saved)
+        (plan, origin) = (plan_at(index), state.shown().origin)
+        trail.add_step(state)
+        progress.set_saved(state.saved)
         if move is :change {
           progress.save_change(Attempt { plan, origin })
         } else {
           progress.save_return(origin, Attempt { plan, origin: :own })
         }
 
-        draft = Draft { saved: progress.saved(:corner) }
+        state = LevelState { saved: progress.saved(:corner) }
       }
       :open_link => {
-        trail.add_step(draft)
-        draft.borrowed = plan_at(index)
+        trail.add_step(state)
+        state.opened_link = plan_at(index)
       }
-      :undo => if trail.undo(draft) is some(to) { draft = to }
-      :redo => if trail.redo(draft) is some(to) { draft = to }
+      :undo => if trail.undo(state) is some(to) { state = to }
+      :redo => if trail.redo(state) is some(to) { state = to }
       :reload => trail = Trail(max_steps: max_steps)
     }
   }
 
-  var undone = List<Draft>()
-  while trail.can_undo(draft) {
-    undone.push(draft)
-    draft = trail.undo(draft) else panic("Undo was on")
+  var undone = List<LevelState>()
+  while trail.can_undo(state) {
+    undone.push(state)
+    state = trail.undo(state) else panic("Undo was on")
   }
 
-  expect draft.shown().origin is :own and trail.undo(draft) is none
+  expect state.shown().origin is :own and trail.undo(state) is none
   for expected in undone.reversed() {
-    expect trail.can_redo() and trail.redo(draft) == expected
-    draft = expected
+    expect trail.can_redo() and trail.redo(state) == expected
+    state = expected
   }
 }

@@ -1,6 +1,6 @@
 // The player's edits. Each one also moves the playhead to where its effect can be seen.
 import ../rules/corridor { Level, Plan }
-import ../rules/progress { Attempt }
+import ../rules/level_state { Attempt }
 import ../rules/route { Pose }
 import ../rules/trip { moments_per_leg }
 import ./playhead
@@ -20,7 +20,7 @@ pub fn try_in(level: Level) {
 
 pub fn open(shared: Plan) {
   workshop.enter(shared.corridor.level())
-  workshop.borrow(shared)
+  workshop.open_link(shared)
   playhead.go_to_pose(shared.route.poses.size / 2)
 }
 

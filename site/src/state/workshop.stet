@@ -4,11 +4,12 @@ import ../rules/bill { bill_for, costliest_moment }
 import ../rules/carrying { carry }
 import ../rules/corridor { Corridor, Level, Plan, fixed_corridors }
 import ../rules/grip { Grip, Point }
-import ../rules/progress { Attempt, Progress, Saved }
+import ../rules/level_state { Attempt, LevelState, SavedLevel }
+import ../rules/progress { Progress }
 import ../rules/recent { Recent }
 import ../rules/route { Route }
 import ../rules/sofa { score }
-import ../rules/trail { Draft, Trail }
+import ../rules/trail { Trail }
 import ../rules/trip { Trip }
 import ../rules/widths { Widths }
 import ../upholstery/fabric { Fabric }
@@ -23,7 +24,7 @@ live saved_fabric = storage.slot("fabric", Fabric.teal)
 // Each tab stays in its own level, and keeps the links that it has opened to itself, one to a
 // level.
 live saved_level = storage.slot("corridor", Level.corner, area: :session)
-live borrowed_routes = storage.slot("borrowed", Map<Corridor, Route>(), area: :session)
+live opened_links = storage.slot("borrowed", Map<Corridor, Route>(), area: :session)
 
 pub live level = @saved_level.value
 pub live recent = @saved_recent.value.newest_first
@@ -47,10 +48,10 @@ fn save(make_change: pure fn(edit Progress)) {
   @last_seen[Int(@level)] = saved_in(@level)
 }
 
-fn saved_in(of: Level) -> Saved { progress(of).saved(of) }
+fn saved_in(of: Level) -> SavedLevel { progress(of).saved(of) }
 
-fn borrowed_plan(of: Level) -> Plan? {
-  for corridor, route in @borrowed_routes.value {
+fn opened_link_in(of: Level) -> Plan? {
+  for corridor, route in @opened_links.value {
     if corridor.level() == of { return Plan { corridor, route } }
   }
 
@@ -70,8 +71,8 @@ fn catch_up() {
 // A drag is shown as it goes, but doesn't change the plan until it's let go.
 pub var held: Grip? = none
 
-live draft = Draft { saved: saved_in(@level), borrowed: borrowed_plan(@level) }
-live attempt = @draft.shown()
+live state = LevelState { saved: saved_in(@level), opened_link: opened_link_in(@level) }
+live attempt = @state.shown()
 
 pub live plan = @held?.plan else @attempt.plan
 pub live corridor = @plan.corridor
@@ -98,7 +99,7 @@ pub fn best_in(of: Corridor) -> Attempt {
 
 pub fn is_on_show(it: Attempt) -> Bool { it.plan == @plan and it.origin == @attempt.origin }
 
-pub live can_undo = @trails[Int(@level)].can_undo(@draft)
+pub live can_undo = @trails[Int(@level)].can_undo(@state)
 pub live can_redo = @trails[Int(@level)].can_redo()
 
 pub fn enter(chosen: Level) {
@@ -160,37 +161,37 @@ pub fn step_to(next: Attempt) {
 fn step(next: Attempt, save_next: pure fn(edit Progress)) {
   cancel_drag()
   if next == @attempt { return }
-  @trails[Int(@level)].add_step(@draft)
+  @trails[Int(@level)].add_step(@state)
   save(save_next)
   lay_on_top(none)
 }
 
 // Opening a link can be undone too, but its route isn't saved until it's changed.
-pub fn borrow(borrowed: Plan) {
-  if borrowed == @attempt.plan { return }
-  @trails[Int(@level)].add_step(@draft)
-  lay_on_top(copy borrowed)
+pub fn open_link(opened_link: Plan) {
+  if opened_link == @attempt.plan { return }
+  @trails[Int(@level)].add_step(@state)
+  lay_on_top(copy opened_link)
 }
 
 pub fn step_back() {
   cancel_drag()
-  if @trails[Int(@level)].undo(@draft) is some(restored) { restore(restored) }
+  if @trails[Int(@level)].undo(@state) is some(restored) { restore(restored) }
 }
 
 pub fn step_forward() {
   cancel_drag()
-  if @trails[Int(@level)].redo(@draft) is some(restored) { restore(restored) }
+  if @trails[Int(@level)].redo(@state) is some(restored) { restore(restored) }
 }
 
-fn restore(restored: Draft) {
-  if restored.saved != @draft.saved { save(it => it.set_saved(restored.saved)) }
-  lay_on_top(restored.borrowed)
+fn restore(restored: LevelState) {
+  if restored.saved != @state.saved { save(it => it.set_saved(restored.saved)) }
+  lay_on_top(restored.opened_link)
 }
 
-fn lay_on_top(borrowed: Plan?) {
-  if borrowed == @draft.borrowed { return }
-  var routes = copy @borrowed_routes.value
+fn lay_on_top(opened_link: Plan?) {
+  if opened_link == @state.opened_link { return }
+  var routes = copy @opened_links.value
   routes.retain((it, _) => it.level() != @level)
-  if borrowed is some(it) { routes[it.corridor] = it.route }
-  @borrowed_routes.set(routes)
+  if opened_link is some(it) { routes[it.corridor] = it.route }
+  @opened_links.set(routes)
 }

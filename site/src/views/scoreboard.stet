@@ -3,7 +3,7 @@ import icons { Icon }
 import ../rules/block { cell_count, square_meters }
 import ../rules/extent { extent_of }
 import ../rules/goals { goals, next_goal, percent_toward }
-import ../rules/progress { Attempt }
+import ../rules/level_state { Attempt }
 import ../rules/sofa
 import ../state/editing
 import ../state/workshop
