@@ -2,6 +2,7 @@
 import worker
 import ../rules/corridor { Plan }
 import ../rules/nudge { Nudge, best_nudge }
+import ./dragging
 import ./playhead
 import ./workshop
 
@@ -14,7 +15,7 @@ pub live is_searching = @searched != workshop.plan
 pub live offer = if @found?.from == workshop.plan { @found } else { none }
 
 task search {
-  run while workshop.held is none and @is_searching
+  run while dragging.held is none and @is_searching
   restart on workshop.plan
 
   await sleep(150ms)

@@ -3,7 +3,9 @@ import browser
 import widgets/shortcuts { Command }
 import ../rules/route { Shift }
 import ./advice
+import ./dragging
 import ./editing
+import ./history
 import ./playhead
 import ./workshop
 
@@ -55,7 +57,7 @@ pub fn take_undo_or_redo(key: KeyEvent) -> Order? {
 
 pub fn obey(order: Order) {
   // Nothing else may change the route while it's being dragged.
-  if workshop.held is not none and order != :let_go { return }
+  if dragging.held is not none and order != :let_go { return }
 
   last_pose = workshop.plan.route.poses.size - 1
   match order {
@@ -65,8 +67,8 @@ pub fn obey(order: Order) {
     :remove => editing.remove_pose()
     :play => playhead.play_or_pause()
     :nudge => advice.take_offer()
-    :undo => workshop.step_back()
-    :redo => workshop.step_forward()
-    :let_go => workshop.cancel_drag()
+    :undo => history.undo()
+    :redo => history.redo()
+    :let_go => dragging.cancel()
   }
 }

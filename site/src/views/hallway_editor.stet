@@ -3,6 +3,7 @@ import icons { Icon }
 import widgets/menus
 import ../rules/widths { Opening, Widths }
 import ../state/editing
+import ../state/saves
 import ../state/workshop
 import ./stepper { Stepper }
 
@@ -26,12 +27,12 @@ pub view HallwayEditor(widths: Widths) {
 view RecentHallways() {
   <menus.Menu class="ghost small end">
     view label() { "Recent hallways" <Icon name={icons.chevron_down}/> }
-    for it in workshop.recent key (it.first_hall, it.door, it.last_hall) {
+    for it in saves.recent_hallways key (it.first_hall, it.door, it.last_hall) {
       <menus.MenuItem on.click={editing.go_back_to(workshop.best_in(:hallway(it)))}>
         "{it.first_hall}/{it.door}/{it.last_hall}"
       </menus.MenuItem>
     }
-    if workshop.recent.is_empty() {
+    if saves.recent_hallways.is_empty() {
       <menus.MenuItem disabled={true} on.click={}>
         "Move a pose, and its hallway is listed here."
       </menus.MenuItem>

@@ -4,6 +4,7 @@ import widgets/menus
 import ../rules/carrying { destinations }
 import ../rules/route { Pose }
 import ../state/editing
+import ../state/history
 import ../state/playhead
 import ../state/workshop
 import ./stepper { Stepper }
@@ -47,14 +48,10 @@ pub view PoseEditor() {
       />
     </div>
     <div class="row history">
-      <button class="ghost small" disabled={not workshop.can_undo} on.click={workshop.step_back()}>
+      <button class="ghost small" disabled={not history.can_undo} on.click={history.undo()}>
         <Icon name={icons.undo_2}/> "Undo"
       </button>
-      <button
-        class="ghost small"
-        disabled={not workshop.can_redo}
-        on.click={workshop.step_forward()}
-      >
+      <button class="ghost small" disabled={not history.can_redo} on.click={history.redo()}>
         <Icon name={icons.redo_2}/> "Redo"
       </button>
       <div class="end">

@@ -9,6 +9,7 @@ import ../rules/route { floor_width }
 import ../rules/trip { Placement }
 import ../rules/widths { first_widths }
 import ../state/advice
+import ../state/dragging
 import ../state/playhead
 import ../state/workshop
 import ./words
@@ -65,7 +66,7 @@ var dragging_pointer = 0
 var can_grab = false
 
 fn is_dragging(event: PointerEvent) -> Bool {
-  workshop.held is not none and event.id == @dragging_pointer
+  dragging.held is not none and event.id == @dragging_pointer
 }
 
 fn point_of(event: PointerEvent) -> Point {
@@ -80,7 +81,7 @@ fn grip_under(event: PointerEvent) -> Grip? {
 }
 
 fn press(event: PointerEvent) {
-  if event.button != 0 or workshop.held is not none { return }
+  if event.button != 0 or dragging.held is not none { return }
 
   // This enters any number that's half typed, while it's still for the right pose.
   document.element("canvas#stage").focus(prevent_scroll: true)
@@ -89,12 +90,12 @@ fn press(event: PointerEvent) {
   taken = grip_under(event) else return
   @dragging_pointer = event.id
   if taken.hold is not :wall(_) { playhead.go_to_pose(taken.index) }
-  workshop.start_drag(taken)
+  dragging.start(taken)
 }
 
 fn follow(event: PointerEvent) {
   if is_dragging(event) {
-    workshop.drag_to(point_of(event))
+    dragging.move_to(point_of(event))
   } else {
     @can_grab = grip_under(event) is not none
   }
@@ -117,13 +118,13 @@ pub view Stage() {
       aria-label="The corridor and the foam block, from above"
       tabindex="-1"
       class.can-grab={@can_grab}
-      class.grabbing={workshop.held is not none}
+      class.grabbing={dragging.held is not none}
       on.pointerdown={await press(event)}
       on.pointermove={follow(event)}
       on.pointerup={if is_dragging(event) { workshop.finish_drag() }}
-      on.pointercancel={if is_dragging(event) { workshop.cancel_drag() }}
+      on.pointercancel={if is_dragging(event) { dragging.cancel() }}
       // Two fingers may zoom and move the page, but not during a drag.
-      on.touchmove={if workshop.held is not none { event.prevent_default() }}
+      on.touchmove={if dragging.held is not none { event.prevent_default() }}
     ></canvas>
     if workshop.plan == Corridor.corner.first_plan() { <Welcome/> }
     if workshop.plan == Corridor.hallway(first_widths).first_plan() { <HallwayWelcome/> }

@@ -1,7 +1,7 @@
 // A field for a whole number, between buttons that step it.
 import icons { Icon }
 import ../state/commands
-import ../state/workshop
+import ../state/history
 
 pub table Kind | step: Int | step_name: Str {
   pose         | 1         | "one"
@@ -28,7 +28,7 @@ pub view Stepper(kind: Kind, label: Str, unit: Str, number: Int, on.set: Int, ..
   // Typing that hasn't been entered is undone first, and gives way to a step that's redone.
   fn press(key: KeyEvent) {
     order = commands.take_undo_or_redo(key) else return
-    if order is :redo and not workshop.can_redo { return }
+    if order is :redo and not history.can_redo { return }
     if order is :redo or @typed is none { commands.obey(order) }
     @typed = none
   }
