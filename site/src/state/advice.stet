@@ -4,6 +4,7 @@ import ../rules/corridor { Plan }
 import ../rules/nudge { Nudge, best_nudge }
 import ./dragging
 import ./playhead
+import ./steps
 import ./workshop
 
 var searched: Plan? = none
@@ -26,7 +27,7 @@ task search {
 
 pub fn take_offer() {
   taken = @offer else return
-  workshop.change(taken.to.route)
+  steps.change_poses(taken.to.route)
   playhead.go_to_pose(taken.index)
 }
 

@@ -4,6 +4,7 @@ import widgets/menus
 import ../rules/widths { Opening, Widths }
 import ../state/editing
 import ../state/saves
+import ../state/steps
 import ../state/workshop
 import ./stepper { Stepper }
 
@@ -17,7 +18,7 @@ pub view HallwayEditor(widths: Widths) {
           label={opening.title}
           unit="cm"
           number={widths.at(opening)}
-          on.set={workshop.resize(widths.setting(opening, value))}
+          on.set={steps.change_widths(widths.setting(opening, value))}
         />
       }
     </div>
@@ -28,7 +29,7 @@ view RecentHallways() {
   <menus.Menu class="ghost small end">
     view label() { "Recent hallways" <Icon name={icons.chevron_down}/> }
     for it in saves.recent_hallways key (it.first_hall, it.door, it.last_hall) {
-      <menus.MenuItem on.click={editing.go_back_to(workshop.best_in(:hallway(it)))}>
+      <menus.MenuItem on.click={editing.return_to(workshop.best_in(:hallway(it)))}>
         "{it.first_hall}/{it.door}/{it.last_hall}"
       </menus.MenuItem>
     }

@@ -59,7 +59,7 @@ pub view PoseEditor() {
         <button
           class="ghost small"
           disabled={workshop.is_on_show(workshop.fresh_start)}
-          on.click={editing.go_back_to(workshop.fresh_start)}
+          on.click={editing.return_to(workshop.fresh_start)}
         >
           "Start over"
         </button>

@@ -77,7 +77,7 @@ view BringBack(record: Attempt, ...button) {
   <button
     class="ghost small"
     disabled={workshop.is_on_show(record)}
-    on.click={editing.go_back_to(record)}
+    on.click={editing.return_to(record)}
     ...
   >
     "Bring it back"

@@ -11,6 +11,7 @@ import ../rules/widths { first_widths }
 import ../state/advice
 import ../state/dragging
 import ../state/playhead
+import ../state/steps
 import ../state/workshop
 import ./words
 
@@ -121,7 +122,7 @@ pub view Stage() {
       class.grabbing={dragging.held is not none}
       on.pointerdown={await press(event)}
       on.pointermove={follow(event)}
-      on.pointerup={if is_dragging(event) { workshop.finish_drag() }}
+      on.pointerup={if is_dragging(event) { steps.finish_drag() }}
       on.pointercancel={if is_dragging(event) { dragging.cancel() }}
       // Two fingers may zoom and move the page, but not during a drag.
       on.touchmove={if dragging.held is not none { event.prevent_default() }}
