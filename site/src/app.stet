@@ -2,8 +2,8 @@
 import site
 import widgets/tabs
 import widgets/toasts
-import ./rules/corridor { Level, fixed_corridors }
-import ./rules/goals
+import ./rules/corridor { Level }
+import ./state/bests
 import ./state/commands
 import ./state/editing
 import ./state/workshop
@@ -54,8 +54,7 @@ view Page() {
 view LevelLabel(level: Level) {
   <span class="corridor">
     {level.title}
-    if fixed_corridors.get(Int(level)) is some(corridor) {
-      stars = goals.stars(corridor, workshop.best_scores[Int(level)])
+    if bests.stars_in(level) is some(stars) {
       <small aria-hidden="true">"{"★".repeat(stars)}{"☆".repeat(3 - stars)}"</small>
     }
   </span>

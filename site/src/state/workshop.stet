@@ -1,9 +1,8 @@
-// The plan that's being worked on, and the sofa that it makes.
+// What's on show: the level, its plan, and the sofa that it makes. steps.stet changes the plan.
 import storage
 import ../rules/bill { bill_for, costliest_moment }
-import ../rules/corridor { Corridor, Level, Plan, fixed_corridors }
+import ../rules/corridor { Level }
 import ../rules/level_state { Attempt, LevelState }
-import ../rules/sofa { score }
 import ../rules/trip { Trip }
 import ../upholstery/fabric { Fabric }
 import ./dragging
@@ -33,16 +32,6 @@ pub live losses = @bill.losses
 pub live costliest = costliest_moment(@losses)
 
 pub live fresh_start = Attempt { plan: @corridor.first_plan(), origin: :own }
-pub live best = best_in(@corridor)
-pub live best_scores = fixed_corridors.map(it => score(saves.progress_of(it.level()).best_plan(it)))
-pub live best_score = if @level is :hallway { score(@best.plan) } else { @best_scores[Int(@level)] }
-
-pub live link_best =
-  saves.progress_of(@level).link_best_plan(@corridor).map(it => Attempt { plan: it, origin: :link })
-
-pub fn best_in(of: Corridor) -> Attempt {
-  Attempt { plan: saves.progress_of(of.level()).best_plan(of), origin: :own }
-}
 
 pub fn is_on_show(it: Attempt) -> Bool { it.plan == @plan and it.origin == @attempt.origin }
 

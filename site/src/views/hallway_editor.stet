@@ -2,10 +2,10 @@
 import icons { Icon }
 import widgets/menus
 import ../rules/widths { Opening, Widths }
+import ../state/bests
 import ../state/editing
 import ../state/saves
 import ../state/steps
-import ../state/workshop
 import ./stepper { Stepper }
 
 pub view HallwayEditor(widths: Widths) {
@@ -29,7 +29,7 @@ view RecentHallways() {
   <menus.Menu class="ghost small end">
     view label() { "Recent hallways" <Icon name={icons.chevron_down}/> }
     for it in saves.recent_hallways key (it.first_hall, it.door, it.last_hall) {
-      <menus.MenuItem on.click={editing.return_to(workshop.best_in(:hallway(it)))}>
+      <menus.MenuItem on.click={editing.return_to(bests.own_in(:hallway(it)))}>
         "{it.first_hall}/{it.door}/{it.last_hall}"
       </menus.MenuItem>
     }

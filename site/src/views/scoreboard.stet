@@ -5,6 +5,7 @@ import ../rules/extent { extent_of }
 import ../rules/goals { goals, next_goal, percent_toward }
 import ../rules/level_state { Attempt }
 import ../rules/sofa
+import ../state/bests
 import ../state/editing
 import ../state/workshop
 import ./sharing { ShareButton }
@@ -48,12 +49,12 @@ view Records() {
   <div class="records">
     <div class="row best">
       <span class="steady" data-longest={your_best(cell_count)}>
-        <span>{your_best(workshop.best_score)}</span>
+        <span>{your_best(bests.own_score)}</span>
       </span>
-      <BringBack record={workshop.best}/>
+      <BringBack record={bests.own}/>
       <ShareButton/>
     </div>
-    if workshop.link_best is some(record) {
+    if bests.from_link is some(record) {
       <LinkBest record={record}/>
     } else if workshop.is_from_link {
       // This holds the record's place, so that the first change doesn't move the controls below.
