@@ -2,7 +2,9 @@
 import browser
 import ../rules/contact { Wall, units_per_cm }
 import ../rules/corridor { Level }
-import ../rules/route { floor_width }
+import ../rules/route { max_x }
+
+pub const drawn_width = max_x
 
 // The plan is drawn further down than a pose can go, so that it shows all of the block at every
 // finish. Your Hallway has room for its furthest, so that the page holds still as a width changes.
@@ -17,9 +19,9 @@ const wall_thickness = 6.0
 
 pub fn draw_floor(pen: CanvasRenderingContext2D, height: Int) {
   pen.fill_style = "#cfba98"
-  pen.fill_rect(0, 0, floor_width, height)
+  pen.fill_rect(0, 0, drawn_width, height)
   for row in 0..=height / plank_width {
-    for plank in 0..=floor_width / plank_length + 1 {
+    for plank in 0..=drawn_width / plank_length + 1 {
       x = plank * plank_length - row * 53 % plank_length
       y = row * plank_width - plank_width / 2
       pen.fill_style = plank_colors[(row * 3 + plank * 2) % plank_colors.size]
@@ -58,6 +60,6 @@ fn in_cm(length: Int) -> F64 { F64(length) / F64(units_per_cm) }
 
 fn draw_graph_paper(pen: CanvasRenderingContext2D, height: Int) {
   pen.fill_style = "#263d5e"
-  for x in 10..floor_width by 20 { pen.fill_rect(x, 0, 0.6, height) }
-  for y in 10..height by 20 { pen.fill_rect(0, y, floor_width, 0.6) }
+  for x in 10..drawn_width by 20 { pen.fill_rect(x, 0, 0.6, height) }
+  for y in 10..height by 20 { pen.fill_rect(0, y, drawn_width, 0.6) }
 }

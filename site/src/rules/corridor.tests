@@ -1,4 +1,4 @@
-import ./route { floor_height, floor_width }
+import ./route { max_x, max_y }
 import ./widths { first_widths }
 
 // The hallways, written out from the floor's side and not from the walls'.
@@ -32,8 +32,8 @@ fn expect_wall_or_hallway(corridor: Corridor, walls: [Wall], x: Int, y: Int) {
 test "all that the block can reach is wall, apart from the hallways" {
   corridor = each(Level.all).corridor(first_widths)
   walls = corridor.walls()
-  for x in -reach..=floor_width + reach by 10 {
-    for y in -reach..=floor_height + reach by 10 { expect_wall_or_hallway(corridor, walls, x, y) }
+  for x in -reach..=max_x + reach by 10 {
+    for y in -reach..=max_y + reach by 10 { expect_wall_or_hallway(corridor, walls, x, y) }
   }
 }
 

@@ -1,13 +1,13 @@
 // The poses that the player sets. Lengths are in centimeters, and y points down.
 import json { Json }
 
-pub const floor_width = 640
-pub const floor_height = 480
+pub const max_x = 640
+pub const max_y = 480
 pub const max_angle = 270
 pub const max_poses = 9
 
-pub type X = Int where 0 <= it <= floor_width
-pub type Y = Int where 0 <= it <= floor_height
+pub type X = Int where 0 <= it <= max_x
+pub type Y = Int where 0 <= it <= max_y
 pub type Angle = Int where -max_angle <= it <= max_angle
 
 // Where the middle of the block is, and how many degrees it has turned clockwise.
@@ -16,11 +16,7 @@ pub Pose is Json
 
 // The nearest pose that's on the floor plan, since a drag or a typed number may overshoot it.
 pub fn Pose.new(x: Int, y: Int, angle: Int) -> Pose {
-  Pose {
-    x: x.clamp(0, floor_width),
-    y: y.clamp(0, floor_height),
-    angle: angle.clamp(-max_angle, max_angle),
-  }
+  Pose { x: x.clamp(0, max_x), y: y.clamp(0, max_y), angle: angle.clamp(-max_angle, max_angle) }
 }
 
 // A slide and a turn, to be made to one pose.
@@ -38,8 +34,8 @@ pub fn Pose.has_room_for(self, shift: Shift) -> Bool {
     }
   }
 
-  0 <= @x + shift.right <= floor_width
-    and 0 <= @y + shift.down <= floor_height
+  0 <= @x + shift.right <= max_x
+    and 0 <= @y + shift.down <= max_y
     and -max_angle <= @angle + shift.clockwise <= max_angle
 }
 

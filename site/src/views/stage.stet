@@ -1,11 +1,10 @@
 // The floor plan, with the block on it.
 import browser
-import ../drawing/floor_plan
+import ../drawing/floor_plan { drawn_width }
 import ../drawing/foam
 import ../drawing/handles
 import ../rules/corridor { Corridor }
 import ../rules/grip { Grip, Point, grip_at, handles_of, wall_handles }
-import ../rules/route { floor_width }
 import ../rules/trip { Placement }
 import ../rules/widths { first_widths }
 import ../state/advice
@@ -17,7 +16,7 @@ import ./words
 
 // The canvas has more pixels than it's shown with, so that it's sharp on a dense screen.
 const canvas_width = 1600
-live floor_height = floor_plan.drawn_height(workshop.level)
+live drawn_height = floor_plan.drawn_height(workshop.level)
 
 // On a phone the plan is small, so the handles are drawn larger on it.
 fn fitting_radius() -> F64 {
@@ -47,13 +46,13 @@ live nudged_pose = match advice.offer {
 }
 
 fn paint(pen: CanvasRenderingContext2D) {
-  scale = F64(canvas_width) / F64(floor_width)
+  scale = F64(canvas_width) / F64(drawn_width)
   pen.set_transform(scale, 0, 0, scale, 0, 0)
   time = playhead.time
   at = workshop.trip.placement_at(time)
-  floor_plan.draw_floor(pen, @floor_height)
+  floor_plan.draw_floor(pen, @drawn_height)
   foam.draw_foam(pen, at, workshop.bill, time, workshop.costliest, workshop.fabric.color)
-  floor_plan.draw_walls(pen, workshop.corridor.walls(), @floor_height)
+  floor_plan.draw_walls(pen, workshop.corridor.walls(), @drawn_height)
   foam.draw_crumbs(pen, workshop.trip, workshop.sofa.fates, time)
   foam.draw_outline(pen, at, "#c99a2e")
   if @nudged_pose is some(pose) { foam.draw_outline(pen, Placement(pose), nudge_color) }
@@ -71,7 +70,7 @@ fn is_dragging(event: PointerEvent) -> Bool {
 }
 
 fn point_of(event: PointerEvent) -> Point {
-  scale = F64(floor_width) / event.width
+  scale = F64(drawn_width) / event.width
   Point { x: event.x * scale, y: event.y * scale }
 }
 
@@ -110,11 +109,11 @@ pub view Stage() {
     paint(document.element("canvas#stage").get_context("2d") else return)
   }
 
-  <div class="stage" style.--shape={F64(floor_width) / F64(@floor_height)}>
+  <div class="stage" style.--shape={F64(drawn_width) / F64(@drawn_height)}>
     <canvas
       id="stage"
       width={canvas_width}
-      height={canvas_width * @floor_height / floor_width}
+      height={canvas_width * @drawn_height / drawn_width}
       role="img"
       aria-label="The corridor and the foam block, from above"
       tabindex="-1"

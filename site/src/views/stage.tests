@@ -29,7 +29,7 @@ test "the whole block is on the canvas at every finish" (corridor: Corridor) {
   finish = corridor.finish()
   expect finish.angle % 90 == 0
   (across, down) = if finish.angle % 180 == 0 { (170, 50) } else { (50, 170) }
-  expect across <= finish.x <= floor_width - across
+  expect across <= finish.x <= drawn_width - across
   expect down <= finish.y <= floor_plan.drawn_height(corridor.level()) - down
 }
 
