@@ -27,20 +27,36 @@ hgroup p { margin: 0 }
 .column { display: grid; grid-template-columns: minmax(0, 1fr); gap: 0.75rem }
 .result { padding: 0 }
 
-/* Your Hallway has a taller floor plan and one more panel. In a low window, the plan and the sofa's
-   picture shrink to keep the controls in view, down to the sizes that fit a height of 50rem. */
+/* The next three rules decide the sizes of the floor plan and the sofa's picture, and nothing else
+   does. app.stet gives each one's shape, which is its width divided by its height.
+
+   One finger on the plan drags, and never scrolls. So the plan fits its column and the window, and
+   leaves a thumb's room on both sides: above and below it if it can, and otherwise beside it. */
+.workshop {
+  --thumb-room: 8rem;
+  --with-room-below: calc((100svh - var(--thumb-room)) * var(--plan-shape));
+  --with-room-beside: min((100svh - 0.5rem) * var(--plan-shape), 100vw - var(--thumb-room));
+  --plan-width: min(100%, max(var(--with-room-below), var(--with-room-beside)));
+}
+
+/* Your Hallway has a taller plan and one more panel. In two columns, the plan and the picture take
+   the height that the header and the rest of their column leave, to keep the controls in view. They
+   stop shrinking at a window of 50rem, which is 800 px. */
 @media (min-width: 56.01rem) {
-  .tall {
+  .hallway {
     --window-height: max(100vh, 50rem);
-    --panels-height: 40rem;
-    --plan-width: calc((var(--window-height) - 15rem) * 640 / 560);
-    --portrait-width: calc((var(--window-height) - var(--panels-height)) * 1040 / 540);
-    grid-template-columns: min((100% - 1rem) * 7 / 12, var(--plan-width)) minmax(0, 1fr);
+    --height-around-plan: 15rem;
+    --height-around-portrait: 40rem;
+    --usual-column: calc((100% - 1rem) * 7 / 12);
+    --low-column: calc((var(--window-height) - var(--height-around-plan)) * var(--plan-shape));
+    --portrait-width: calc((var(--window-height) - var(--height-around-portrait)) * var(--portrait-shape));
+    grid-template-columns: min(var(--usual-column), var(--low-column)) minmax(0, 1fr);
   }
 }
 
+/* A touch screen's buttons are taller. */
 @media (pointer: coarse) {
-  .tall { --panels-height: 43rem }
+  .hallway { --height-around-portrait: 43rem }
 }
 
 /* In their usual corner, the toasts would cover the pose's fields and "Start over". Here they stay

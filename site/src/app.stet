@@ -2,11 +2,13 @@
 import site
 import widgets/tabs
 import widgets/toasts
+import ./drawing/floor_plan { drawn_height, drawn_width }
 import ./rules/corridor { Level }
 import ./state/bests
 import ./state/commands
 import ./state/editing
 import ./state/workshop
+import ./upholstery/portrait
 import ./views/hallway_editor { HallwayEditor }
 import ./views/help { Help }
 import ./views/notes { Notes }
@@ -37,7 +39,13 @@ view Page() {
       </tabs.Tabs>
       <Help/>
     </header>
-    <tabs.Panel id="corridors" class="workshop" class.tall={workshop.level is :hallway}>
+    <tabs.Panel
+      id="corridors"
+      class="workshop"
+      class.hallway={workshop.level is :hallway}
+      style.--plan-shape={F64(drawn_width) / F64(drawn_height(workshop.level))}
+      style.--portrait-shape={F64(portrait.width) / F64(portrait.height)}
+    >
       <div class="column"><Stage/><Timeline/></div>
       <div class="column">
         // This comes first, so that nothing above it can move a button that's being clicked.

@@ -7,7 +7,7 @@
 
 /* Your Hallway's figures have a line to themselves, and its size keeps its place when there's no
    sofa, so that the controls below don't move. */
-.roomy .waste { flex-basis: 100%; text-align: start }
+.hallway .waste { flex-basis: 100%; text-align: start }
 .extent { height: 1lh; margin: 0 }
 
 .records { display: grid; grid-auto-rows: 1fr }

@@ -15,7 +15,7 @@ pub view Scoreboard() {
   score = workshop.sofa.score
 
   <div class="scoreboard">
-    <div class="figures" class.roomy={workshop.level is :hallway}>
+    <div class="figures" class.hallway={workshop.level is :hallway}>
       <strong class="score steady" aria-live="polite" data-longest={words.cells(cell_count)}>
         <span>{words.cells(score)}</span>
       </strong>

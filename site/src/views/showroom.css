@@ -6,6 +6,7 @@
     linear-gradient(#e3b9a0 0 38%, #f6ead9 38% 42%, #cdb08b 42%, #e2cca9);
 }
 
+/* app.css decides whether the picture has to shrink. */
 canvas { display: block; width: 100%; max-width: var(--portrait-width, none); height: auto; margin-inline: auto }
 p { position: absolute; inset: 55% 1rem auto; margin: 0; color: #3b2a18; font-weight: 600; text-align: center }
 

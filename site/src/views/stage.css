@@ -1,13 +1,9 @@
-/* One finger on the plan drags, and never scrolls. So the plan fits the window, and leaves room to
-   swipe: above and below it if it can, and otherwise beside it. */
+/* app.css decides the plan's width. */
 .stage {
-  --room: 8rem;
-  --with-room-below: calc((100svh - var(--room)) * var(--shape));
-  --with-room-beside: min((100svh - 0.5rem) * var(--shape), 100vw - var(--room));
   container-type: inline-size;
   position: relative;
   overflow: hidden;
-  width: min(100%, max(var(--with-room-below), var(--with-room-beside)));
+  width: var(--plan-width);
   margin-inline: auto;
   border-radius: 0.75rem;
   background: #1b2f4b;
@@ -57,6 +53,7 @@ i { width: 0.75rem; height: 0.75rem; border-radius: 3px }
   .tally { display: block }
 }
 
+/* A phone, either way up. `fitting_radius` in stage.stet enlarges the handles there too. */
 @media (max-width: 34rem), (max-height: 30rem) {
   ul { bottom: 0.3rem; left: 0.6rem; gap: 0; font-size: min(0.68rem, 4cqw); line-height: 1.25 }
   i { width: 0.6rem; height: 0.6rem }

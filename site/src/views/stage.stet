@@ -18,10 +18,15 @@ import ./words
 const canvas_width = 1600
 live drawn_height = floor_plan.drawn_height(workshop.level)
 
+// A window that's narrower or lower than this, in pixels, is a phone's. These go with the 34rem and
+// 30rem at which stage.css shrinks the plan's words, but they don't grow with the browser's font.
+const phone_width = 544
+const phone_height = 480
+
 // On a phone the plan is small, so the handles are drawn larger on it.
 fn fitting_radius() -> F64 {
   (width, height) = Window.size()
-  if width < 544 or height < 480 { 16.0 } else { 10.0 }
+  if width < phone_width or height < phone_height { 16.0 } else { 10.0 }
 }
 
 var handle_radius = fitting_radius()
@@ -109,7 +114,7 @@ pub view Stage() {
     paint(document.element("canvas#stage").get_context("2d") else return)
   }
 
-  <div class="stage" style.--shape={F64(drawn_width) / F64(@drawn_height)}>
+  <div class="stage">
     <canvas
       id="stage"
       width={canvas_width}

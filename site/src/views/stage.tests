@@ -1,4 +1,4 @@
-import test_tabs { open_tab }
+import test_tabs { css, open_tab }
 import ../helpers {
   blueprint, click_at, color_at, drag, drag_finger, hold, move_finger, open_hallway, point_at, pose,
   put_finger, records, score, teal, widths,
@@ -66,6 +66,23 @@ test "on a phone that's held sideways, a finger turns a knob from as far off as 
   tab.resize(width, height)
   drag_finger(tab, (572.5, 212.5), (570.0, 283.2))
   expect pose(tab) == "470 110 60"
+}
+
+test "the handles grow in the same windows in which the plan's words shrink" {
+  set_time_limit(120s)
+  tab = open_tab("/")
+  swatch = css(".stage li:first-child i")
+  usual_width = tab.bounding_box(swatch).width
+  for (width, height, is_phone) in [
+    (phone_width - 1, 800, true), (phone_width + 1, 800, false),
+    (800, phone_height - 1, true), (800, phone_height + 1, false),
+  ] {
+    tab.resize(width, height)
+
+    // This is 13 cm from the middle of pose 2, so only a larger marker hides the sofa there.
+    expect (color_at(tab, 483.0, 110.0) != teal) == is_phone
+    expect (tab.bounding_box(swatch).width < usual_width) == is_phone
+  }
 }
 
 test "a click chooses a pose, and a drag on nothing does nothing" {
