@@ -13,10 +13,10 @@ html, body { background: light-dark(#f6f0e4, #0e0c0a) }
 .panel { border: 1px solid var(--border); border-radius: 0.75rem; background: var(--card) }
 :where(.panel) { padding: 0.75rem 1rem }
 
-/* Words that change mustn't move a control. So the first child of a `steady` takes no room of its
-   own, and lies over an unseen copy of the longest that it can be. That's in `data-longest`, on the
-   `steady` itself or on the parts of its second child. */
+/* Words that change mustn't move a control. So a `steady` has two children, in the same place. The
+   first has the words, and takes no room of its own. The second holds the room, with an unseen copy
+   of the longest that they can be. That's in `data-longest`, so that it's no part of the text. */
 .steady { display: grid; font-variant-numeric: tabular-nums }
-.steady > *, .steady::after { grid-area: 1 / 1 }
+.steady > * { grid-area: 1 / 1 }
 .steady > :first-child { contain: size }
 [data-longest]::after { content: attr(data-longest); visibility: hidden }

@@ -2,8 +2,7 @@
 import icons { Icon }
 import ../rules/block { cell_count }
 import ../rules/nudge { Nudge }
-import ../rules/route { Shift, max_poses }
-import ../rules/trip { Trip }
+import ../rules/route { max_poses }
 import ../state/advice
 import ../state/workshop
 import ./words
@@ -29,7 +28,7 @@ fn loss_parts(shaved: Int, broken: Int) -> Text {
   "{shaved.with_commas()} shaved off, {broken.with_commas()} broken away"
 }
 
-fn loss_place(trip: Trip, moment: Int) -> Text { "The block is {words.whereabouts(trip, moment)}." }
+fn loss_place(whereabouts: Str) -> Text { "The block is {whereabouts}." }
 
 view Costliest() {
   loss = workshop.losses[workshop.costliest]
@@ -39,19 +38,17 @@ view Costliest() {
     <p id="costliest">
       <strong>{loss_title(loss)}</strong>
       if broken > 0 { <small>{loss_parts(loss - broken, broken)}</small> }
-      <small>{loss_place(workshop.trip, workshop.costliest)}</small>
+      <small>{loss_place(words.whereabouts(workshop.trip, workshop.costliest))}</small>
     </p>
     <p aria-hidden="true">
       <strong data-longest={loss_title(cell_count)}></strong>
       <small data-longest={loss_parts(cell_count, cell_count)}></small>
-      <small data-longest={loss_place(workshop.trip, workshop.trip.moment_count() - 1)}></small>
+      <small data-longest={loss_place(words.longest_whereabouts(workshop.trip))}></small>
     </p>
   </div>
 }
 
 fn offer_title(pose: Int, gain: Int) -> Text { "A nudge to pose {pose} gains {words.cells(gain)}" }
-
-const wordiest_shift = Shift { right: 8, down: 8, clockwise: -8 }
 
 view Advice() {
   <div class="steady">
@@ -60,7 +57,7 @@ view Advice() {
     </p>
     <p aria-hidden="true">
       <strong data-longest={offer_title(max_poses, cell_count)}></strong>
-      <small data-longest={words.instruction(wordiest_shift)}></small>
+      <small data-longest={words.longest_instruction}></small>
     </p>
   </div>
 }

@@ -16,8 +16,9 @@ pub view Scoreboard() {
 
   <div class="scoreboard">
     <div class="figures" class.hallway={workshop.level is :hallway}>
-      <strong class="score steady" aria-live="polite" data-longest={words.cells(cell_count)}>
+      <strong class="score steady" aria-live="polite">
         <span>{words.cells(score)}</span>
+        <span data-longest={words.cells(cell_count)}></span>
       </strong>
       <span class="area">"{square_meters(score).to_fixed(3)} m²"</span>
       <Waste/>
@@ -38,8 +39,9 @@ view Waste() {
   carved = workshop.sofa
   most_trimmed = if workshop.level is :hallway { cell_count } else { 0 }
 
-  <small class="muted waste steady" data-longest={waste(most_trimmed, cell_count, cell_count)}>
+  <small class="muted waste steady">
     <span>{waste(carved.trimmed_count(), carved.shaved_count(), carved.offcut_count())}</span>
+    <span data-longest={waste(most_trimmed, cell_count, cell_count)}></span>
   </small>
 }
 
@@ -48,8 +50,9 @@ fn your_best(cells: Int) -> Text { "Your best: {words.cells(cells)}" }
 view Records() {
   <div class="records">
     <div class="row best">
-      <span class="steady" data-longest={your_best(cell_count)}>
+      <span class="steady">
         <span>{your_best(bests.own_score)}</span>
+        <span data-longest={your_best(cell_count)}></span>
       </span>
       <BringBack record={bests.own}/>
       <ShareButton/>
@@ -110,12 +113,13 @@ view Goals(score: Int) {
       </li>
     }
   </ol>
-  <small class="muted next steady" data-longest={three_stars}>
+  <small class="muted next steady">
     <span>
       match next_goal(workshop.corridor, score) {
         some(goal) => "{words.cells(goal - score)} to the next star."
         none => "{three_stars}"
       }
     </span>
+    <span data-longest={three_stars}></span>
   </small>
 }

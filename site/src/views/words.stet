@@ -27,6 +27,9 @@ pub fn whereabouts(trip: Trip, moment: Int) -> Text {
   "{percent}% of the way from {stop_name(trip, leg)} to {stop_name(trip, leg + 1)}"
 }
 
+// The last moment's percentage has two digits, and no stop has a longer name than "the finish".
+pub fn longest_whereabouts(trip: Trip) -> Text { whereabouts(trip, trip.moment_count() - 1) }
+
 fn amount(number: Int, unit: Str, if_negative: Str, if_positive: Str) -> Text? {
   if number == 0 { return none }
   "{number.abs()}{unit} {if number < 0 { if_negative } else { if_positive }}"
@@ -45,3 +48,7 @@ pub fn instruction(shift: Shift) -> Text {
 
   sentences.join(" ")
 }
+
+// This slides both ways and turns, each in the direction that has the longer name. Like every
+// nudge, it has one digit in each amount.
+pub const longest_instruction = instruction(Shift { right: 8, down: 8, clockwise: -8 })

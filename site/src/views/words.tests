@@ -1,4 +1,5 @@
-import ../rules/corridor { Corridor }
+import ../rules/corridor { Corridor, Plan }
+import ../rules/nudge { shifts }
 
 expect cells(1) == "1 cell" and cells(2500) == "2,500 cells"
 
@@ -24,4 +25,15 @@ test "a shift is told as it looks on the screen" {
   expect instruction(Shift { clockwise: 1 }) == "Turn 1° clockwise."
   expect instruction(Shift { right: 8, down: -8, clockwise: -8 })
     == "Slide 8 cm right, 8 cm up. Turn 8° counterclockwise."
+}
+
+test "no moment's place takes more letters than the longest" (plan: Plan) {
+  trip = Trip(plan)
+  for moment in 0..trip.moment_count() {
+    expect whereabouts(trip, moment).char_count() <= longest_whereabouts(trip).char_count()
+  }
+}
+
+test "no nudge takes more letters than the longest" {
+  expect shifts.map(it => instruction(it).char_count()).max() == longest_instruction.char_count()
 }
