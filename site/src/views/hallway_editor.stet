@@ -6,14 +6,14 @@ import ../state/bests
 import ../state/editing
 import ../state/saves
 import ../state/steps
-import ./stepper { Stepper }
+import ./undoable_stepper { UndoableStepper }
 
 pub view HallwayEditor(widths: Widths) {
   <section class="panel widths">
     <div class="row"><h2>"Widths"</h2><RecentHallways/></div>
     <div class="fields">
       for opening in Opening.all {
-        <Stepper
+        <UndoableStepper
           kind={:width}
           label={opening.title}
           unit="cm"

@@ -7,7 +7,7 @@ import ../state/editing
 import ../state/history
 import ../state/playhead
 import ../state/workshop
-import ./stepper { Stepper }
+import ./undoable_stepper { UndoableStepper }
 
 pub view PoseEditor() {
   pose = editing.pose
@@ -82,7 +82,7 @@ view TryItIn() {
 }
 
 view PoseField(label: Str, unit: Str, number: Int, on.set: Int) {
-  <Stepper
+  <UndoableStepper
     kind={:pose}
     label={label}
     unit={unit}

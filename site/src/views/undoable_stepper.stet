@@ -1,11 +1,13 @@
-// A field for a whole number, between buttons that step it.
+// A field for one of the plan's numbers, between buttons that step it. In the field, the keys for
+// Undo and Redo run the page's own, in place of the browser's.
 import icons { Icon }
+import ../rules/widths { width_step }
 import ../state/commands
 import ../state/history
 
-pub table Kind | step: Int | step_name: Str {
-  pose         | 1         | "one"
-  width        | 2         | "two"
+pub table Kind | step: Int  | step_name: Str {
+  pose         | 1          | "one"
+  width        | width_step | "two"
 }
 
 fn Kind.read(self, text: Str) -> Int? {
@@ -16,7 +18,7 @@ fn Kind.read(self, text: Str) -> Int? {
   }
 }
 
-pub view Stepper(kind: Kind, label: Str, unit: Str, number: Int, on.set: Int, ...input) {
+pub view UndoableStepper(kind: Kind, label: Str, unit: Str, number: Int, on.set: Int, ...input) {
   // What's being typed. Once that's entered, the field shows the plan's own number again.
   var typed: Text? = none
 
@@ -51,6 +53,8 @@ pub view Stepper(kind: Kind, label: Str, unit: Str, number: Int, on.set: Int, ..
       // Typing the same number again is no change, but Enter still enters it.
       on.keydown.enter={if @typed == "{number}" { @typed = none }}
       on.keydown={press(event)}
+      // The browser can also undo and redo from its menus, and would reach back to typing that has
+      // been entered, even in another field. So it only may while there's typing here.
       on.beforeinput={
         if @typed is none and event.input_type.starts_with("history") { event.prevent_default() }
       }
