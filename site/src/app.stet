@@ -14,6 +14,7 @@ import ./views/help { Help }
 import ./views/notes { Notes }
 import ./views/pose_editor { PoseEditor }
 import ./views/scoreboard { Scoreboard }
+import ./views/sharing
 import ./views/showroom { Showroom }
 import ./views/stage { Stage }
 import ./views/timeline { Timeline }
@@ -21,6 +22,8 @@ import ./views/timeline { Timeline }
 const config = site.Config { wasm: ["site/src/rules/sofa", "site/src/upholstery/portrait"] }
 
 view Page() {
+  task open_link { sharing.open_incoming_link() }
+
   <main on.keydown={commands.press(event)}>
     <header>
       <hgroup>

@@ -18,7 +18,13 @@ action copy_link() {
   }
 }
 
-fn open_link(code: Str) {
+pub view ShareButton() {
+  <button class="ghost small end" on.click={copy_link()}><Icon name={icons.link}/> "Share"</button>
+}
+
+// The page calls this once, as it starts.
+pub fn open_incoming_link() {
+  code = router.query("plan") else return
   if link.decode(code) is some(plan) {
     editing.open(plan)
     if workshop.is_from_link {
@@ -27,15 +33,7 @@ fn open_link(code: Str) {
   } else {
     toasts.show("That link is damaged, so nothing has changed.", kind: :warning)
   }
-}
 
-pub view ShareButton() {
-  task receive {
-    open_link(router.query("plan") else return)
-
-    // Otherwise a reload would open it again, on top of the player's changes.
-    router.replace("/")
-  }
-
-  <button class="ghost small end" on.click={copy_link()}><Icon name={icons.link}/> "Share"</button>
+  // Otherwise a reload would open it again, on top of the player's changes.
+  router.replace("/")
 }
