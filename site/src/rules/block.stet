@@ -1,5 +1,6 @@
 // The foam block is a grid of square cells, which are numbered row by row. It's as wide as the
-// corridor, and far too long to turn in it.
+// first hall of each fixed corridor, and far too long to turn there. Your Hallway's first hall may
+// be wider, or so narrow that some rows are trimmed.
 
 pub const columns = 170
 pub const rows = 50

@@ -124,7 +124,9 @@ fn spans_at_risk(remaining: List<Span>, wall: Wall, step: Step) -> List<Span> {
     before = Gap(step.from, wall, face)
     after = Gap(step.to, wall, face)
     if not is_open_anywhere(before) { continue }
-    for row in 0..rows { spans[row] = trimmed(spans[row], row, before, after) }
+    for row in 0..rows {
+      spans[row] = without_clear_ends(spans[row], row, before, after)
+    }
   }
 
   spans
@@ -135,7 +137,7 @@ fn is_open_anywhere(gap: Gap) -> Bool {
 }
 
 // Drops the cells at either end of a span for which neither gap is negative.
-fn trimmed(span: Span, row: Int, before: Gap, after: Gap) -> Span {
+fn without_clear_ends(span: Span, row: Int, before: Gap, after: Gap) -> Span {
   claim every column in span.from..span.to {
     result.has(column) or (before.at(column, row) >= 0 and after.at(column, row) >= 0)
   }
